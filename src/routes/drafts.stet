@@ -1,0 +1,48 @@
+// The routes for a draft as a whole.
+import error
+import json { Json }
+import server/http { Anyone, Created, Reply, Request, Response, Staff }
+import server/verbs { Verbs }
+import /src/access
+import /src/lifecycle { Draft, ReviewReason }
+import /src/state { database }
+import /src/words { Person, Slug, Title }
+
+pub fn add_routes(edit router: http.Router<Text>) {
+  router.write("POST /drafts", charter)
+  router.read("GET /drafts/:draft", show)
+}
+
+data DraftView is Json {
+  id: Text,
+  title: Text,
+  chartered_by: Person,
+  stage: Text,
+  review_reason: ReviewReason?,
+}
+
+fn view_of(id: Str, draft: Draft) -> DraftView {
+  DraftView {
+    id,
+    title: draft.title,
+    chartered_by: draft.chartered_by,
+    stage: lifecycle.stage_name(draft.stage),
+    review_reason: if draft.stage is :review(reason) { reason } else { none },
+  }
+}
+
+data NewDraft is Json { id: Slug, title: Title }
+
+fn charter(caller: Staff<Text>, request: Request, new: NewDraft) -> Response {
+  database.write(request, caller, (state, tx) => {
+    access.permit_charter(tx)
+    if state.drafts.has(new.id) { fail error.conflict("A draft has that id.", code: "taken") }
+    draft = Draft { title: new.title, chartered_by: access.author(tx), stage: :review(:new_draft) }
+    state.drafts.insert(new.id, draft)
+    Created(view_of(new.id, draft)).respond()
+  })
+}
+
+fn show(_: Anyone, request: Request, draft: Str) -> DraftView {
+  database.read(request, state => view_of(draft, error.found(state.drafts.get(draft))))
+}

@@ -1,0 +1,29 @@
+// These tests break each rule in `State.rules` on purpose. The routes never do, so nothing else
+// would notice if a rule were weakened or removed.
+import ./words { Person }
+
+fn person(id: Str) -> Person { Person { id, name: id } }
+
+// A state with one draft, "css".
+fn sample(stage: lifecycle.Stage) -> State {
+  var state = State {}
+  state.drafts.put("css", Draft { title: "Layout", chartered_by: person("director"), stage })
+  state
+}
+
+// The name of the rule that this edit breaks, or "" if it's allowed.
+fn broken_by(user: Str, before: State, make_edit: fn(edit State)) -> Text {
+  role = if user == "director" { director_role } else { 0 }
+  var after = copy before, tx = saved_state.fake_tx(user, Moment.epoch(), role: role)
+  make_edit(edit after)
+  saved_state.run_rules(before, after, edit tx)
+  if tx.broken_rule is some(rule) { "{rule.text()}" } else { "" }
+}
+
+test "only a director starts a draft, and nobody removes one" {
+  rule = "only a director starts a draft, and nobody removes one"
+  draft = Draft { title: "Layout", chartered_by: person("director"), stage: :review(:new_draft) }
+  expect broken_by("director", State {}, state => state.drafts.put("css", draft)) == ""
+  expect broken_by("chair", State {}, state => state.drafts.put("css", draft)) == rule
+  expect broken_by("director", sample(:candidate), state => state.drafts.remove("css")) == rule
+}
