@@ -1,7 +1,9 @@
 // Who may do what. Anyone may read everything, so this is only about changes.
 import error
+import server/members
 import server/saved_state { Tx }
-import ./state { director_role }
+import ./lifecycle { Draft }
+import ./state { director_role, State }
 import ./words { Person }
 
 // The person whom a change is made for.
@@ -12,6 +14,30 @@ pub fn author(tx: Tx) -> Person {
   Person { id: tx.user_id, name: member.name }
 }
 
-pub fn permit_charter(tx: Tx) {
-  if tx.role < director_role { fail error.forbidden(code: "not_allowed") }
+fn not_allowed() -> error.Error {
+  error.forbidden("Your role doesn't allow that.", code: "not_allowed")
 }
+
+pub fn permit_charter(tx: Tx) {
+  if tx.role < director_role { fail not_allowed() }
+}
+
+pub type Action = appoint
+
+fn may(state: State, tx: Tx, draft: Str, action: Action) -> Bool {
+  is_director = tx.role >= director_role
+  is_chair = state.holds(draft, tx.user_id, :chair)
+  match action {
+    :appoint => is_director or is_chair
+  }
+}
+
+// Every change to an existing draft starts here.
+pub fn permit(state: State, tx: Tx, id: Str, action: Action) -> Draft {
+  draft = error.found(state.drafts.get(id))
+  if not may(state, tx, id, action) { fail not_allowed() }
+  draft
+}
+
+// A director who sat in a group would rule on their own work.
+pub fn may_be_seated(member: members.Member) -> Bool { member.role < director_role }

@@ -2,12 +2,14 @@
 import server/access_test { Customer }
 import server/request_search
 import server/scenarios
-import ./scenes { log_in, sign_up, with_server }
+import ./scenes { new_group, with_server }
 
 fn set_up_group(name: Str) -> Customer {
-  director = log_in("director")
-  _ = director.post("/drafts", "\{\"id\":\"{name}\",\"title\":\"{name}\"}")
-  Customer { people: [sign_up(name)], staff: [director] }
+  group = new_group(name)
+  Customer {
+    people: [group.chair, group.editor, group.maker, group.rival],
+    staff: [group.director],
+  }
 }
 
 test "no sequence of requests breaks a rule" (seed: request_search.Seed) with scenarios {

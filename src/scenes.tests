@@ -1,4 +1,5 @@
 // Steps that the scenario tests share. They run the real server on a simulated network and disk.
+import json
 import server/scenarios { Reply, TestClient, anonymous, as_user }
 import ./main
 
@@ -16,3 +17,33 @@ pub fn log_in(name: Str) -> TestClient { enter("/login", name) }
 
 // A refusal's status and code, as in "409 taken".
 pub fn refusal(reply: Reply) -> Text { "{reply.status()} {reply.text_at("error")}" }
+
+// A draft's path and its people. `maker` and `rival` are both implementers.
+pub data Group {
+  path: Text,
+  director: TestClient,
+  chair: TestClient,
+  editor: TestClient,
+  maker: TestClient,
+  rival: TestClient,
+}
+
+fn seated(director: TestClient, draft: Str, role: Str, nickname: Str) -> TestClient {
+  client = sign_up("{draft}-{nickname}")
+  expect director.put("/drafts/{draft}/seats/{role}/{draft}-{nickname}", "").status() == 200
+  client
+}
+
+pub fn new_group(draft: Str) -> Group {
+  director = log_in("director")
+  charter = json.object().put("id", draft).put("title", "About {draft}").finish()
+  expect director.post("/drafts", charter).status() == 201
+  Group {
+    path: "/drafts/{draft}",
+    director,
+    chair: seated(director, draft, "chair", "chair"),
+    editor: seated(director, draft, "editor", "editor"),
+    maker: seated(director, draft, "implementer", "maker"),
+    rival: seated(director, draft, "implementer", "rival"),
+  }
+}

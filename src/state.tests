@@ -4,10 +4,14 @@ import ./words { Person }
 
 fn person(id: Str) -> Person { Person { id, name: id } }
 
-// A state with one draft, "css".
+// A state with one draft, "css", in which each role is held by an account of that name.
 fn sample(stage: lifecycle.Stage) -> State {
   var state = State {}
   state.drafts.put("css", Draft { title: "Layout", chartered_by: person("director"), stage })
+  for role in Role.all {
+    state.seats.put(("css", role.name, role.name), Seat { person: person(role.name), role })
+  }
+
   state
 }
 
@@ -26,4 +30,11 @@ test "only a director starts a draft, and nobody removes one" {
   expect broken_by("director", State {}, state => state.drafts.put("css", draft)) == ""
   expect broken_by("chair", State {}, state => state.drafts.put("css", draft)) == rule
   expect broken_by("director", sample(:candidate), state => state.drafts.remove("css")) == rule
+}
+
+test "only a director or a chair changes a group" {
+  user = each("director", "chair", "editor", "implementer", "")
+  broken =
+    broken_by(user, sample(:candidate), state => state.seats.remove(("css", "chair", "chair")))
+  expect (broken == "") == (user is "director" | "chair")
 }

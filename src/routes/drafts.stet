@@ -7,9 +7,11 @@ import /src/access
 import /src/lifecycle { Draft, ReviewReason }
 import /src/state { database }
 import /src/words { Person, Slug, Title }
+import ./paging { Paging }
 
 pub fn add_routes(edit router: http.Router<Text>) {
   router.write("POST /drafts", charter)
+  router.read("GET /drafts", list)
   router.read("GET /drafts/:draft", show)
 }
 
@@ -45,4 +47,13 @@ fn charter(caller: Staff<Text>, request: Request, new: NewDraft) -> Response {
 
 fn show(_: Anyone, request: Request, draft: Str) -> DraftView {
   database.read(request, state => view_of(draft, error.found(state.drafts.get(draft))))
+}
+
+data DraftPage is Json { drafts: List<DraftView>, next: Text? }
+
+fn list(_: Anyone, request: Request, wanted: Paging) -> DraftPage {
+  database.read(request, state => {
+    page = state.drafts.all().page(wanted.from, wanted.limit, (id, draft) => view_of(id, draft))
+    DraftPage { drafts: page.items, next: page.next }
+  })
 }

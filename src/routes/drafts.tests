@@ -18,3 +18,14 @@ test "a director starts a draft, which anyone can read, even after a crash" {
     expect anonymous().get("/drafts/css").text_at("stage") == "review"
   })
 }
+
+test "drafts are listed in pages" {
+  with_server(() => {
+    director = log_in("director")
+    _ = director.post("/drafts", `{"id":"svg","title":"Drawing"}`)
+    _ = director.post("/drafts", `{"id":"css","title":"Layout"}`)
+    first = anonymous().get("/drafts?limit=1")
+    expect first.int_at("drafts.size") == 1 and first.text_at("drafts.0.id") == "css"
+    expect anonymous().get("/drafts?from={first.text_at("next")}").text_at("drafts.0.id") == "svg"
+  })
+}
