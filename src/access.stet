@@ -22,13 +22,15 @@ pub fn permit_charter(tx: Tx) {
   if tx.role < director_role { fail not_allowed() }
 }
 
-pub type Action = appoint
+pub type Action = appoint | map_features | preside
 
 fn may(state: State, tx: Tx, draft: Str, action: Action) -> Bool {
   is_director = tx.role >= director_role
   is_chair = state.holds(draft, tx.user_id, :chair)
   match action {
     :appoint => is_director or is_chair
+    :map_features => state.holds(draft, tx.user_id, :editor)
+    :preside => is_chair
   }
 }
 

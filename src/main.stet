@@ -12,12 +12,14 @@ import server/saved_state
 import ./routes/accounts
 import ./routes/drafts
 import ./routes/seats
+import ./routes/features
 import ./state { database, director_role }
 
 fn add_routes(edit router: http.Router<Text>) {
   accounts.add_routes(edit router)
   drafts.add_routes(edit router)
   seats.add_routes(edit router)
+  features.add_routes(edit router)
   router.health("/healthz", () => true)
 }
 

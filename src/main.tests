@@ -6,6 +6,10 @@ import ./scenes { new_group, with_server }
 
 fn set_up_group(name: Str) -> Customer {
   group = new_group(name)
+  _ = group.map("grid", ["g"])
+  _ = group.map("masonry", ["m"], at_risk: true)
+  _ = group.map("lanes", ["l"], relies_on: ["masonry"])
+  _ = group.call()
   Customer {
     people: [group.chair, group.editor, group.maker, group.rival],
     staff: [group.director],

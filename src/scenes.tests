@@ -47,3 +47,19 @@ pub fn new_group(draft: Str) -> Group {
     rival: seated(director, draft, "implementer", "rival"),
   }
 }
+
+pub fn Group.get(self, path: Str) -> Reply { anonymous().get("{@path}{path}") }
+pub fn Group.stage(self) -> Text { @get("").text_at("stage") }
+pub fn Group.call(self) -> Reply { @chair.post("{@path}/call-for-implementations", "") }
+pub fn Group.reopen(self) -> Reply { @chair.post("{@path}/reopen", "") }
+
+pub fn Group.map(
+  self,
+  id: Str,
+  tests: [Text],
+  relies_on: [Text] = [],
+  at_risk: Bool = false,
+) -> Reply {
+  body = json.object().put("title", id).put("tests", tests).put("relies_on", relies_on)
+  @editor.put("{@path}/features/{id}", body.put("at_risk", at_risk).finish())
+}

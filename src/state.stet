@@ -3,6 +3,7 @@ import json { Json }
 import server/saved_state { Tx }
 import server/store
 import ./lifecycle { Draft }
+import ./outline { Feature, Outline }
 import ./words { Person }
 
 // The role that a director's account has.
@@ -17,6 +18,7 @@ pub data Seat is Json { person: Person, role: Role }
 pub type State {
   pub drafts: store.Table<Text, Draft> = store.Table(),
   pub seats: store.Table<(Text, Text, Text), Seat> = store.Table(),  // then an account and a role
+  pub features: store.Table<(Text, Text), Feature> = store.Table(),
 }
 
 pub State is store.Tables
@@ -25,6 +27,12 @@ pub fn State.holds(self, draft: Str, account: Str, role: Role) -> Bool {
   @seats.has((draft, account, role.name))
 }
 
+pub fn State.outline_of(self, draft: Str) -> Outline {
+  Map.of_pairs(@features.all().under(draft).map(row => (row.key().1, row.value())))
+}
+
+fn State.is_in_review(self, draft: Str) -> Bool { @drafts.get(draft)?.stage is some(:review(_)) }
+
 pub const database = saved_state.Database<State>.new()
 
 pub State is saved_state.Stored {
@@ -32,7 +40,7 @@ pub State is saved_state.Stored {
 
   fn rules(before: State, after: State, edit tx: Tx) {
     // A new table won't compile until it's listed here.
-    State { drafts, seats } = after
+    State { drafts, seats, features } = after
     is_director = tx.role >= director_role
 
     chartered = drafts.all_changes(before.drafts, (_, was, now) => {
@@ -49,5 +57,21 @@ pub State is saved_state.Stored {
 
     kept_appointed = tx.keeps_rule("only a director or a chair changes a group", appointed)
     proved require kept_appointed
+
+    mapped = features.all_changes(before.features, ((draft, _), _, now) => {
+      now is none or before.holds(draft, tx.user_id, :editor)
+    })
+
+    kept_mapped = tx.keeps_rule("only an editor writes a feature", mapped)
+    proved require kept_mapped
+
+    fixed = features.all_changes(before.features, ((draft, _), was, now) => match (was, now) {
+      (_, none) => true
+      (some(earlier), some(later)) if outline.only_adds_tests(earlier, later) => true
+      else => before.is_in_review(draft)
+    })
+
+    kept_fixed = tx.keeps_rule("outside review, a feature only gains tests", fixed)
+    proved require kept_fixed
   }
 }

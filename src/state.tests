@@ -4,6 +4,10 @@ import ./words { Person }
 
 fn person(id: Str) -> Person { Person { id, name: id } }
 
+fn feature(tests: [outline.TestName], at_risk: Bool = false) -> Feature {
+  Feature { title: "Feature", tests: Set.of(tests), relies_on: Set(), at_risk }
+}
+
 // A state with one draft, "css", in which each role is held by an account of that name.
 fn sample(stage: lifecycle.Stage) -> State {
   var state = State {}
@@ -12,6 +16,7 @@ fn sample(stage: lifecycle.Stage) -> State {
     state.seats.put(("css", role.name, role.name), Seat { person: person(role.name), role })
   }
 
+  state.features.put(("css", "grid"), feature(["a"]))
   state
 }
 
@@ -37,4 +42,23 @@ test "only a director or a chair changes a group" {
   broken =
     broken_by(user, sample(:candidate), state => state.seats.remove(("css", "chair", "chair")))
   expect (broken == "") == (user is "director" | "chair")
+}
+
+test "only an editor writes a feature" {
+  user = each("director", "chair", "editor", "implementer", "")
+  broken = broken_by(user, sample(:review(:new_draft)), state => {
+    state.features.put(("css", "grid"), feature([]))
+  })
+
+  expect (broken == "") == (user == "editor")
+}
+
+test "outside review, a feature only gains tests" {
+  (id, edited) = each(
+    ("grid", feature(["b"])),
+    ("grid", feature(["a"], at_risk: true)),
+    ("flex", feature(["a"])),
+  )
+  expect broken_by("editor", sample(:candidate), state => state.features.put(("css", id), edited))
+    == "outside review, a feature only gains tests"
 }

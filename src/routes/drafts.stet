@@ -1,10 +1,10 @@
 // The routes for a draft as a whole.
 import error
 import json { Json }
-import server/http { Anyone, Created, Reply, Request, Response, Staff }
+import server/http { Anyone, Created, Reply, Request, Response, SignedIn, Staff }
 import server/verbs { Verbs }
 import /src/access
-import /src/lifecycle { Draft, ReviewReason }
+import /src/lifecycle { Draft, Event, ReviewReason }
 import /src/state { database }
 import /src/words { Person, Slug, Title }
 import ./paging { Paging }
@@ -13,6 +13,8 @@ pub fn add_routes(edit router: http.Router<Text>) {
   router.write("POST /drafts", charter)
   router.read("GET /drafts", list)
   router.read("GET /drafts/:draft", show)
+  router.write("POST /drafts/:draft/call-for-implementations", call_for_implementations)
+  router.write("POST /drafts/:draft/reopen", reopen)
 }
 
 data DraftView is Json {
@@ -55,5 +57,26 @@ fn list(_: Anyone, request: Request, wanted: Paging) -> DraftPage {
   database.read(request, state => {
     page = state.drafts.all().page(wanted.from, wanted.limit, (id, draft) => view_of(id, draft))
     DraftPage { drafts: page.items, next: page.next }
+  })
+}
+
+fn call_for_implementations(caller: SignedIn<Text>, request: Request, draft: Str) -> Response {
+  change_stage(caller, request, draft, :call_for_implementations)
+}
+
+fn reopen(caller: SignedIn<Text>, request: Request, draft: Str) -> Response {
+  change_stage(caller, request, draft, :reopen)
+}
+
+inline fn change_stage(
+  caller: SignedIn<Text>,
+  request: Request,
+  id: Str,
+  event: Event,
+) -> Response {
+  database.write(request, caller, (state, tx) => {
+    draft = access.permit(state, tx, id, :preside).after(event)
+    state.drafts.put(id, draft)
+    http.json_of(200, view_of(id, draft))
   })
 }

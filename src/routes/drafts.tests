@@ -1,5 +1,5 @@
 import server/scenarios { anonymous, kill, start }
-import /src/scenes { log_in, refusal, sign_up, with_server }
+import /src/scenes { log_in, new_group, refusal, sign_up, with_server }
 
 with scenarios
 
@@ -27,5 +27,17 @@ test "drafts are listed in pages" {
     first = anonymous().get("/drafts?limit=1")
     expect first.int_at("drafts.size") == 1 and first.text_at("drafts.0.id") == "css"
     expect anonymous().get("/drafts?from={first.text_at("next")}").text_at("drafts.0.id") == "svg"
+  })
+}
+
+test "a chair calls for implementations, and may reopen the review" {
+  with_server(() => {
+    group = new_group("css")
+    expect refusal(group.reopen()) == "409 wrong_stage"
+    expect group.editor.post("/drafts/css/call-for-implementations", "").status() == 403
+    expect group.call().text_at("stage") == "candidate"
+    expect refusal(group.call()) == "409 wrong_stage"
+    expect group.reopen().text_at("review_reason") == "reopened"
+    expect group.stage() == "review"
   })
 }
