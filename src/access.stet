@@ -22,14 +22,16 @@ pub fn permit_charter(tx: Tx) {
   if tx.role < director_role { fail not_allowed() }
 }
 
-pub type Action = appoint | map_features | preside
+pub type Action = appoint | map_features | drop_features | preside
 
 fn may(state: State, tx: Tx, draft: Str, action: Action) -> Bool {
   is_director = tx.role >= director_role
   is_chair = state.holds(draft, tx.user_id, :chair)
+  is_editor = state.holds(draft, tx.user_id, :editor)
   match action {
     :appoint => is_director or is_chair
-    :map_features => state.holds(draft, tx.user_id, :editor)
+    :map_features => is_editor
+    :drop_features => is_editor or is_chair
     :preside => is_chair
   }
 }

@@ -2,7 +2,7 @@
 import error
 import ./words { Person, Title }
 
-pub type ReviewReason = new_draft | reopened
+pub type ReviewReason = new_draft | reopened | unmarked_feature_dropped
 
 pub type Stage =
   | review(ReviewReason)  // Editors may change anything.
@@ -15,16 +15,24 @@ pub table stage_name(stage: Stage) -> Str {
   :candidate => "candidate"
 }
 
-pub type Event = call_for_implementations | reopen
+pub type Event = call_for_implementations | reopen | drop_at_risk | drop_unmarked
 
 // Returns none if the event can't happen at this stage.
 pub table next_stage(stage: Stage, event: Event) -> Stage? {
-  :review(_) | :call_for_implementations => :candidate
-  :candidate | :reopen                   => :review(:reopened)
-  _          | _                         => none
+  :review(_) | :call_for_implementations       => :candidate
+  :candidate | :reopen                         => :review(:reopened)
+  :review(_) | :drop_at_risk or :drop_unmarked => stage
+  :candidate | :drop_at_risk                   => :candidate
+  :candidate | :drop_unmarked                  => :review(:unmarked_feature_dropped)
+  _          | _                               => none
 }
 
 pub fn Draft.after(self, event: Event) -> Draft {
+  claim if succeeds and event is :drop_unmarked { result.stage is :review(_) }
+  claim if @stage is :candidate and event is :drop_at_risk {
+    succeeds and result.stage is :candidate
+  }
+
   stage = next_stage(@stage, event)
     else fail error.conflict("The draft's stage doesn't allow that.", code: "wrong_stage")
   Draft { ..self, stage }

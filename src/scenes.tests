@@ -63,3 +63,5 @@ pub fn Group.map(
   body = json.object().put("title", id).put("tests", tests).put("relies_on", relies_on)
   @editor.put("{@path}/features/{id}", body.put("at_risk", at_risk).finish())
 }
+
+pub fn Group.drop_feature(self, id: Str) -> Reply { @chair.delete("{@path}/features/{id}") }

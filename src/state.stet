@@ -3,7 +3,7 @@ import json { Json }
 import server/saved_state { Tx }
 import server/store
 import ./lifecycle { Draft }
-import ./outline { Feature, Outline }
+import ./outline { Dropped, Feature, Outline }
 import ./words { Person }
 
 // The role that a director's account has.
@@ -19,6 +19,7 @@ pub type State {
   pub drafts: store.Table<Text, Draft> = store.Table(),
   pub seats: store.Table<(Text, Text, Text), Seat> = store.Table(),  // then an account and a role
   pub features: store.Table<(Text, Text), Feature> = store.Table(),
+  pub dropped: store.Table<(Text, Text), Dropped> = store.Table(),
 }
 
 pub State is store.Tables
@@ -40,7 +41,7 @@ pub State is saved_state.Stored {
 
   fn rules(before: State, after: State, edit tx: Tx) {
     // A new table won't compile until it's listed here.
-    State { drafts, seats, features } = after
+    State { drafts, seats, features, dropped } = after
     is_director = tx.role >= director_role
 
     chartered = drafts.all_changes(before.drafts, (_, was, now) => {
@@ -73,5 +74,16 @@ pub State is saved_state.Stored {
 
     kept_fixed = tx.keeps_rule("outside review, a feature only gains tests", fixed)
     proved require kept_fixed
+
+    reviewed = features.all_changes(before.features, ((draft, id), _, now) => {
+      if now is not none { return true }
+      record = dropped.get((draft, id)) else return false
+      named = before.features.get((draft, record.along_with else id))
+      named?.at_risk == true or after.is_in_review(draft)
+    })
+
+    kept_reviewed =
+      tx.keeps_rule("a drop is recorded, and is reviewed unless it was marked at risk", reviewed)
+    proved require kept_reviewed
   }
 }

@@ -62,3 +62,31 @@ test "outside review, a feature only gains tests" {
   expect broken_by("editor", sample(:candidate), state => state.features.put(("css", id), edited))
     == "outside review, a feature only gains tests"
 }
+
+fn drop_grid(edit state: State) {
+  state.features.remove(("css", "grid"))
+  record = Dropped {
+    id: "grid",
+    title: "Feature",
+    was_at_risk: true,  // This is a lie, which the rule mustn't believe.
+    along_with: none,
+    dropped_by: person("chair"),
+    dropped_at: Moment.epoch(),
+  }
+
+  state.dropped.put(("css", "grid"), record)
+}
+
+fn set_stage(edit state: State, stage: lifecycle.Stage) {
+  _ = state.drafts.update("css", draft => { draft.stage = stage })
+}
+
+test "a drop is recorded, and is reviewed unless it was marked at risk" {
+  (is_recorded, is_reviewed) = (each(false, true), each(false, true))
+  broken = broken_by("chair", sample(:candidate), state => {
+    if is_recorded { drop_grid(edit state) } else { state.features.remove(("css", "grid")) }
+    if is_reviewed { set_stage(edit state, :review(:unmarked_feature_dropped)) }
+  })
+
+  expect (broken == "") == (is_recorded and is_reviewed)
+}

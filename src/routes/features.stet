@@ -4,12 +4,16 @@ import json { Json }
 import server/http { Anyone, Request, Response, SignedIn }
 import server/verbs { Verbs }
 import /src/access
-import /src/outline { Feature, FeatureIds, max_features, max_tests, Outline, Tests }
+import /src/lifecycle
+import /src/outline {
+  Dropped, Feature, FeatureIds, max_feature_ids, max_features, max_tests, Outline, Tests,
+}
 import /src/state { database }
 import /src/words { Slug, Title }
 
 pub fn add_routes(edit router: http.Router<Text>) {
   router.read("GET /drafts/:draft/features", list)
+  router.write("DELETE /drafts/:draft/features/:id", drop_feature)
   router.with(http.Options { max_body: 5 << 20 }, group => {
     group.write("PUT /drafts/:draft/features/:id", save)
   })
@@ -21,20 +25,25 @@ data FeatureView is Json {
   tests: Tests,
   relies_on: FeatureIds,
   at_risk: Bool,
+  may_leave_without_review: Bool,
 }
 
-fn view_of(id: Str, feature: Feature) -> FeatureView {
+fn view_of(id: Str, feature: Feature, may_leave_without_review: Bool) -> FeatureView {
   Feature { title, tests, relies_on, at_risk } = feature
-  FeatureView { id, title, tests, relies_on, at_risk }
+  FeatureView { id, title, tests, relies_on, at_risk, may_leave_without_review }
 }
 
-data FeatureList is Json { features: List<FeatureView> }
+data FeatureList is Json { features: List<FeatureView>, dropped: List<Dropped> }
 
 fn list(_: Anyone, request: Request, draft: Str) -> FeatureList {
   database.read(request, state => {
     _ = error.found(state.drafts.get(draft))
     features = state.outline_of(draft)
-    FeatureList { features: features.map((id, feature) => view_of(id, feature)) }
+    exposed = outline.exposed(features)
+    FeatureList {
+      features: features.map((id, feature) => view_of(id, feature, exposed.has(id))),
+      dropped: state.dropped.all().under(draft).values(),
+    }
   })
 }
 
@@ -63,9 +72,10 @@ fn save(
     }
 
     state.features.put((draft, id), feature)
+    state.dropped.remove((draft, id))
     features = state.outline_of(draft)
     check_known(features, relies_on)
-    check_size(features)
+    check_size(features, state.dropped.count_under(draft))
     http.empty(204)
   })
 }
@@ -76,7 +86,11 @@ pub fn check_known(features: Outline, ids: FeatureIds) {
   }
 }
 
-fn check_size(features: Outline) {
+fn check_size(features: Outline, dropped_count: Int = 0) {
+  if features.size + dropped_count > max_feature_ids {
+    fail error.conflict("A draft uses at most {max_feature_ids} feature ids.", code: "too_many_ids")
+  }
+
   if features.size > max_features {
     fail error.conflict("A draft has at most {max_features} features.", code: "too_many_features")
   }
@@ -84,4 +98,33 @@ fn check_size(features: Outline) {
   if features.map((_, feature) => feature.tests.size).sum() > max_tests {
     fail error.conflict("A draft maps at most {max_tests} tests.", code: "too_many_tests")
   }
+}
+
+data DropOutcome is Json { dropped: List<Text>, stage: Text }
+
+fn drop_feature(caller: SignedIn<Text>, request: Request, draft: Str, id: Str) -> Response {
+  database.write(request, caller, (state, tx) => {
+    current = access.permit(state, tx, draft, :drop_features)
+    named = error.found(state.features.get((draft, id)))
+    changed = current.after(if named.at_risk { :drop_at_risk } else { :drop_unmarked })
+    state.drafts.put(draft, changed)
+
+    fallen = outline.with_dependents(state.outline_of(draft), Set.of([Text(id)])).keys()
+    for gone in fallen {
+      feature = state.features.get((draft, gone)) else panic("only the draft's features fall")
+      record = Dropped {
+        id: gone,
+        title: feature.title,
+        was_at_risk: feature.at_risk,
+        along_with: if gone == id { none } else { id },
+        dropped_by: access.author(tx),
+        dropped_at: tx.now,
+      }
+
+      state.features.remove((draft, gone))
+      state.dropped.put((draft, gone), record)
+    }
+
+    http.json_of(200, DropOutcome { dropped: fallen, stage: lifecycle.stage_name(changed.stage) })
+  })
 }

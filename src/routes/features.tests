@@ -1,5 +1,5 @@
 import server/scenarios { anonymous }
-import /src/scenes { new_group, refusal, with_server }
+import /src/scenes { Group, new_group, refusal, with_server }
 
 with scenarios
 
@@ -38,10 +38,54 @@ test "a draft's features and tests are limited" {
   feature = Feature { title: "F", tests, relies_on: Set(), at_risk: false }
   var features = Map<Text, Feature>()
   for number in 0..500 { features["f{number}"] = feature }
-  check_size(features)
+  check_size(features, 1_500)
+  expect check_size(features, 1_501) fails error.Error { code: "too_many_ids", .. }
 
   features["f0"].tests.add("one more")
   expect check_size(features) fails error.Error { code: "too_many_tests", .. }
   features["f500"] = feature
   expect check_size(features) fails error.Error { code: "too_many_features", .. }
+}
+
+// Each of these relies on the one before, and only masonry is at risk.
+fn group_with_chain() -> Group {
+  group = new_group("css")
+  _ = group.map("grid", ["g"])
+  _ = group.map("masonry", ["m"], relies_on: ["grid"], at_risk: true)
+  _ = group.map("lanes", ["l"], relies_on: ["masonry"])
+  _ = group.map("gaps", ["p"], relies_on: ["lanes"])
+  _ = group.call()
+  group
+}
+
+test "an at-risk feature is dropped without review, along with whatever relies on it" {
+  with_server(() => {
+    group = group_with_chain()
+    warned = group.get("/features")
+    for at in 0..4 {
+      is_grid = warned.text_at("features.{at}.id") == "grid"
+      expect warned.json_at("features.{at}.may_leave_without_review") == "{not is_grid}"
+    }
+
+    expect group.maker.delete("/drafts/css/features/masonry").status() == 403
+    expect group.drop_feature("masonry").body
+      == `{"dropped":["masonry","lanes","gaps"],"stage":"candidate"}`
+    expect group.drop_feature("masonry").status() == 404
+
+    left = group.get("/features")
+    expect left.int_at("features.size") == 1 and left.int_at("dropped.size") == 3
+    expect left.text_at("dropped.0.along_with") == "masonry"
+  })
+}
+
+test "dropping an unmarked feature sends the draft back, where it can be restored" {
+  (id, count) = each(("grid", 4), ("lanes", 2))
+  with_server(() => {
+    group = group_with_chain()
+    expect group.drop_feature(id).int_at("dropped.size") == count
+    expect group.get("").text_at("review_reason") == "unmarked_feature_dropped"
+
+    expect group.map(id, ["new"]).status() == 204
+    expect group.get("/features").int_at("dropped.size") == count - 1
+  })
 }
