@@ -22,17 +22,28 @@ pub fn permit_charter(tx: Tx) {
   if tx.role < director_role { fail not_allowed() }
 }
 
-pub type Action = appoint | map_features | drop_features | preside
+pub type Action =
+  | appoint
+  | map_features
+  | drop_features
+  | register_product
+  | discount(owner: Text)  // Make a product count for less, as by disclosing shared code.
+  | preside
+  | rule
 
 fn may(state: State, tx: Tx, draft: Str, action: Action) -> Bool {
   is_director = tx.role >= director_role
   is_chair = state.holds(draft, tx.user_id, :chair)
   is_editor = state.holds(draft, tx.user_id, :editor)
+  is_implementer = state.holds(draft, tx.user_id, :implementer)
   match action {
     :appoint => is_director or is_chair
     :map_features => is_editor
     :drop_features => is_editor or is_chair
+    :register_product => is_implementer
+    :discount(owner) => is_chair or (is_implementer and owner == tx.user_id)
     :preside => is_chair
+    :rule => is_director
   }
 }
 

@@ -13,6 +13,7 @@ import ./routes/accounts
 import ./routes/drafts
 import ./routes/seats
 import ./routes/features
+import ./routes/products
 import ./state { database, director_role }
 
 fn add_routes(edit router: http.Router<Text>) {
@@ -20,6 +21,7 @@ fn add_routes(edit router: http.Router<Text>) {
   drafts.add_routes(edit router)
   seats.add_routes(edit router)
   features.add_routes(edit router)
+  products.add_routes(edit router)
   router.health("/healthz", () => true)
 }
 

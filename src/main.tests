@@ -10,6 +10,8 @@ fn set_up_group(name: Str) -> Customer {
   _ = group.map("masonry", ["m"], at_risk: true)
   _ = group.map("lanes", ["l"], relies_on: ["masonry"])
   _ = group.call()
+  _ = group.register(group.maker, "lynx", `[{"codebase":"lib","features":["grid"]}]`)
+  _ = group.register(group.rival, "otter")
   Customer {
     people: [group.chair, group.editor, group.maker, group.rival],
     staff: [group.director],

@@ -65,3 +65,13 @@ pub fn Group.map(
 }
 
 pub fn Group.drop_feature(self, id: Str) -> Reply { @chair.delete("{@path}/features/{id}") }
+
+// `shared_code` is a JSON list.
+pub fn Group.register(self, client: TestClient, id: Str, shared_code: Str = "[]") -> Reply {
+  client.post(
+    "{@path}/products",
+    """
+      \{"id":"{id}","title":"{id}","shared_code":{shared_code}}
+      """,
+  )
+}

@@ -4,6 +4,7 @@ import server/saved_state { Tx }
 import server/store
 import ./lifecycle { Draft }
 import ./outline { Dropped, Feature, Outline }
+import ./sharing { Product }
 import ./words { Person }
 
 // The role that a director's account has.
@@ -20,6 +21,7 @@ pub type State {
   pub seats: store.Table<(Text, Text, Text), Seat> = store.Table(),  // then an account and a role
   pub features: store.Table<(Text, Text), Feature> = store.Table(),
   pub dropped: store.Table<(Text, Text), Dropped> = store.Table(),
+  pub products: store.Table<(Text, Text), Product> = store.Table(),
 }
 
 pub State is store.Tables
@@ -41,7 +43,7 @@ pub State is saved_state.Stored {
 
   fn rules(before: State, after: State, edit tx: Tx) {
     // A new table won't compile until it's listed here.
-    State { drafts, seats, features, dropped } = after
+    State { drafts, seats, features, dropped, products } = after
     is_director = tx.role >= director_role
 
     chartered = drafts.all_changes(before.drafts, (_, was, now) => {
@@ -85,5 +87,13 @@ pub State is saved_state.Stored {
     kept_reviewed =
       tx.keeps_rule("a drop is recorded, and is reviewed unless it was marked at risk", reviewed)
     proved require kept_reviewed
+
+    disclosed = products.all_changes(before.products, (_, was, now) => match (was, now) {
+      (_, none) => false
+      (none, _) => true
+      (some(earlier), some(later)) => is_director or sharing.keeps_disclosures(earlier, later)
+    })
+
+    tx.guard_rule("only a director takes back a disclosure", disclosed)
   }
 }

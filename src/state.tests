@@ -90,3 +90,25 @@ test "a drop is recorded, and is reviewed unless it was marked at risk" {
 
   expect (broken == "") == (is_recorded and is_reviewed)
 }
+
+fn put_product(edit state: State, shared_code: [(Text, sharing.Scope)]) {
+  product = Product {
+    title: "Lynx",
+    implementer: person("implementer"),
+    shared_code: Map.of_pairs(shared_code),
+  }
+
+  state.products.put(("css", "lynx"), product)
+}
+
+test "only a director takes back a disclosure" {
+  rule = "only a director takes back a disclosure"
+  var before = sample(:candidate)
+  put_product(edit before, [("lib", sharing.Scope { all_features: true, features: Set() })])
+  narrower = sharing.Scope { all_features: false, features: Set.of(["grid"]) }
+  expect broken_by("implementer", before, state => put_product(edit state, [("lib", narrower)]))
+    == rule
+  expect broken_by("chair", before, state => put_product(edit state, [])) == rule
+  expect broken_by("chair", before, state => state.products.remove(("css", "lynx"))) == rule
+  expect broken_by("director", before, state => put_product(edit state, [])) == ""
+}

@@ -1,0 +1,118 @@
+// The routes for a draft's products, and for what they disclose.
+import error
+import json { Json }
+import server/http { Anyone, Created, Reply, Request, Response, SignedIn, Staff }
+import server/verbs { Verbs }
+import /src/access
+import /src/outline { FeatureIds, Outline }
+import /src/sharing { max_codebases, max_products, max_products_per_implementer, Product, Scope }
+import /src/state { database }
+import /src/words { Person, Slug, Title }
+import ./features { check_known }
+
+pub fn add_routes(edit router: http.Router<Text>) {
+  router.read("GET /drafts/:draft/products", list)
+  router.with(http.Options { max_body: 1 << 20 }, group => {
+    group.write("POST /drafts/:draft/products", register)
+  })
+
+  router.write("POST /drafts/:draft/products/:id/shared-code", disclose)
+  router.write("DELETE /drafts/:draft/products/:id/shared-code/:codebase", strike)
+}
+
+data ProductView is Json {
+  id: Text,
+  title: Text,
+  implementer: Person,
+  shared_code: Map<Text, Scope>,
+}
+
+fn view_of(id: Str, product: Product) -> ProductView {
+  Product { title, implementer, shared_code } = product
+  ProductView { id, title, implementer, shared_code }
+}
+
+data ProductList is Json { products: List<ProductView> }
+
+fn list(_: Anyone, request: Request, draft: Str) -> ProductList {
+  database.read(request, state => {
+    _ = error.found(state.drafts.get(draft))
+    rows = state.products.all().under(draft)
+    ProductList { products: rows.map(row => view_of(row.key().1, row.value())) }
+  })
+}
+
+// A disclosure that leaves out `features` covers them all.
+data Disclosure is Json { codebase: Slug, features: FeatureIds? }
+
+fn add_disclosure(edit product: Product, known: Outline, disclosure: Disclosure) {
+  var scope = Scope { all_features: disclosure.features is none, features: Set() }
+  if disclosure.features is some(ids) {
+    error.check(not ids.is_empty(), "Name a feature, or leave out the list to cover them all.")
+    check_known(known, ids)
+    for id in ids { scope.features.add(id) }
+  }
+
+  product.disclose(disclosure.codebase, scope)
+  if product.shared_code.size > max_codebases {
+    fail error.conflict(
+      "A product names at most {max_codebases} codebases.",
+      code: "too_many_codebases",
+    )
+  }
+}
+
+// `shared_code` has no default, so that nobody claims independence by forgetting it.
+data NewProduct is Json { id: Slug, title: Title, shared_code: List<Disclosure> }
+
+fn register(caller: SignedIn<Text>, request: Request, draft: Str, new: NewProduct) -> Response {
+  database.write(request, caller, (state, tx) => {
+    _ = access.permit(state, tx, draft, :register_product)
+    if state.products.has((draft, new.id)) {
+      fail error.conflict("A product has that id.", code: "taken")
+    }
+
+    check_room(state.products.all().under(draft).values(), tx.user_id)
+    known = state.outline_of(draft)
+    var product = Product { title: new.title, implementer: access.author(tx), shared_code: Map() }
+    for disclosure in new.shared_code { add_disclosure(edit product, known, disclosure) }
+    state.products.insert((draft, new.id), product)
+    Created(view_of(new.id, product)).respond()
+  })
+}
+
+fn check_room(registered: [Product], account: Str) {
+  own_count = registered.count(product => product.implementer.id == account)
+  if registered.size >= max_products or own_count >= max_products_per_implementer {
+    fail error.conflict(
+      "A draft has at most {max_products} products, and {max_products_per_implementer} from one implementer.",
+      code: "too_many_products",
+    )
+  }
+}
+
+fn disclose(
+  caller: SignedIn<Text>,
+  request: Request,
+  draft: Str,
+  id: Str,
+  disclosure: Disclosure,
+) -> Response {
+  database.write(request, caller, (state, tx) => {
+    var product = error.found(state.products.get((draft, id)))
+    _ = access.permit(state, tx, draft, :discount(product.implementer.id))
+    add_disclosure(edit product, state.outline_of(draft), disclosure)
+    state.products.put((draft, id), product)
+    http.json_of(200, view_of(id, product))
+  })
+}
+
+fn strike(caller: Staff<Text>, request: Request, draft: Str, id: Str, codebase: Str) -> Response {
+  database.write(request, caller, (state, tx) => {
+    _ = access.permit(state, tx, draft, :rule)
+    var product = error.found(state.products.get((draft, id)))
+    _ = error.found(product.shared_code.swap_remove(codebase))
+    state.products.put((draft, id), product)
+    http.empty(204)
+  })
+}

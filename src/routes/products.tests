@@ -1,0 +1,55 @@
+import server/scenarios
+import /src/scenes { new_group, refusal, with_server }
+
+with scenarios
+
+test "an implementer registers a product, and has to say what code it shares" {
+  with_server(() => {
+    group = new_group("css")
+    expect group.register(group.chair, "lynx").status() == 403
+    expect group.maker.post("/drafts/css/products", `{"id":"lynx","title":"L"}`).status() == 400
+    expect group.register(group.maker, "lynx", `[{"codebase":"libcss"}]`).status() == 201
+    expect refusal(group.register(group.rival, "lynx")) == "409 taken"
+    expect group.get("/products").json_at("products.0.shared_code")
+      == `{"libcss":{"all_features":true,"features":[]}}`
+  })
+}
+
+test "a disclosure only widens, until a director strikes it" {
+  with_server(() => {
+    group = new_group("css")
+    for id in ["grid", "flex"] { _ = group.map(id, ["a"]) }
+    _ = group.register(group.maker, "lynx")
+    path = "/drafts/css/products/lynx/shared-code"
+
+    expect group.rival.post(path, `{"codebase":"lib"}`).status() == 403
+    expect group.maker.post(path, `{"codebase":"lib","features":[]}`).status() == 400
+    expect refusal(group.maker.post(path, `{"codebase":"lib","features":["gird"]}`))
+      == "409 unknown_feature"
+    _ = group.maker.post(path, `{"codebase":"lib","features":["grid"]}`)
+    widened = group.chair.post(path, `{"codebase":"lib","features":["flex"]}`)
+    expect widened.json_at("shared_code.lib") == `{"all_features":false,"features":["flex","grid"]}`
+
+    for member in [group.maker, group.chair] { expect member.delete("{path}/lib").status() == 403 }
+    expect group.director.delete("{path}/lib").status() == 204
+    expect group.get("/products").json_at("products.0.shared_code") == `{}`
+  })
+}
+
+test "products and codebases are limited" {
+  with_server(() => {
+    group = new_group("css")
+    for number in 0..10 {
+      expect group.register(group.maker, "p{number}").status() == 201
+    }
+
+    expect refusal(group.register(group.maker, "p10")) == "409 too_many_products"
+    expect group.register(group.rival, "p10").status() == 201
+
+    for number in 0..=20 {
+      body = json.object().put("codebase", "c{number}").finish()
+      reply = group.maker.post("/drafts/css/products/p0/shared-code", body)
+      expect reply.status() == if number < 20 { 200 } else { 409 }
+    }
+  })
+}

@@ -1,0 +1,44 @@
+// The products that implement a draft, and the code that they share.
+import json { Json }
+import ./words { Person, Title }
+
+pub const max_products = 30
+pub const max_products_per_implementer = 10
+pub const max_codebases = 20
+
+// The features for which a product uses some shared code. `all_features` covers later ones too.
+pub data Scope is Json { all_features: Bool, features: Set<Text> }
+
+pub fn Scope.covers(self, feature: Str) -> Bool { @all_features or @features.has(feature) }
+
+// `shared_code` is by codebase, which is another product's id or the name of a library.
+pub data Product { title: Title, implementer: Person, shared_code: Map<Text, Scope> }
+
+pub fn Product.uses_code(self, codebase: Str, feature: Str) -> Bool {
+  @shared_code.get(codebase) is some(scope) and scope.covers(feature)
+}
+
+pub fn Product.disclose(edit self, codebase: Str, added: Scope) {
+  // It adds just what was disclosed, and takes nothing back.
+  claim every code: Text {
+    every feature: Text {
+      @uses_code(code, feature)
+        == ((old self).uses_code(code, feature) or (code == codebase and added.covers(feature)))
+    }
+  }
+
+  var scope = copy added
+  if @shared_code.get(codebase) is some(earlier) {
+    scope.all_features = scope.all_features or earlier.all_features
+    scope.features.add_all(earlier.features)
+  }
+
+  @shared_code[codebase] = scope
+}
+
+pub fn keeps_disclosures(was: Product, now: Product) -> Bool {
+  was.shared_code.all((codebase, earlier) => {
+    later = now.shared_code.get(codebase) else return false
+    later.all_features or (not earlier.all_features and later.features.has_all(earlier.features))
+  })
+}
