@@ -27,7 +27,8 @@ pub type Action =
   | map_features
   | drop_features
   | register_product
-  | discount(owner: Text)  // Make a product count for less, as by disclosing shared code.
+  | file_results(owner: Text)
+  | discount(owner: Text)  // Make a product count for less, by a disclosure or a withdrawal.
   | preside
   | rule
 
@@ -41,6 +42,7 @@ fn may(state: State, tx: Tx, draft: Str, action: Action) -> Bool {
     :map_features => is_editor
     :drop_features => is_editor or is_chair
     :register_product => is_implementer
+    :file_results(owner) => is_implementer and owner == tx.user_id
     :discount(owner) => is_chair or (is_implementer and owner == tx.user_id)
     :preside => is_chair
     :rule => is_director

@@ -14,6 +14,7 @@ import ./routes/drafts
 import ./routes/seats
 import ./routes/features
 import ./routes/products
+import ./routes/results
 import ./state { database, director_role }
 
 fn add_routes(edit router: http.Router<Text>) {
@@ -22,6 +23,7 @@ fn add_routes(edit router: http.Router<Text>) {
   seats.add_routes(edit router)
   features.add_routes(edit router)
   products.add_routes(edit router)
+  results.add_routes(edit router)
   router.health("/healthz", () => true)
 }
 

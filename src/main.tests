@@ -12,6 +12,8 @@ fn set_up_group(name: Str) -> Customer {
   _ = group.call()
   _ = group.register(group.maker, "lynx", `[{"codebase":"lib","features":["grid"]}]`)
   _ = group.register(group.rival, "otter")
+  _ = group.file(group.maker, "lynx", ["g", "m", "l"])
+  _ = group.file(group.rival, "otter", ["g", "m", "l"])
   Customer {
     people: [group.chair, group.editor, group.maker, group.rival],
     staff: [group.director],

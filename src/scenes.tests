@@ -75,3 +75,12 @@ pub fn Group.register(self, client: TestClient, id: Str, shared_code: Str = "[]"
       """,
   )
 }
+
+pub fn Group.file(self, client: TestClient, id: Str, passed: [Text], failed: [Text] = []) -> Reply {
+  outcomes = Map.of(
+    passed + failed,
+    name => (name, Text(if passed.has(name) { "passed" } else { "failed" })),
+  )
+  body = json.object().put("version", "1.0").put("outcomes", outcomes).finish()
+  client.put("{@path}/products/{id}/results", body)
+}

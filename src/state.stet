@@ -5,6 +5,7 @@ import server/store
 import ./lifecycle { Draft }
 import ./outline { Dropped, Feature, Outline }
 import ./sharing { Product }
+import ./testing { Run }
 import ./words { Person }
 
 // The role that a director's account has.
@@ -22,6 +23,7 @@ pub type State {
   pub features: store.Table<(Text, Text), Feature> = store.Table(),
   pub dropped: store.Table<(Text, Text), Dropped> = store.Table(),
   pub products: store.Table<(Text, Text), Product> = store.Table(),
+  pub runs: store.Table<(Text, Text), Frozen<Run>> = store.Table(),  // then a product
 }
 
 pub State is store.Tables
@@ -43,7 +45,7 @@ pub State is saved_state.Stored {
 
   fn rules(before: State, after: State, edit tx: Tx) {
     // A new table won't compile until it's listed here.
-    State { drafts, seats, features, dropped, products } = after
+    State { drafts, seats, features, dropped, products, runs } = after
     is_director = tx.role >= director_role
 
     chartered = drafts.all_changes(before.drafts, (_, was, now) => {
@@ -95,5 +97,13 @@ pub State is saved_state.Stored {
     })
 
     tx.guard_rule("only a director takes back a disclosure", disclosed)
+
+    filed = runs.all_changes(before.runs, (key, _, now) => {
+      now is none
+        or (before.products.get(key) is some(product) and product.implementer.id == tx.user_id)
+    })
+
+    kept_filed = tx.keeps_rule("only a product's implementer files its results", filed)
+    proved require kept_filed
   }
 }

@@ -112,3 +112,12 @@ test "only a director takes back a disclosure" {
   expect broken_by("chair", before, state => state.products.remove(("css", "lynx"))) == rule
   expect broken_by("director", before, state => put_product(edit state, [])) == ""
 }
+
+test "only a product's implementer files its results" {
+  user = each("director", "chair", "editor", "implementer", "")
+  var before = sample(:candidate)
+  put_product(edit before, [])
+  run = Frozen.of(Run { version: "1", filed_at: Moment.epoch(), outcomes: Map() })
+  broken = broken_by(user, before, state => state.runs.put(("css", "lynx"), run))
+  expect (broken == "") == (user == "implementer")
+}

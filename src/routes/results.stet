@@ -1,0 +1,47 @@
+// The routes for a product's test results.
+import error
+import json { Json }
+import server/http { Anyone, Request, Response, SignedIn }
+import server/verbs { Verbs }
+import /src/access
+import /src/state { database }
+import /src/testing { Outcomes, Run }
+import /src/words { Title }
+
+pub fn add_routes(edit router: http.Router<Text>) {
+  router.read("GET /drafts/:draft/products/:id/results", show)
+  router.write("DELETE /drafts/:draft/products/:id/results", withdraw)
+  router.with(http.Options { max_body: 5 << 20 }, group => {
+    group.write("PUT /drafts/:draft/products/:id/results", file)
+  })
+}
+
+fn show(_: Anyone, request: Request, draft: Str, id: Str) -> Run {
+  database.read(request, state => error.found(state.runs.get((draft, id))).value)
+}
+
+data NewRun is Json { version: Title, outcomes: Outcomes }
+
+// `ignored` counts the tests that no feature is mapped to.
+data Receipt is Json { recorded: Int, ignored: Int }
+
+fn file(caller: SignedIn<Text>, request: Request, draft: Str, id: Str, new: NewRun) -> Response {
+  database.write(request, caller, (state, tx) => {
+    product = error.found(state.products.get((draft, id)))
+    _ = access.permit(state, tx, draft, :file_results(product.implementer.id))
+    outcomes = testing.by_feature(state.outline_of(draft), new.outcomes)
+    recorded = Set.of(outcomes.values().flat_map(tests => tests.keys())).size
+    state.runs.put((draft, id), Frozen.of(Run { version: new.version, filed_at: tx.now, outcomes }))
+    http.json_of(200, Receipt { recorded, ignored: new.outcomes.size - recorded })
+  })
+}
+
+fn withdraw(caller: SignedIn<Text>, request: Request, draft: Str, id: Str) -> Response {
+  database.write(request, caller, (state, tx) => {
+    product = error.found(state.products.get((draft, id)))
+    _ = access.permit(state, tx, draft, :discount(product.implementer.id))
+    if not state.runs.has((draft, id)) { fail error.not_found() }
+    state.runs.remove((draft, id))
+    http.empty(204)
+  })
+}

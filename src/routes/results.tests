@@ -1,0 +1,41 @@
+import server/scenarios
+import /src/scenes { new_group, with_server }
+
+with scenarios
+
+test "a run replaces the one before, and keeps only the tests that are mapped" {
+  with_server(() => {
+    group = new_group("css")
+    _ = group.map("grid", ["a", "b"])
+    _ = group.map("flex", ["b"])
+    _ = group.register(group.maker, "lynx")
+    expect group.get("/products/lynx/results").status() == 404
+
+    _ = group.file(group.maker, "lynx", ["a"])
+    expect group.file(group.maker, "lynx", ["b", "z"]).body == `{"recorded":1,"ignored":1}`
+    expect group.get("/products/lynx/results").json_at("outcomes")
+      == `{"flex":{"b":"passed"},"grid":{"b":"passed"}}`
+
+    twice = `{"version":"1","outcomes":{"a":"failed","a":"passed"}}`
+    expect group.maker.put("/drafts/css/products/lynx/results", twice).status() == 400
+  })
+}
+
+test "only a product's seated implementer files its results, and a chair may withdraw them" {
+  with_server(() => {
+    group = new_group("css")
+    path = "/drafts/css/products/lynx/results"
+    _ = group.register(group.maker, "lynx")
+    for other in [group.rival, group.editor, group.chair, group.director] {
+      expect group.file(other, "lynx", []).status() == 403
+    }
+
+    expect group.file(group.maker, "lynx", []).status() == 200
+    _ = group.chair.delete("/drafts/css/seats/implementer/css-maker")
+    expect group.file(group.maker, "lynx", []).status() == 403
+
+    expect group.rival.delete(path).status() == 403
+    expect group.chair.delete(path).status() == 204
+    expect group.chair.delete(path).status() == 404
+  })
+}
