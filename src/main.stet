@@ -15,6 +15,7 @@ import ./routes/seats
 import ./routes/features
 import ./routes/products
 import ./routes/results
+import ./routes/advancement
 import ./state { database, director_role }
 
 fn add_routes(edit router: http.Router<Text>) {
@@ -24,6 +25,7 @@ fn add_routes(edit router: http.Router<Text>) {
   features.add_routes(edit router)
   products.add_routes(edit router)
   results.add_routes(edit router)
+  advancement.add_routes(edit router)
   router.health("/healthz", () => true)
 }
 

@@ -2,6 +2,8 @@
 import json { Json }
 import server/saved_state { Tx }
 import server/store
+import ./assessment { Evidence }
+import ./independence { Entrant }
 import ./lifecycle { Draft }
 import ./outline { Dropped, Feature, Outline }
 import ./sharing { Product }
@@ -34,6 +36,14 @@ pub fn State.holds(self, draft: Str, account: Str, role: Role) -> Bool {
 
 pub fn State.outline_of(self, draft: Str) -> Outline {
   Map.of_pairs(@features.all().under(draft).map(row => (row.key().1, row.value())))
+}
+
+pub fn State.evidence_for(self, draft: Str) -> Evidence {
+  entrants = @products.all().under(draft).map(row => {
+    Entrant { id: row.key().1, product: row.value(), run: @runs.get(row.key()) }
+  })
+
+  assessment.assess(@outline_of(draft), entrants, @dropped.all().under(draft).values())
 }
 
 fn State.is_in_review(self, draft: Str) -> Bool { @drafts.get(draft)?.stage is some(:review(_)) }
