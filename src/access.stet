@@ -4,7 +4,7 @@ import server/members
 import server/saved_state { Tx }
 import ./lifecycle { Draft }
 import ./state { director_role, State }
-import ./words { Person }
+import ./words { Person, Prose, Statement }
 
 // The person whom a change is made for.
 pub fn author(tx: Tx) -> Person {
@@ -12,6 +12,10 @@ pub fn author(tx: Tx) -> Person {
 
   member = tx.members.get(tx.user_id) else panic("a signed-in caller has an account")
   Person { id: tx.user_id, name: member.name }
+}
+
+pub fn sign(tx: Tx, text: Prose) -> Statement {
+  Statement { text, author: author(tx), made_at: tx.now }
 }
 
 fn not_allowed() -> error.Error {
@@ -29,6 +33,7 @@ pub type Action =
   | register_product
   | file_results(owner: Text)
   | discount(owner: Text)  // Make a product count for less, by a disclosure or a withdrawal.
+  | object
   | preside
   | rule
 
@@ -44,6 +49,7 @@ fn may(state: State, tx: Tx, draft: Str, action: Action) -> Bool {
     :register_product => is_implementer
     :file_results(owner) => is_implementer and owner == tx.user_id
     :discount(owner) => is_chair or (is_implementer and owner == tx.user_id)
+    :object => not is_director  // They would rule on their own objection.
     :preside => is_chair
     :rule => is_director
   }

@@ -2,7 +2,7 @@
 import error
 import ./words { Person, Title }
 
-pub type ReviewReason = new_draft | reopened | unmarked_feature_dropped
+pub type ReviewReason = new_draft | reopened | unmarked_feature_dropped | objection_sustained
 
 pub type Stage =
   | review(ReviewReason)  // Editors may change anything.
@@ -15,16 +15,22 @@ pub table stage_name(stage: Stage) -> Str {
   :candidate => "candidate"
 }
 
-pub type Event = call_for_implementations | reopen | drop_at_risk | drop_unmarked
+pub type Event =
+  | call_for_implementations
+  | reopen
+  | drop_at_risk
+  | drop_unmarked
+  | sustain_objection
 
 // Returns none if the event can't happen at this stage.
 pub table next_stage(stage: Stage, event: Event) -> Stage? {
-  :review(_) | :call_for_implementations       => :candidate
-  :candidate | :reopen                         => :review(:reopened)
-  :review(_) | :drop_at_risk or :drop_unmarked => stage
-  :candidate | :drop_at_risk                   => :candidate
-  :candidate | :drop_unmarked                  => :review(:unmarked_feature_dropped)
-  _          | _                               => none
+  :review(_)               | :call_for_implementations       => :candidate
+  :candidate               | :reopen                         => :review(:reopened)
+  :review(_)               | :drop_at_risk or :drop_unmarked => stage
+  :candidate               | :drop_at_risk                   => :candidate
+  :candidate               | :drop_unmarked                  => :review(:unmarked_feature_dropped)
+  :review(_) or :candidate | :sustain_objection              => :review(:objection_sustained)
+  _                        | _                               => none
 }
 
 pub fn Draft.after(self, event: Event) -> Draft {

@@ -16,6 +16,7 @@ import ./routes/features
 import ./routes/products
 import ./routes/results
 import ./routes/advancement
+import ./routes/objections
 import ./state { database, director_role }
 
 fn add_routes(edit router: http.Router<Text>) {
@@ -26,6 +27,7 @@ fn add_routes(edit router: http.Router<Text>) {
   products.add_routes(edit router)
   results.add_routes(edit router)
   advancement.add_routes(edit router)
+  objections.add_routes(edit router)
   router.health("/healthz", () => true)
 }
 

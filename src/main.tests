@@ -14,6 +14,9 @@ fn set_up_group(name: Str) -> Customer {
   _ = group.register(group.rival, "otter")
   _ = group.file(group.maker, "lynx", ["g", "m", "l"])
   _ = group.file(group.rival, "otter", ["g", "m", "l"])
+  objection = group.object(group.rival).text_at("id")
+  _ = group.answer(objection)
+  _ = group.rule(objection, "overruled")
   Customer {
     people: [group.chair, group.editor, group.maker, group.rival],
     staff: [group.director],

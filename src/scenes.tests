@@ -84,3 +84,19 @@ pub fn Group.file(self, client: TestClient, id: Str, passed: [Text], failed: [Te
   body = json.object().put("version", "1.0").put("outcomes", outcomes).finish()
   client.put("{@path}/products/{id}/results", body)
 }
+
+pub fn Group.object(self, client: TestClient) -> Reply {
+  client.post("{@path}/objections", `{"text":"It's too slow."}`)
+}
+
+pub fn Group.answer(self, id: Str) -> Reply {
+  @chair.post("{@path}/objections/{id}/answer", `{"text":"We measured it."}`)
+}
+
+fn ruling(verdict: Str) -> Text {
+  json.object().put("verdict", verdict).put("text", "So ruled.").finish()
+}
+
+pub fn Group.rule(self, id: Str, verdict: Str) -> Reply {
+  @director.post("{@path}/objections/{id}/ruling", ruling(verdict))
+}

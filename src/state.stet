@@ -3,6 +3,7 @@ import json { Json }
 import server/saved_state { Tx }
 import server/store
 import ./assessment { Evidence }
+import ./dissent { Objection }
 import ./independence { Entrant }
 import ./lifecycle { Draft }
 import ./outline { Dropped, Feature, Outline }
@@ -18,6 +19,20 @@ pub Role is Json
 
 pub data Seat is Json { person: Person, role: Role }
 
+pub data ObjectionIndexes {
+  draft: store.Index<Text>,
+  status: store.Index<(Text, Text)>,
+  author: store.Index<(Text, Text)>,
+}
+
+pub ObjectionIndexes is store.Indexes<(Text, Text), Objection> {
+  fn add_keys(edit self, key: (Text, Text), objection: Objection) {
+    @draft.add(key.0)
+    @status.add((key.0, objection.status().name))
+    @author.add((key.0, objection.complaint.author.id))
+  }
+}
+
 // The whole record is public, so no row is `Private`. Every key begins with a draft's id.
 pub type State {
   pub drafts: store.Table<Text, Draft> = store.Table(),
@@ -26,6 +41,8 @@ pub type State {
   pub dropped: store.Table<(Text, Text), Dropped> = store.Table(),
   pub products: store.Table<(Text, Text), Product> = store.Table(),
   pub runs: store.Table<(Text, Text), Frozen<Run>> = store.Table(),  // then a product
+  pub objections: store.Table<(Text, Text), Objection, store.InMemory, ObjectionIndexes> =
+    store.Table(),
 }
 
 pub State is store.Tables
@@ -55,7 +72,7 @@ pub State is saved_state.Stored {
 
   fn rules(before: State, after: State, edit tx: Tx) {
     // A new table won't compile until it's listed here.
-    State { drafts, seats, features, dropped, products, runs } = after
+    State { drafts, seats, features, dropped, products, runs, objections } = after
     is_director = tx.role >= director_role
 
     chartered = drafts.all_changes(before.drafts, (_, was, now) => {
@@ -115,5 +132,19 @@ pub State is saved_state.Stored {
 
     kept_filed = tx.keeps_rule("only a product's implementer files its results", filed)
     proved require kept_filed
+
+    heard = objections.all_changes(before.objections, ((draft, _), was, now) => {
+      later = now else return false
+      earlier = was else return later.answer is none and later.ruling is none
+      may_answer = earlier.answer is none and before.holds(draft, tx.user_id, :chair)
+      may_rule = earlier.ruling is none and is_director
+      later.complaint == earlier.complaint
+        and (later.answer == earlier.answer or may_answer)
+        and (later.ruling == earlier.ruling or may_rule)
+    })
+
+    kept_heard =
+      tx.keeps_rule("an objection only gains a chair's answer and a director's ruling", heard)
+    proved require kept_heard
   }
 }

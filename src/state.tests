@@ -8,6 +8,10 @@ fn feature(tests: [outline.TestName], at_risk: Bool = false) -> Feature {
   Feature { title: "Feature", tests: Set.of(tests), relies_on: Set(), at_risk }
 }
 
+fn statement(text: words.Prose) -> words.Statement {
+  words.Statement { text, author: person("ann"), made_at: Moment.epoch() }
+}
+
 // A state with one draft, "css", in which each role is held by an account of that name.
 fn sample(stage: lifecycle.Stage) -> State {
   var state = State {}
@@ -120,4 +124,30 @@ test "only a product's implementer files its results" {
   run = Frozen.of(Run { version: "1", filed_at: Moment.epoch(), outcomes: Map() })
   broken = broken_by(user, before, state => state.runs.put(("css", "lynx"), run))
   expect (broken == "") == (user == "implementer")
+}
+
+test "an objection only gains a chair's answer and a director's ruling" {
+  filed = Objection { complaint: statement("Slow."), answer: none, ruling: none }
+  answered = Objection { ..filed, answer: statement("Fast.") }
+  ruled = Objection {
+    ..answered,
+    ruling: dissent.Ruling { verdict: :overruled, reason: statement("Yes.") },
+  }
+
+  reworded = Objection { ..filed, complaint: statement("Fine.") }
+  (user, was, now, is_allowed) = each(
+    ("chair", filed, answered, true),
+    ("editor", filed, answered, false),
+    ("director", answered, ruled, true),
+    ("chair", answered, ruled, false),
+    ("chair", answered, filed, false),
+    ("director", ruled, answered, false),
+    ("director", filed, reworded, false),
+  )
+
+  var before = sample(:candidate)
+  before.objections.put(("css", "1"), was)
+  expect (broken_by(user, before, state => state.objections.put(("css", "1"), now)) == "")
+    == is_allowed
+  expect broken_by(user, before, state => state.objections.remove(("css", "1"))) != ""
 }
