@@ -19,3 +19,6 @@ pub fn Objection.status(self) -> Status {
     none => if @answer is none { :unanswered } else { :answered }
   }
 }
+
+// How many of a draft's objections have each status.
+pub data Tally is Json { unanswered: Int, answered: Int, sustained: Int, overruled: Int }

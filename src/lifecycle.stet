@@ -5,14 +5,16 @@ import ./words { Person, Title }
 pub type ReviewReason = new_draft | reopened | unmarked_feature_dropped | objection_sustained
 
 pub type Stage =
-  | review(ReviewReason)  // Editors may change anything.
-  | candidate             // The features and their marks are fixed, while evidence is gathered.
+  | review(ReviewReason)     // Editors may change anything.
+  | candidate                // The features and their marks are fixed, while evidence is gathered.
+  | requested(report: Text)  // The same, while a report waits for a director.
 
 pub data Draft { title: Title, chartered_by: Person, stage: Stage }
 
 pub table stage_name(stage: Stage) -> Str {
-  :review(_) => "review"
-  :candidate => "candidate"
+  :review(_)    => "review"
+  :candidate    => "candidate"
+  :requested(_) => "requested"
 }
 
 pub type Event =
@@ -21,16 +23,21 @@ pub type Event =
   | drop_at_risk
   | drop_unmarked
   | sustain_objection
+  | request(report: Text)
 
 // Returns none if the event can't happen at this stage.
-pub table next_stage(stage: Stage, event: Event) -> Stage? {
-  :review(_)               | :call_for_implementations       => :candidate
-  :candidate               | :reopen                         => :review(:reopened)
-  :review(_)               | :drop_at_risk or :drop_unmarked => stage
-  :candidate               | :drop_at_risk                   => :candidate
-  :candidate               | :drop_unmarked                  => :review(:unmarked_feature_dropped)
-  :review(_) or :candidate | :sustain_objection              => :review(:objection_sustained)
-  _                        | _                               => none
+fn next_stage(stage: Stage, event: Event) -> Stage? {
+  match (stage, event) {
+    (_, :sustain_objection) => :review(:objection_sustained)
+    (:review(_), :call_for_implementations) => :candidate
+    (:review(_), :drop_at_risk | :drop_unmarked) => stage
+    (:review(_), _) => none
+    (_, :reopen) => :review(:reopened)
+    (_, :drop_at_risk) => :candidate
+    (_, :drop_unmarked) => :review(:unmarked_feature_dropped)
+    (_, :request(report)) => :requested(report)
+    (_, :call_for_implementations) => none
+  }
 }
 
 pub fn Draft.after(self, event: Event) -> Draft {

@@ -17,6 +17,7 @@ fn set_up_group(name: Str) -> Customer {
   objection = group.object(group.rival).text_at("id")
   _ = group.answer(objection)
   _ = group.rule(objection, "overruled")
+  _ = group.request()
   Customer {
     people: [group.chair, group.editor, group.maker, group.rival],
     staff: [group.director],

@@ -100,3 +100,5 @@ fn ruling(verdict: Str) -> Text {
 pub fn Group.rule(self, id: Str, verdict: Str) -> Reply {
   @director.post("{@path}/objections/{id}/ruling", ruling(verdict))
 }
+
+pub fn Group.request(self) -> Reply { @chair.post("{@path}/reports", `{"text":"It's ready."}`) }

@@ -3,10 +3,11 @@ import json { Json }
 import server/saved_state { Tx }
 import server/store
 import ./assessment { Evidence }
-import ./dissent { Objection }
+import ./dissent { Objection, Status, Tally }
 import ./independence { Entrant }
 import ./lifecycle { Draft }
 import ./outline { Dropped, Feature, Outline }
+import ./reporting { Report }
 import ./sharing { Product }
 import ./testing { Run }
 import ./words { Person }
@@ -43,6 +44,7 @@ pub type State {
   pub runs: store.Table<(Text, Text), Frozen<Run>> = store.Table(),  // then a product
   pub objections: store.Table<(Text, Text), Objection, store.InMemory, ObjectionIndexes> =
     store.Table(),
+  pub reports: store.Table<(Text, Text), Report> = store.Table(),
 }
 
 pub State is store.Tables
@@ -63,6 +65,19 @@ pub fn State.evidence_for(self, draft: Str) -> Evidence {
   assessment.assess(@outline_of(draft), entrants, @dropped.all().under(draft).values())
 }
 
+fn State.count_objections(self, draft: Str, status: Status) -> Int {
+  @objections.count_by(it => it.status, (draft, status.name))
+}
+
+pub fn State.tally_objections(self, draft: Str) -> Tally {
+  Tally {
+    unanswered: @count_objections(draft, :unanswered),
+    answered: @count_objections(draft, :answered),
+    sustained: @count_objections(draft, :sustained),
+    overruled: @count_objections(draft, :overruled),
+  }
+}
+
 fn State.is_in_review(self, draft: Str) -> Bool { @drafts.get(draft)?.stage is some(:review(_)) }
 
 pub const database = saved_state.Database<State>.new()
@@ -72,7 +87,7 @@ pub State is saved_state.Stored {
 
   fn rules(before: State, after: State, edit tx: Tx) {
     // A new table won't compile until it's listed here.
-    State { drafts, seats, features, dropped, products, runs, objections } = after
+    State { drafts, seats, features, dropped, products, runs, objections, reports } = after
     is_director = tx.role >= director_role
 
     chartered = drafts.all_changes(before.drafts, (_, was, now) => {
@@ -146,5 +161,12 @@ pub State is saved_state.Stored {
     kept_heard =
       tx.keeps_rule("an objection only gains a chair's answer and a director's ruling", heard)
     proved require kept_heard
+
+    reported = reports.all_changes(before.reports, ((draft, _), was, _) => {
+      was is none and before.holds(draft, tx.user_id, :chair)
+    })
+
+    kept_reported = tx.keeps_rule("a report is requested by a chair, and never rewritten", reported)
+    proved require kept_reported
   }
 }

@@ -151,3 +151,23 @@ test "an objection only gains a chair's answer and a director's ruling" {
     == is_allowed
   expect broken_by(user, before, state => state.objections.remove(("css", "1"))) != ""
 }
+
+fn report_on(state: State, text: words.Prose = "Ready.") -> Report {
+  Report {
+    request: statement(text),
+    evidence: Frozen.of(state.evidence_for("css")),
+    objections: state.tally_objections("css"),
+  }
+}
+
+test "a report is requested by a chair, and never rewritten" {
+  user = each("director", "chair", "editor")
+  var before = sample(:candidate)
+  (report, reworded) = (report_on(before), report_on(before, "Nearly ready."))
+  expect (broken_by(user, before, state => state.reports.put(("css", "1"), report)) == "")
+    == (user == "chair")
+
+  before.reports.put(("css", "1"), report)
+  expect broken_by(user, before, state => state.reports.put(("css", "1"), reworded)) != ""
+  expect broken_by(user, before, state => state.reports.remove(("css", "1"))) != ""
+}

@@ -1,17 +1,105 @@
-// The routes for a draft's evidence.
+// The routes for a draft's evidence, and for the reports on which it advances.
 import error
-import server/http { Anyone, Request }
+import json { Json }
+import server/http { Anyone, Created, Reply, Request, Response, SignedIn }
 import server/verbs { Verbs }
+import /src/access
 import /src/assessment { Evidence }
+import /src/dissent { Tally }
+import /src/lifecycle { Stage }
+import /src/reporting { Report }
 import /src/state { database }
+import /src/words { Prose, Statement }
+import ./paging { Paging }
 
 pub fn add_routes(edit router: http.Router<Text>) {
   router.read("GET /drafts/:draft/evidence", show_evidence)
+  router.write("POST /drafts/:draft/reports", request_advancement)
+  router.read("GET /drafts/:draft/reports", list_reports)
+  router.read("GET /drafts/:draft/reports/:id", show_report)
 }
 
 fn show_evidence(_: Anyone, request: Request, draft: Str) -> Evidence {
   database.read(request, state => {
     _ = error.found(state.drafts.get(draft))
     state.evidence_for(draft)
+  })
+}
+
+// A report lapses if the draft moves on before a director has ruled on it.
+type ReportStatus = pending | lapsed
+
+// The evidence can be large, so it's only sent to someone who asks for this one report.
+data ReportView is Json {
+  id: Text,
+  status: ReportStatus,
+  request: Statement,
+  objections: Tally,
+  evidence: Evidence? = none,
+}
+
+fn summary_of(id: Str, report: Report, stage: Stage) -> ReportView {
+  status: ReportStatus = if stage == :requested(id) { :pending } else { :lapsed }
+  ReportView { id, status, request: report.request, objections: report.objections }
+}
+
+const max_reports = 200
+
+data NewRequest is Json { text: Prose }
+
+fn request_advancement(
+  caller: SignedIn<Text>,
+  request: Request,
+  draft: Str,
+  new: NewRequest,
+) -> Response {
+  database.write(request, caller, (state, tx) => {
+    id = tx.new_id()
+    requested = access.permit(state, tx, draft, :preside).after(:request(id))
+    if state.reports.count_under(draft) >= max_reports {
+      fail error.conflict("A draft has at most {max_reports} reports.", code: "too_many_reports")
+    }
+
+    evidence = state.evidence_for(draft)
+    if not evidence.is_sufficient {
+      fail error.conflict(
+        "The draft needs features, each with two independent implementations.",
+        code: "insufficient_evidence",
+      )
+    }
+
+    objections = state.tally_objections(draft)
+    if objections.unanswered > 0 {
+      fail error.conflict("Every objection needs an answer.", code: "unanswered_objections")
+    }
+
+    report = Report {
+      request: access.sign(tx, new.text),
+      evidence: Frozen.of(evidence),
+      objections,
+    }
+
+    state.reports.insert((draft, id), report)
+    state.drafts.put(draft, requested)
+    Created(summary_of(id, report, requested.stage)).respond()
+  })
+}
+
+data ReportPage is Json { reports: List<ReportView>, next: Text? }
+
+fn list_reports(_: Anyone, request: Request, draft: Str, wanted: Paging) -> ReportPage {
+  database.read(request, state => {
+    stage = error.found(state.drafts.get(draft)).stage
+    rows = state.reports.all().under(draft)
+    page = rows.page(wanted.from, wanted.limit, ((_, id), report) => summary_of(id, report, stage))
+    ReportPage { reports: page.items, next: page.next }
+  })
+}
+
+fn show_report(_: Anyone, request: Request, draft: Str, id: Str) -> ReportView {
+  database.read(request, state => {
+    stage = error.found(state.drafts.get(draft)).stage
+    report = error.found(state.reports.get((draft, id)))
+    ReportView { ..summary_of(id, report, stage), evidence: report.evidence.value }
   })
 }

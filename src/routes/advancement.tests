@@ -1,5 +1,5 @@
 import server/scenarios
-import /src/scenes { Group, new_group, with_server }
+import /src/scenes { Group, new_group, refusal, with_server }
 
 with scenarios
 
@@ -78,5 +78,44 @@ test "a draft gets nothing from another's products" {
     _ = other.map("grid", ["a", "b"])
     _ = other.register(other.maker, "lynx")
     expect implementations(other) == "[]"
+  })
+}
+
+fn status_of(group: Group, report: Str) -> Text { group.get("/reports/{report}").text_at("status") }
+
+test "a request needs a chair, a candidate, the evidence and an answer to each objection" {
+  with_server(() => {
+    group = proven_group()
+    expect group.editor.post("/drafts/css/reports", `{"text":"Go."}`).status() == 403
+    _ = group.reopen()
+    expect refusal(group.request()) == "409 wrong_stage"
+
+    _ = group.map("masonry", ["m"], at_risk: true)
+    _ = group.call()
+    expect refusal(group.request()) == "409 insufficient_evidence"
+
+    _ = group.drop_feature("masonry")
+    objection = group.object(group.rival).text_at("id")
+    expect refusal(group.request()) == "409 unanswered_objections"
+
+    _ = group.answer(objection)
+    id = group.request().text_at("id")
+    expect group.stage() == "requested" and group.get("").text_at("report") == id
+    report = group.get("/reports/{id}")
+    expect report.text_at("evidence.dropped.0.id") == "masonry"
+    expect report.int_at("objections.answered") == 1
+  })
+}
+
+test "a report keeps its evidence, and lapses when another is requested" {
+  with_server(() => {
+    group = proven_group()
+    (first, second) = (group.request().text_at("id"), group.request().text_at("id"))
+    expect status_of(group, first) == "lapsed" and status_of(group, second) == "pending"
+    expect group.get("/reports").int_at("reports.size") == 2
+
+    as_requested = group.get("/evidence").body
+    _ = admit_sharing(group)
+    expect group.get("/reports/{second}").json_at("evidence") == as_requested
   })
 }

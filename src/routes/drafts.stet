@@ -23,6 +23,7 @@ data DraftView is Json {
   chartered_by: Person,
   stage: Text,
   review_reason: ReviewReason?,
+  report: Text?,
 }
 
 fn view_of(id: Str, draft: Draft) -> DraftView {
@@ -32,6 +33,7 @@ fn view_of(id: Str, draft: Draft) -> DraftView {
     chartered_by: draft.chartered_by,
     stage: lifecycle.stage_name(draft.stage),
     review_reason: if draft.stage is :review(reason) { reason } else { none },
+    report: if draft.stage is :requested(report) { report } else { none },
   }
 }
 
