@@ -59,6 +59,10 @@ fn may(state: State, tx: Tx, draft: Str, action: Action) -> Bool {
 pub fn permit(state: State, tx: Tx, id: Str, action: Action) -> Draft {
   draft = error.found(state.drafts.get(id))
   if not may(state, tx, id, action) { fail not_allowed() }
+  if draft.stage is :advanced(_) {
+    fail error.conflict("The draft has advanced, and its record is closed.", code: "advanced")
+  }
+
   draft
 }
 

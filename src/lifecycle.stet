@@ -8,6 +8,7 @@ pub type Stage =
   | review(ReviewReason)     // Editors may change anything.
   | candidate                // The features and their marks are fixed, while evidence is gathered.
   | requested(report: Text)  // The same, while a report waits for a director.
+  | advanced(report: Text)   // Nothing changes any more.
 
 pub data Draft { title: Title, chartered_by: Person, stage: Stage }
 
@@ -15,6 +16,7 @@ pub table stage_name(stage: Stage) -> Str {
   :review(_)    => "review"
   :candidate    => "candidate"
   :requested(_) => "requested"
+  :advanced(_)  => "advanced"
 }
 
 pub type Event =
@@ -24,10 +26,15 @@ pub type Event =
   | drop_unmarked
   | sustain_objection
   | request(report: Text)
+  | approve
+  | decline
 
 // Returns none if the event can't happen at this stage.
 fn next_stage(stage: Stage, event: Event) -> Stage? {
   match (stage, event) {
+    (:advanced(_), _) => none
+    (:requested(report), :approve) => :advanced(report)
+    (:requested(_), :decline) => :candidate
     (_, :sustain_objection) => :review(:objection_sustained)
     (:review(_), :call_for_implementations) => :candidate
     (:review(_), :drop_at_risk | :drop_unmarked) => stage
@@ -36,7 +43,7 @@ fn next_stage(stage: Stage, event: Event) -> Stage? {
     (_, :drop_at_risk) => :candidate
     (_, :drop_unmarked) => :review(:unmarked_feature_dropped)
     (_, :request(report)) => :requested(report)
-    (_, :call_for_implementations) => none
+    (_, :call_for_implementations | :approve | :decline) => none
   }
 }
 

@@ -17,6 +17,8 @@ fn set_up_group(name: Str) -> Customer {
   objection = group.object(group.rival).text_at("id")
   _ = group.answer(objection)
   _ = group.rule(objection, "overruled")
+  _ = group.director.delete("{group.path}/products/lynx/shared-code/lib")
+  _ = group.decide(group.request().text_at("id"), "declined")
   _ = group.request()
   Customer {
     people: [group.chair, group.editor, group.maker, group.rival],
@@ -25,5 +27,6 @@ fn set_up_group(name: Str) -> Customer {
 }
 
 test "no sequence of requests breaks a rule" (seed: request_search.Seed) with scenarios {
+  set_time_limit(5m)
   request_search.run(with_server, seed, set_up_group)
 }

@@ -102,3 +102,7 @@ pub fn Group.rule(self, id: Str, verdict: Str) -> Reply {
 }
 
 pub fn Group.request(self) -> Reply { @chair.post("{@path}/reports", `{"text":"It's ready."}`) }
+
+pub fn Group.decide(self, report: Str, verdict: Str) -> Reply {
+  @director.post("{@path}/reports/{report}/ruling", ruling(verdict))
+}

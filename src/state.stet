@@ -65,6 +65,10 @@ pub fn State.evidence_for(self, draft: Str) -> Evidence {
   assessment.assess(@outline_of(draft), entrants, @dropped.all().under(draft).values())
 }
 
+pub fn State.bears_out(self, draft: Str, report: Report) -> Bool {
+  report.evidence.value == @evidence_for(draft)
+}
+
 fn State.count_objections(self, draft: Str, status: Status) -> Int {
   @objections.count_by(it => it.status, (draft, status.name))
 }
@@ -76,6 +80,16 @@ pub fn State.tally_objections(self, draft: Str) -> Tally {
     sustained: @count_objections(draft, :sustained),
     overruled: @count_objections(draft, :overruled),
   }
+}
+
+pub fn State.has_every_ruling(self, draft: Str) -> Bool {
+  claim if result {
+    every id: Text {
+      if @objections.row((draft, id)) is some(objection) { objection.ruling is not none }
+    }
+  }
+
+  @count_objections(draft, :unanswered) == 0 and @count_objections(draft, :answered) == 0
 }
 
 fn State.is_in_review(self, draft: Str) -> Bool { @drafts.get(draft)?.stage is some(:review(_)) }
@@ -162,11 +176,27 @@ pub State is saved_state.Stored {
       tx.keeps_rule("an objection only gains a chair's answer and a director's ruling", heard)
     proved require kept_heard
 
-    reported = reports.all_changes(before.reports, ((draft, _), was, _) => {
-      was is none and before.holds(draft, tx.user_id, :chair)
+    reported = reports.all_changes(before.reports, ((draft, _), was, now) => {
+      later = now else return false
+      earlier = was else return later.ruling is none and before.holds(draft, tx.user_id, :chair)
+      is_director and earlier.ruling is none and Report { ..later, ruling: none } == earlier
     })
 
-    kept_reported = tx.keeps_rule("a report is requested by a chair, and never rewritten", reported)
+    kept_reported = tx.keeps_rule("a chair's report only gains a director's ruling", reported)
     proved require kept_reported
+
+    earned = drafts.all_changes(before.drafts, (draft, was, now) => {
+      some(:advanced(id)) = now?.stage else return true
+      report = before.reports.get((draft, id)) else return false
+      is_director
+        and was?.stage == some(:requested(id))
+        and report.evidence.is_sufficient
+        and before.bears_out(draft, report)
+        and before.has_every_ruling(draft)
+    })
+
+    kept_earned =
+      tx.keeps_rule("a draft advances only on current evidence and every ruling", earned)
+    proved require kept_earned
   }
 }

@@ -160,7 +160,7 @@ fn report_on(state: State, text: words.Prose = "Ready.") -> Report {
   }
 }
 
-test "a report is requested by a chair, and never rewritten" {
+test "a chair's report only gains a director's ruling" {
   user = each("director", "chair", "editor")
   var before = sample(:candidate)
   (report, reworded) = (report_on(before), report_on(before, "Nearly ready."))
@@ -170,4 +170,54 @@ test "a report is requested by a chair, and never rewritten" {
   before.reports.put(("css", "1"), report)
   expect broken_by(user, before, state => state.reports.put(("css", "1"), reworded)) != ""
   expect broken_by(user, before, state => state.reports.remove(("css", "1"))) != ""
+
+  ruled = Report {
+    ..report,
+    ruling: reporting.Decision { verdict: :declined, reason: statement("No.") },
+  }
+
+  expect (broken_by(user, before, state => state.reports.put(("css", "1"), ruled)) == "")
+    == (user == "director")
+  before.reports.put(("css", "1"), ruled)
+  expect broken_by(user, before, state => state.reports.put(("css", "1"), report)) != ""
+}
+
+type Flaw = nothing | not_director | not_requested | one_product | stale_report | open_objection
+
+test "a draft advances only on current evidence and every ruling" {
+  flaw = each(Flaw.all)
+  var before = sample(if flaw is :not_requested { :candidate } else { :requested("1") })
+  outcomes = testing.by_feature(
+    before.outline_of("css"),
+    Map.of_pairs([(outline.TestName("a"), testing.Outcome.passed)]),
+  )
+  for id in ["lynx", "otter"] {
+    before.products.put(("css", id), Product {
+      title: "P",
+      implementer: person(id),
+      shared_code: Map(),
+    })
+
+    before.runs.put(("css", id), Frozen.of(Run {
+      version: "1",
+      filed_at: Moment.epoch(),
+      outcomes,
+    }))
+  }
+
+  if flaw is :one_product { before.runs.remove(("css", "otter")) }
+  before.reports.put(("css", "1"), report_on(before))
+  if flaw is :stale_report { before.runs.remove(("css", "otter")) }
+  if flaw is :open_objection {
+    objection = Objection { complaint: statement("Slow."), answer: statement("No."), ruling: none }
+    before.objections.put(("css", "1"), objection)
+  }
+
+  user = if flaw is :not_director { "chair" } else { "director" }
+  expect broken_by(user, before, state => set_stage(edit state, :advanced("1")))
+    == if flaw is :nothing {
+      ""
+    } else {
+      "a draft advances only on current evidence and every ruling"
+    }
 }

@@ -1,14 +1,14 @@
 // The routes for a draft's evidence, and for the reports on which it advances.
 import error
 import json { Json }
-import server/http { Anyone, Created, Reply, Request, Response, SignedIn }
+import server/http { Anyone, Created, Reply, Request, Response, SignedIn, Staff }
 import server/verbs { Verbs }
 import /src/access
 import /src/assessment { Evidence }
 import /src/dissent { Tally }
 import /src/lifecycle { Stage }
-import /src/reporting { Report }
-import /src/state { database }
+import /src/reporting { Decision, Report, Verdict }
+import /src/state { database, State }
 import /src/words { Prose, Statement }
 import ./paging { Paging }
 
@@ -17,6 +17,7 @@ pub fn add_routes(edit router: http.Router<Text>) {
   router.write("POST /drafts/:draft/reports", request_advancement)
   router.read("GET /drafts/:draft/reports", list_reports)
   router.read("GET /drafts/:draft/reports/:id", show_report)
+  router.write("POST /drafts/:draft/reports/:id/ruling", rule)
 }
 
 fn show_evidence(_: Anyone, request: Request, draft: Str) -> Evidence {
@@ -27,7 +28,7 @@ fn show_evidence(_: Anyone, request: Request, draft: Str) -> Evidence {
 }
 
 // A report lapses if the draft moves on before a director has ruled on it.
-type ReportStatus = pending | lapsed
+type ReportStatus = pending | lapsed | approved | declined
 
 // The evidence can be large, so it's only sent to someone who asks for this one report.
 data ReportView is Json {
@@ -35,12 +36,24 @@ data ReportView is Json {
   status: ReportStatus,
   request: Statement,
   objections: Tally,
+  ruling: Decision?,
   evidence: Evidence? = none,
 }
 
 fn summary_of(id: Str, report: Report, stage: Stage) -> ReportView {
-  status: ReportStatus = if stage == :requested(id) { :pending } else { :lapsed }
-  ReportView { id, status, request: report.request, objections: report.objections }
+  status: ReportStatus = match report.ruling?.verdict {
+    some(:approved) => :approved
+    some(:declined) => :declined
+    none => if stage == :requested(id) { :pending } else { :lapsed }
+  }
+
+  ReportView {
+    id,
+    status,
+    request: report.request,
+    objections: report.objections,
+    ruling: report.ruling,
+  }
 }
 
 const max_reports = 200
@@ -102,4 +115,38 @@ fn show_report(_: Anyone, request: Request, draft: Str, id: Str) -> ReportView {
     report = error.found(state.reports.get((draft, id)))
     ReportView { ..summary_of(id, report, stage), evidence: report.evidence.value }
   })
+}
+
+data NewRuling is Json { verdict: Verdict, text: Prose }
+
+fn rule(caller: Staff<Text>, request: Request, draft: Str, id: Str, new: NewRuling) -> Response {
+  database.write(request, caller, (state, tx) => {
+    current = access.permit(state, tx, draft, :rule)
+    var report = error.found(state.reports.get((draft, id)))
+    if current.stage != :requested(id) or report.ruling is not none {
+      fail error.conflict("That report isn't waiting for a ruling.", code: "not_pending")
+    }
+
+    if new.verdict is :approved { check_approval(state, draft, report) }
+    ruled = current.after(if new.verdict is :approved { :approve } else { :decline })
+    report.ruling = Decision { verdict: new.verdict, reason: access.sign(tx, new.text) }
+    state.reports.put((draft, id), report)
+    state.drafts.put(draft, ruled)
+    http.json_of(200, summary_of(id, report, ruled.stage))
+  })
+}
+
+// Results, disclosures and objections keep coming while a report waits.
+fn check_approval(state: State, draft: Str, report: Report) {
+  if not report.evidence.is_sufficient { panic("a report is only made from sufficient evidence") }
+  if not state.bears_out(draft, report) {
+    fail error.conflict(
+      "The evidence has changed, so a chair has to ask again.",
+      code: "stale_report",
+    )
+  }
+
+  if not state.has_every_ruling(draft) {
+    fail error.conflict("Every objection needs a ruling.", code: "unruled_objections")
+  }
 }

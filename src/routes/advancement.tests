@@ -1,4 +1,5 @@
-import server/scenarios
+import tasks
+import server/scenarios { power_loss, start }
 import /src/scenes { Group, new_group, refusal, with_server }
 
 with scenarios
@@ -117,5 +118,91 @@ test "a report keeps its evidence, and lapses when another is requested" {
     as_requested = group.get("/evidence").body
     _ = admit_sharing(group)
     expect group.get("/reports/{second}").json_at("evidence") == as_requested
+  })
+}
+
+test "a director advances a draft once every objection has a ruling, even a late one" {
+  with_server(() => {
+    group = proven_group()
+    report = group.request().text_at("id")
+    objection = group.object(group.rival).text_at("id")
+    expect refusal(group.decide(report, "approved")) == "409 unruled_objections"
+    _ = group.answer(objection)
+    expect refusal(group.decide(report, "approved")) == "409 unruled_objections"
+    _ = group.rule(objection, "overruled")
+
+    expect Group { ..group, director: group.chair }.decide(report, "approved").status() == 403
+    expect group.decide(report, "approved").status() == 200
+    power_loss()
+    start([])
+    expect group.stage() == "advanced" and status_of(group, report) == "approved"
+
+    for reply in [
+      group.decide(report, "declined"),
+      group.reopen(),
+      group.drop_feature("grid"),
+      group.object(group.rival),
+      group.file(group.maker, "lynx", []),
+    ] {
+      expect refusal(reply) == "409 advanced"
+    }
+  })
+}
+
+test "a report whose evidence has changed can be declined, but not approved" {
+  with_server(() => {
+    group = proven_group()
+    report = group.request().text_at("id")
+    _ = match each(0..4) {
+      0 => admit_sharing(group)
+      1 => group.file(group.maker, "lynx", ["a"], failed: ["b"])
+      2 => group.map("grid", ["a", "b", "c"])
+      else => group.chair.delete("/drafts/css/products/lynx/results")
+    }
+
+    expect refusal(group.decide(report, "approved")) == "409 stale_report"
+    expect group.decide(report, "declined").text_at("status") == "declined"
+    expect group.stage() == "candidate"
+    expect refusal(group.decide(report, "approved")) == "409 not_pending"
+  })
+}
+
+test "filing the same results again doesn't spoil a report" {
+  with_server(() => {
+    group = proven_group()
+    report = group.request().text_at("id")
+    _ = group.file(group.maker, "lynx", ["b", "a"])
+    expect group.decide(report, "approved").status() == 200
+  })
+}
+
+test "a sustained objection ends the request, and the draft advances after another review" {
+  with_server(() => {
+    group = proven_group()
+    objection = group.object(group.rival).text_at("id")
+    _ = group.answer(objection)
+    first = group.request().text_at("id")
+    _ = group.rule(objection, "sustained")
+    expect group.get("").text_at("review_reason") == "objection_sustained"
+
+    _ = group.call()
+    second = group.request().text_at("id")
+    expect refusal(group.decide(first, "approved")) == "409 not_pending"
+    expect group.decide(second, "approved").status() == 200
+  })
+}
+
+test "when an approval races with an objection and a disclosure, either it or they are refused" {
+  set_time_limit(120s)
+  with_server(() => {
+    group = proven_group()
+    report = group.request().text_at("id")
+    statuses = simulate(only: [], () => tasks.map_index(3, at => match at {
+      0 => group.decide(report, "approved").status()
+      1 => group.object(group.maker).status()
+      else => admit_sharing(group).status()
+    }))
+
+    expect statuses == if group.stage() == "advanced" { [200, 409, 409] } else { [409, 201, 200] }
   })
 }

@@ -33,7 +33,7 @@ fn view_of(id: Str, draft: Draft) -> DraftView {
     chartered_by: draft.chartered_by,
     stage: lifecycle.stage_name(draft.stage),
     review_reason: if draft.stage is :review(reason) { reason } else { none },
-    report: if draft.stage is :requested(report) { report } else { none },
+    report: if draft.stage is :requested(report) | :advanced(report) { report } else { none },
   }
 }
 
@@ -70,12 +70,9 @@ fn reopen(caller: SignedIn<Text>, request: Request, draft: Str) -> Response {
   change_stage(caller, request, draft, :reopen)
 }
 
-inline fn change_stage(
-  caller: SignedIn<Text>,
-  request: Request,
-  id: Str,
-  event: Event,
-) -> Response {
+fn change_stage(caller: SignedIn<Text>, request: Request, id: Str, event: Event) -> Response {
+  require event is :call_for_implementations | :reopen
+
   database.write(request, caller, (state, tx) => {
     draft = access.permit(state, tx, id, :preside).after(event)
     state.drafts.put(id, draft)
