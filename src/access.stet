@@ -3,7 +3,7 @@ import error
 import server/members
 import server/saved_state { Tx }
 import ./lifecycle { Draft }
-import ./state { director_role, State }
+import ./state { director_role, is_director, State }
 import ./words { Person, Prose, Statement }
 
 // The person whom a change is made for.
@@ -23,7 +23,7 @@ fn not_allowed() -> error.Error {
 }
 
 pub fn permit_charter(tx: Tx) {
-  if tx.role < director_role { fail not_allowed() }
+  if not is_director(tx) { fail not_allowed() }
 }
 
 pub type Action =
@@ -38,20 +38,19 @@ pub type Action =
   | rule
 
 fn may(state: State, tx: Tx, draft: Str, action: Action) -> Bool {
-  is_director = tx.role >= director_role
   is_chair = state.holds(draft, tx.user_id, :chair)
   is_editor = state.holds(draft, tx.user_id, :editor)
   is_implementer = state.holds(draft, tx.user_id, :implementer)
   match action {
-    :appoint => is_director or is_chair
+    :appoint => is_director(tx) or is_chair
     :map_features => is_editor
     :drop_features => is_editor or is_chair
     :register_product => is_implementer
     :file_results(owner) => is_implementer and owner == tx.user_id
     :discount(owner) => is_chair or (is_implementer and owner == tx.user_id)
-    :object => not is_director  // They would rule on their own objection.
+    :object => not is_director(tx)  // They would rule on their own objection.
     :preside => is_chair
-    :rule => is_director
+    :rule => is_director(tx)
   }
 }
 

@@ -1,4 +1,6 @@
-// The stored data, and the rules that every change to it has to follow.
+// The stored data. state_rules.stet says how it may change.
+part state_rules
+
 import json { Json }
 import server/saved_state { Tx }
 import server/store
@@ -14,6 +16,8 @@ import ./words { Person }
 
 // The role that a director's account has.
 pub const director_role = 1
+
+pub fn is_director(tx: Tx) -> Bool { tx.role >= director_role }
 
 pub type Role = chair | editor | implementer
 pub Role is Json
@@ -100,103 +104,70 @@ pub State is saved_state.Stored {
   keeps_members = true
 
   fn rules(before: State, after: State, edit tx: Tx) {
-    // A new table won't compile until it's listed here.
-    State { drafts, seats, features, dropped, products, runs, objections, reports } = after
-    is_director = tx.role >= director_role
+    // A new table won't compile until it's listed here. Give it a rule in state_rules.stet.
+    State {
+      drafts: _,
+      seats: _,
+      features: _,
+      dropped: _,
+      products: _,
+      runs: _,
+      objections: _,
+      reports: _,
+    } = after
 
-    chartered = drafts.all_changes(before.drafts, (_, was, now) => {
-      now is not none and (was is not none or is_director)
-    })
-
-    kept_chartered =
-      tx.keeps_rule("only a director starts a draft, and nobody removes one", chartered)
+    kept_chartered = tx.keeps_rule(
+      "only a director starts a draft, and nobody removes one",
+      drafts_are_chartered(before, after, tx),
+    )
     proved require kept_chartered
 
-    appointed = seats.all_changes(before.seats, ((draft, _, _), _, _) => {
-      is_director or before.holds(draft, tx.user_id, :chair)
-    })
-
-    kept_appointed = tx.keeps_rule("only a director or a chair changes a group", appointed)
+    kept_appointed = tx.keeps_rule(
+      "only a director or a chair changes a group",
+      seats_are_appointed(before, after, tx),
+    )
     proved require kept_appointed
 
-    mapped = features.all_changes(before.features, ((draft, _), _, now) => {
-      now is none or before.holds(draft, tx.user_id, :editor)
-    })
-
-    kept_mapped = tx.keeps_rule("only an editor writes a feature", mapped)
+    kept_mapped =
+      tx.keeps_rule("only an editor writes a feature", editors_write_features(before, after, tx))
     proved require kept_mapped
 
-    fixed = features.all_changes(before.features, ((draft, _), was, now) => match (was, now) {
-      (_, none) => true
-      (some(earlier), some(later)) if outline.only_adds_tests(earlier, later) => true
-      else => before.is_in_review(draft)
-    })
-
-    kept_fixed = tx.keeps_rule("outside review, a feature only gains tests", fixed)
+    kept_fixed = tx.keeps_rule(
+      "outside review, a feature only gains tests",
+      features_stay_fixed(before, after),
+    )
     proved require kept_fixed
 
-    reviewed = features.all_changes(before.features, ((draft, id), _, now) => {
-      if now is not none { return true }
-      record = dropped.get((draft, id)) else return false
-      named = before.features.get((draft, record.along_with else id))
-      named?.at_risk == true or after.is_in_review(draft)
-    })
-
-    kept_reviewed =
-      tx.keeps_rule("a drop is recorded, and is reviewed unless it was marked at risk", reviewed)
+    kept_reviewed = tx.keeps_rule(
+      "a drop is recorded, and is reviewed unless it was marked at risk",
+      drops_are_reviewed(before, after),
+    )
     proved require kept_reviewed
 
-    disclosed = products.all_changes(before.products, (_, was, now) => match (was, now) {
-      (_, none) => false
-      (none, _) => true
-      (some(earlier), some(later)) => is_director or sharing.keeps_disclosures(earlier, later)
-    })
+    tx.guard_rule("only a director takes back a disclosure", disclosures_stand(before, after, tx))
 
-    tx.guard_rule("only a director takes back a disclosure", disclosed)
-
-    filed = runs.all_changes(before.runs, (key, _, now) => {
-      now is none
-        or (before.products.get(key) is some(product) and product.implementer.id == tx.user_id)
-    })
-
-    kept_filed = tx.keeps_rule("only a product's implementer files its results", filed)
+    kept_filed = tx.keeps_rule(
+      "only a product's implementer files its results",
+      owners_file_results(before, after, tx),
+    )
     proved require kept_filed
 
-    heard = objections.all_changes(before.objections, ((draft, _), was, now) => {
-      later = now else return false
-      earlier = was else return later.answer is none and later.ruling is none
-      may_answer = earlier.answer is none and before.holds(draft, tx.user_id, :chair)
-      may_rule = earlier.ruling is none and is_director
-      later.complaint == earlier.complaint
-        and (later.answer == earlier.answer or may_answer)
-        and (later.ruling == earlier.ruling or may_rule)
-    })
-
-    kept_heard =
-      tx.keeps_rule("an objection only gains a chair's answer and a director's ruling", heard)
+    kept_heard = tx.keeps_rule(
+      "an objection only gains a chair's answer and a director's ruling",
+      objections_stand(before, after, tx),
+    )
     proved require kept_heard
 
-    reported = reports.all_changes(before.reports, ((draft, _), was, now) => {
-      later = now else return false
-      earlier = was else return later.ruling is none and before.holds(draft, tx.user_id, :chair)
-      is_director and earlier.ruling is none and Report { ..later, ruling: none } == earlier
-    })
-
-    kept_reported = tx.keeps_rule("a chair's report only gains a director's ruling", reported)
+    kept_reported = tx.keeps_rule(
+      "a chair's report only gains a director's ruling",
+      reports_stand(before, after, tx),
+    )
     proved require kept_reported
 
-    earned = drafts.all_changes(before.drafts, (draft, was, now) => {
-      some(:advanced(id)) = now?.stage else return true
-      report = before.reports.get((draft, id)) else return false
-      is_director
-        and was?.stage == some(:requested(id))
-        and report.evidence.is_sufficient
-        and before.bears_out(draft, report)
-        and before.has_every_ruling(draft)
-    })
-
-    kept_earned =
-      tx.keeps_rule("a draft advances only on current evidence and every ruling", earned)
+    kept_earned = tx.keeps_rule(
+      "a draft advances only on current evidence and every ruling",
+      advancement_is_earned(before, after, tx),
+    )
     proved require kept_earned
   }
 }

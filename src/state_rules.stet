@@ -1,0 +1,84 @@
+// The conditions that `State.rules` puts on every change.
+part of state
+
+fn drafts_are_chartered(before: State, after: State, tx: Tx) -> Bool {
+  after.drafts.all_changes(before.drafts, (_, was, now) => {
+    now is not none and (was is not none or is_director(tx))
+  })
+}
+
+fn seats_are_appointed(before: State, after: State, tx: Tx) -> Bool {
+  after.seats.all_changes(before.seats, ((draft, _, _), _, _) => {
+    is_director(tx) or before.holds(draft, tx.user_id, :chair)
+  })
+}
+
+fn editors_write_features(before: State, after: State, tx: Tx) -> Bool {
+  after.features.all_changes(before.features, ((draft, _), _, now) => {
+    now is none or before.holds(draft, tx.user_id, :editor)
+  })
+}
+
+fn features_stay_fixed(before: State, after: State) -> Bool {
+  after.features.all_changes(before.features, ((draft, _), was, now) => match (was, now) {
+    (_, none) => true
+    (some(earlier), some(later)) if outline.only_adds_tests(earlier, later) => true
+    else => before.is_in_review(draft)
+  })
+}
+
+fn drops_are_reviewed(before: State, after: State) -> Bool {
+  after.features.all_changes(before.features, ((draft, id), _, now) => {
+    if now is not none { return true }
+    record = after.dropped.get((draft, id)) else return false
+    named = before.features.get((draft, record.along_with else id))
+    named?.at_risk == true or after.is_in_review(draft)
+  })
+}
+
+fn disclosures_stand(before: State, after: State, tx: Tx) -> Bool {
+  after.products.all_changes(before.products, (_, was, now) => match (was, now) {
+    (_, none) => false
+    (none, _) => true
+    (some(earlier), some(later)) => is_director(tx) or sharing.keeps_disclosures(earlier, later)
+  })
+}
+
+fn owners_file_results(before: State, after: State, tx: Tx) -> Bool {
+  after.runs.all_changes(before.runs, (key, _, now) => {
+    now is none
+      or (before.products.get(key) is some(product) and product.implementer.id == tx.user_id)
+  })
+}
+
+fn objections_stand(before: State, after: State, tx: Tx) -> Bool {
+  after.objections.all_changes(before.objections, ((draft, _), was, now) => {
+    later = now else return false
+    earlier = was else return later.answer is none and later.ruling is none
+    may_answer = earlier.answer is none and before.holds(draft, tx.user_id, :chair)
+    may_rule = earlier.ruling is none and is_director(tx)
+    later.complaint == earlier.complaint
+      and (later.answer == earlier.answer or may_answer)
+      and (later.ruling == earlier.ruling or may_rule)
+  })
+}
+
+fn reports_stand(before: State, after: State, tx: Tx) -> Bool {
+  after.reports.all_changes(before.reports, ((draft, _), was, now) => {
+    later = now else return false
+    earlier = was else return later.ruling is none and before.holds(draft, tx.user_id, :chair)
+    is_director(tx) and earlier.ruling is none and Report { ..later, ruling: none } == earlier
+  })
+}
+
+fn advancement_is_earned(before: State, after: State, tx: Tx) -> Bool {
+  after.drafts.all_changes(before.drafts, (draft, was, now) => {
+    some(:advanced(id)) = now?.stage else return true
+    report = before.reports.get((draft, id)) else return false
+    is_director(tx)
+      and was?.stage == some(:requested(id))
+      and report.evidence.is_sufficient
+      and before.bears_out(draft, report)
+      and before.has_every_ruling(draft)
+  })
+}
