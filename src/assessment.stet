@@ -50,6 +50,12 @@ pub spec fn is_built_twice(entrants: [Entrant], id: Str, feature: Feature) -> Bo
   }
 }
 
+pub spec fn pass_apart(one: Entrant, other: Entrant, id: Str, feature: Feature) -> Bool {
+  passes_fully(one, id, feature)
+    and passes_fully(other, id, feature)
+    and not share_code(one, other, id)
+}
+
 fn count_passes(entrant: Entrant, id: Str, feature: Feature) -> Int {
   claim (result > 0 and result == feature.tests.size) == passes_fully(entrant, id, feature)
 
@@ -134,6 +140,13 @@ pub fn assess(features: Outline, entrants: [Entrant], take dropped: List<Dropped
   claim result.is_sufficient
     == (features.size > 0
       and every id, feature in features { is_built_twice(entrants, id, feature) })
+  claim if result.is_sufficient {
+    every id, feature in features {
+      any one in entrants {
+        any other in entrants { pass_apart(one, other, id, feature) }
+      }
+    }
+  }
 
   findings = features.map((id, feature) => finding_for(entrants, id, feature))
   Evidence {

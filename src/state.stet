@@ -4,7 +4,7 @@ part state_rules
 import json { Json }
 import server/saved_state { Tx }
 import server/store
-import ./assessment { Evidence }
+import ./assessment { Evidence, pass_apart }
 import ./dissent { Objection, Status, Tally }
 import ./independence { Entrant }
 import ./lifecycle { Draft }
@@ -58,20 +58,51 @@ pub fn State.holds(self, draft: Str, account: Str, role: Role) -> Bool {
 }
 
 pub fn State.outline_of(self, draft: Str) -> Outline {
-  Map.of_pairs(@features.all().under(draft).map(row => (row.key().1, row.value())))
+  claim every id: Text { identical(result.get(id), @features.row((draft, id))) }
+
+  Map.of(@features.all().under(draft).to_list(), (((_, id), feature)) => (id, feature))
+}
+
+spec fn State.stores(self, draft: Str, entrant: Entrant) -> Bool {
+  identical(@products.row((draft, entrant.id)), some(entrant.product))
+    and identical(@runs.row((draft, entrant.id)), entrant.run)
+}
+
+fn State.entrants_of(self, draft: Str) -> List<Entrant> {
+  claim every entrant in result { @stores(draft, entrant) }
+
+  @products.all()
+    .under(draft)
+    .to_list()
+    .map(((key, product)) => { Entrant { id: key.1, product, run: @runs.get(key) } })
+}
+
+// Each stored feature is passed in full by two stored products that don't share its code.
+pub spec fn State.is_built(self, draft: Str) -> Bool {
+  every id: Text {
+    if @features.row((draft, id)) is some(feature) {
+      any one: Entrant {
+        any other: Entrant {
+          @stores(draft, one) and @stores(draft, other) and pass_apart(one, other, id, feature)
+        }
+      }
+    }
+  }
 }
 
 pub fn State.evidence_for(self, draft: Str) -> Evidence {
-  entrants = @products.all().under(draft).map(row => {
-    Entrant { id: row.key().1, product: row.value(), run: @runs.get(row.key()) }
-  })
+  claim if result.is_sufficient { @is_built(draft) }
 
-  assessment.assess(@outline_of(draft), entrants, @dropped.all().under(draft).values())
+  assessment.assess(@outline_of(draft), @entrants_of(draft), @dropped.all().under(draft).values())
 }
 
 pub fn State.bears_out(self, draft: Str, report: Report) -> Bool {
+  claim if result and report.evidence.is_sufficient { @is_built(draft) }
+
   report.evidence.value == @evidence_for(draft)
 }
+
+fn State.has_advanced(self, draft: Str) -> Bool { @drafts.get(draft)?.stage is some(:advanced(_)) }
 
 fn State.count_objections(self, draft: Str, status: Status) -> Int {
   @objections.count_by(it => it.status, (draft, status.name))
@@ -164,8 +195,18 @@ pub State is saved_state.Stored {
     )
     proved require kept_reported
 
+    tx.guard_rule(
+      "an approved report is sufficient and current",
+      approved_reports_are_current(before, after),
+    )
+    if not tx.skips_proof {
+      proved require every draft: Text {
+        if after.has_advanced(draft) and not before.has_advanced(draft) { before.is_built(draft) }
+      }
+    }
+
     kept_earned = tx.keeps_rule(
-      "a draft advances only on current evidence and every ruling",
+      "a director advances a draft on request, after every ruling",
       advancement_is_earned(before, after, tx),
     )
     proved require kept_earned

@@ -214,10 +214,9 @@ test "a draft advances only on current evidence and every ruling" {
   }
 
   user = if flaw is :not_director { "chair" } else { "director" }
-  expect broken_by(user, before, state => set_stage(edit state, :advanced("1")))
-    == if flaw is :nothing {
-      ""
-    } else {
-      "a draft advances only on current evidence and every ruling"
-    }
+  expect broken_by(user, before, state => set_stage(edit state, :advanced("1"))) == match flaw {
+    :nothing => ""
+    :one_product | :stale_report => "an approved report is sufficient and current"
+    else => "a director advances a draft on request, after every ruling"
+  }
 }

@@ -74,11 +74,14 @@ fn reports_stand(before: State, after: State, tx: Tx) -> Bool {
 fn advancement_is_earned(before: State, after: State, tx: Tx) -> Bool {
   after.drafts.all_changes(before.drafts, (draft, was, now) => {
     some(:advanced(id)) = now?.stage else return true
+    is_director(tx) and was?.stage == some(:requested(id)) and before.has_every_ruling(draft)
+  })
+}
+
+fn approved_reports_are_current(before: State, after: State) -> Bool {
+  after.drafts.all_changes(before.drafts, (draft, _, now) => {
+    some(:advanced(id)) = now?.stage else return true
     report = before.reports.get((draft, id)) else return false
-    is_director(tx)
-      and was?.stage == some(:requested(id))
-      and report.evidence.is_sufficient
-      and before.bears_out(draft, report)
-      and before.has_every_ruling(draft)
+    report.evidence.is_sufficient and before.bears_out(draft, report)
   })
 }
