@@ -102,8 +102,6 @@ pub fn State.bears_out(self, draft: Str, report: Report) -> Bool {
   report.evidence.value == @evidence_for(draft)
 }
 
-fn State.has_advanced(self, draft: Str) -> Bool { @drafts.get(draft)?.stage is some(:advanced(_)) }
-
 fn State.count_objections(self, draft: Str, status: Status) -> Int {
   @objections.count_by(it => it.status, (draft, status.name))
 }
@@ -129,24 +127,14 @@ pub fn State.has_every_ruling(self, draft: Str) -> Bool {
 
 fn State.is_in_review(self, draft: Str) -> Bool { @drafts.get(draft)?.stage is some(:review(_)) }
 
+fn State.is_open(self, draft: Str) -> Bool { @drafts.get(draft)?.stage is not some(:advanced(_)) }
+
 pub const database = saved_state.Database<State>.new()
 
 pub State is saved_state.Stored {
   keeps_members = true
 
   fn rules(before: State, after: State, edit tx: Tx) {
-    // A new table won't compile until it's listed here. Give it a rule in state_rules.stet.
-    State {
-      drafts: _,
-      seats: _,
-      features: _,
-      dropped: _,
-      products: _,
-      runs: _,
-      objections: _,
-      reports: _,
-    } = after
-
     kept_chartered = tx.keeps_rule(
       "only a director starts a draft, and nobody removes one",
       drafts_are_chartered(before, after, tx),
@@ -175,6 +163,7 @@ pub State is saved_state.Stored {
     )
     proved require kept_reviewed
 
+    tx.guard_rule("no feature relies on one that's gone", reliance_is_whole(before, after))
     tx.guard_rule("only a director takes back a disclosure", disclosures_stand(before, after, tx))
 
     kept_filed = tx.keeps_rule(
@@ -201,7 +190,7 @@ pub State is saved_state.Stored {
     )
     if not tx.skips_proof {
       proved require every draft: Text {
-        if after.has_advanced(draft) and not before.has_advanced(draft) { before.is_built(draft) }
+        if before.is_open(draft) and not after.is_open(draft) { before.is_built(draft) }
       }
     }
 
@@ -210,5 +199,9 @@ pub State is saved_state.Stored {
       advancement_is_earned(before, after, tx),
     )
     proved require kept_earned
+
+    kept_closed =
+      tx.keeps_rule("nothing about an advanced draft changes", records_stay_closed(before, after))
+    proved require kept_closed
   }
 }

@@ -220,3 +220,31 @@ test "a draft advances only on current evidence and every ruling" {
     else => "a director advances a draft on request, after every ruling"
   }
 }
+
+test "no feature relies on one that's gone" {
+  rule = "no feature relies on one that's gone"
+  var before = sample(:review(:new_draft)), subgrid = feature([])
+  subgrid.relies_on.add("grid")
+  before.features.put(("css", "subgrid"), subgrid)
+  expect broken_by("editor", before, state => drop_grid(edit state)) == rule
+
+  subgrid.relies_on.add("flex")
+  expect broken_by("editor", before, state => state.features.put(("css", "subgrid"), subgrid))
+    == rule
+}
+
+test "nothing about an advanced draft changes" {
+  which = each(0..5)
+  objection = Objection { complaint: statement("Late."), answer: none, ruling: none }
+  broken = broken_by(if which == 0 { "editor" } else { "chair" }, sample(:advanced("1")), state => {
+    match which {
+      0 => state.features.put(("css", "grid"), feature(["a", "b"]))
+      1 => set_stage(edit state, :candidate)
+      2 => state.seats.remove(("css", "editor", "editor"))
+      3 => put_product(edit state, [])
+      else => state.objections.put(("css", "1"), objection)
+    }
+  })
+
+  expect broken == "nothing about an advanced draft changes"
+}

@@ -36,6 +36,21 @@ fn drops_are_reviewed(before: State, after: State) -> Bool {
   })
 }
 
+fn reliance_is_whole(before: State, after: State) -> Bool {
+  after.features.all_changes(before.features, ((draft, id), _, now) => match now {
+    some(feature) => feature.relies_on.all(base => after.features.has((draft, base)))
+    none => not after.is_relied_on(draft, id)
+  })
+}
+
+fn State.is_relied_on(self, draft: Str, id: Str) -> Bool {
+  for row in @features.all().under(draft) {
+    if row.read(feature => feature.relies_on.has(id)) { return true }
+  }
+
+  false
+}
+
 fn disclosures_stand(before: State, after: State, tx: Tx) -> Bool {
   after.products.all_changes(before.products, (_, was, now) => match (was, now) {
     (_, none) => false
@@ -84,4 +99,17 @@ fn approved_reports_are_current(before: State, after: State) -> Bool {
     report = before.reports.get((draft, id)) else return false
     report.evidence.is_sufficient and before.bears_out(draft, report)
   })
+}
+
+fn records_stay_closed(before: State, after: State) -> Bool {
+  // A new table won't compile until it's listed here.
+  State { drafts, seats, features, dropped, products, runs, objections, reports } = after
+  drafts.all_changes(before.drafts, (draft, _, _) => before.is_open(draft))
+    and seats.all_changes(before.seats, (key, _, _) => before.is_open(key.0))
+    and features.all_changes(before.features, (key, _, _) => before.is_open(key.0))
+    and dropped.all_changes(before.dropped, (key, _, _) => before.is_open(key.0))
+    and products.all_changes(before.products, (key, _, _) => before.is_open(key.0))
+    and runs.all_changes(before.runs, (key, _, _) => before.is_open(key.0))
+    and objections.all_changes(before.objections, (key, _, _) => before.is_open(key.0))
+    and reports.all_changes(before.reports, (key, _, _) => before.is_open(key.0))
 }
