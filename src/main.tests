@@ -4,6 +4,8 @@ import server/request_search
 import server/scenarios
 import ./scenes { new_group, with_server }
 
+const objecting = "/drafts/:draft/objections"
+
 fn set_up_group(name: Str) -> Customer {
   group = new_group(name)
   _ = group.map("grid", ["g"])
@@ -23,10 +25,24 @@ fn set_up_group(name: Str) -> Customer {
   Customer {
     people: [group.chair, group.editor, group.maker, group.rival],
     staff: [group.director],
+    refused: [
+      (group.editor, "POST PUT DELETE /drafts/* except /drafts/:draft/features/* {objecting}"),
+      (group.maker, "POST PUT DELETE /drafts/* except /drafts/:draft/products/* {objecting}"),
+    ],
   }
 }
 
 test "no sequence of requests breaks a rule" (seed: request_search.Seed) with scenarios {
   set_time_limit(5m)
   request_search.run(with_server, seed, set_up_group)
+}
+
+// Anyone may read or object, and a chair may appoint someone who also sits in another group.
+test "each route keeps groups and roles apart" with scenarios {
+  set_time_limit(5m)
+  access_test.run(with_server, set_up_group, [
+    :shared("GET /*"),
+    :shared("POST {objecting}"),
+    :shared_input("PUT /drafts/:draft/seats/:role/:name", "name"),
+  ])
 }
