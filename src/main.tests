@@ -8,11 +8,22 @@ const objecting = "/drafts/:draft/objections"
 
 fn set_up_group(name: Str) -> Customer {
   group = new_group(name)
+  for role in ["chair", "editor", "implementer"] {
+    seat = "{group.path}/seats/{role}/{name}-rival"
+    _ = group.chair.put(seat, "")
+    _ = group.chair.delete(seat)
+    _ = group.chair.put(seat, "")
+  }
+
   _ = group.map("grid", ["g"])
   _ = group.map("masonry", ["m"], at_risk: true)
-  _ = group.map("lanes", ["l"], relies_on: ["masonry"])
+  _ = group.map("lanes", ["l", "m"], relies_on: ["grid", "masonry"])
   _ = group.call()
-  _ = group.register(group.maker, "lynx", `[{"codebase":"lib","features":["grid"]}]`)
+  _ = group.register(group.maker, "lynx", `[{"codebase":"lib","features":["grid","lanes"]}]`)
+  _ = group.maker.post(
+    "{group.path}/products/lynx/shared-code",
+    `{"codebase":"lib","features":["grid","masonry"]}`,
+  )
   _ = group.register(group.rival, "otter")
   _ = group.file(group.maker, "lynx", ["g", "m", "l"])
   _ = group.file(group.rival, "otter", ["g", "m", "l"])
@@ -25,6 +36,12 @@ fn set_up_group(name: Str) -> Customer {
   Customer {
     people: [group.chair, group.editor, group.maker, group.rival],
     staff: [group.director],
+    staff_only: [
+      "POST /drafts",
+      "/drafts/:draft/products/:id/shared-code/:codebase",
+      "/drafts/:draft/objections/:id/ruling",
+      "/drafts/:draft/reports/:id/ruling",
+    ],
     refused: [
       (group.editor, "POST PUT DELETE /drafts/* except /drafts/:draft/features/* {objecting}"),
       (group.maker, "POST PUT DELETE /drafts/* except /drafts/:draft/products/* {objecting}"),
