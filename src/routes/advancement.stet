@@ -13,11 +13,15 @@ import /src/words { Prose, Statement }
 import ./paging { Paging }
 
 pub fn add_routes(edit router: http.Router<Text>) {
-  router.read("GET /drafts/:draft/evidence", show_evidence)
-  router.write("POST /drafts/:draft/reports", request_advancement)
   router.read("GET /drafts/:draft/reports", list_reports)
   router.read("GET /drafts/:draft/reports/:id", show_report)
-  router.write("POST /drafts/:draft/reports/:id/ruling", rule)
+
+  // These assess the whole draft, which for the largest takes about as long as the default allows.
+  router.with(http.Options { cpu: 5s }, group => {
+    group.read("GET /drafts/:draft/evidence", show_evidence)
+    group.write("POST /drafts/:draft/reports", request_advancement)
+    group.write("POST /drafts/:draft/reports/:id/ruling", rule)
+  })
 }
 
 fn show_evidence(_: Anyone, request: Request, draft: Str) -> Evidence {

@@ -53,3 +53,9 @@ test "products and codebases are limited" {
     }
   })
 }
+
+test "a draft has room for thirty products" {
+  product = Product { title: "P", implementer: Person { id: "a", name: "a" }, shared_code: Map() }
+  check_room(List.filled(29, product), "b")
+  expect check_room(List.filled(30, product), "b") fails error.Error { status: 409, .. }
+}

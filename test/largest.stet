@@ -1,0 +1,125 @@
+// Takes a draft with the most features, tests, products and disclosures that the limits allow
+// through the built server, and kills the server before the director rules.
+import exec
+import json
+import settings
+import web
+
+const feature_count = 500
+const tests_per_feature = 40
+const product_count = 30
+const codebase_count = 20
+const password = "a long password"
+
+// Starts the server, and waits until it says that it's ready.
+fn start() -> exec.Child {
+  program = settings.program("PROGRAM") else panic("PROGRAM isn't set")
+  options = exec.Start {
+    output: :pipe,
+    error: :inherit,
+    env: [
+      exec.Variable { name: "DIRECTOR_NAME", value: "director" },
+      exec.Variable { name: "DIRECTOR_PASSWORD", value: password },
+    ],
+    overrides: exec.any_environment(),
+  }
+
+  :started(server) = exec.start(program, options) else panic("the server didn't start")
+  if Exec.stream(server, :output)?.next() is none { panic("the server didn't start") }
+  server
+}
+
+fn send(client: web.Client, method: Str, path: Url, body: Str = "") -> web.Response {
+  client.request(path, web.Request {
+    method,
+    body: :bytes("application/json", body),
+    max_body: 64 << 20,
+  })
+}
+
+fn signed_in(path: Url, name: Str) -> web.Client {
+  url = settings.url("URL") else panic("URL isn't set")
+  guest = web.Client { site: web.site(url) }
+  login = json.object().put("name", name).put("password", password).finish()
+  token = Text(send(guest, "POST", path, login).json().at("token").text())
+  web.Client { ..guest, auth: web.bearer_from_secret(token, url) }
+}
+
+fn long_id(number: Int) -> Text { number.zero_pad(64) }
+fn test_name(number: Int) -> Text { number.zero_pad(200) }
+
+// Each feature relies on all of those before it.
+fn map_features(editor: web.Client) {
+  for number in 0..feature_count {
+    feature = json.object()
+      .put("title", "Feature")
+      .put(
+        "tests",
+        List.filled_by(tests_per_feature, at => test_name(number * tests_per_feature + at)),
+      )
+      .put("relies_on", List.filled_by(number, at => long_id(at)))
+      .put("at_risk", true)
+    _ = send(editor, "PUT", "/drafts/big/features/{long_id(number)}", feature.finish())
+  }
+}
+
+// Each product passes everything, and uses libraries that no other does.
+fn add_products(implementers: [web.Client]) {
+  all_features = List.filled_by(feature_count, at => long_id(at))
+  names = List.filled_by(feature_count * tests_per_feature, at => test_name(at))
+  outcomes = Map.of(names, name => (name, Text("passed")))
+  run = json.object().put("version", "1").put("outcomes", outcomes).finish()
+  for number in 0..product_count {
+    implementer = implementers[number % implementers.size]
+    product =
+      json.object().put("id", "p{number}").put("title", "P").put("shared_code", List<Text>())
+    _ = send(implementer, "POST", "/drafts/big/products", product.finish())
+    for at in 0..codebase_count {
+      codebase = long_id(number * codebase_count + at)
+      disclosure = json.object().put("codebase", codebase).put("features", all_features)
+      _ = send(
+        implementer,
+        "POST",
+        "/drafts/big/products/p{number}/shared-code",
+        disclosure.finish(),
+      )
+    }
+
+    _ = send(implementer, "PUT", "/drafts/big/products/p{number}/results", run)
+  }
+}
+
+fn main() {
+  var server = start()
+  (director, ann) = (signed_in("/login", "director"), signed_in("/join", "ann"))
+  _ = send(director, "POST", "/drafts", `{"id":"big","title":"Big"}`)
+  for role in ["chair", "editor"] { _ = send(director, "PUT", "/drafts/big/seats/{role}/ann") }
+
+  map_features(ann)
+  _ = send(ann, "POST", "/drafts/big/call-for-implementations")
+  var implementers = List<web.Client>()
+  for name in ["bob", "cat", "dan"] {
+    implementers.push(signed_in("/join", name))
+    _ = send(ann, "PUT", "/drafts/big/seats/implementer/{name}")
+  }
+
+  add_products(implementers)
+  for part in ["features", "products", "evidence"] { _ = send(ann, "GET", "/drafts/big/{part}") }
+  _ = send(ann, "GET", "/drafts/big/products/p0/results")
+  _ = send(ann, "DELETE", "/drafts/big/features/{long_id(feature_count - 1)}")
+  report =
+    Text(send(ann, "POST", "/drafts/big/reports", `{"text":"Ready."}`).json().at("id").text())
+
+  _ = exec.stop(server, :kill, 0s)
+  server = start()
+  _ = send(
+    director,
+    "POST",
+    "/drafts/big/reports/{report}/ruling",
+    `{"verdict":"approved","text":"Yes."}`,
+  )
+  saved = send(ann, "GET", "/drafts/big/reports/{report}").json()
+  if saved.at("status").text() != "approved" { panic("the report wasn't approved") }
+
+  if exec.stop(server, :term, 30s) is not :exited(0) { panic("the server didn't stop cleanly") }
+}
