@@ -4,6 +4,7 @@
 - **Who rules on an objection?** The spec has chairs "answer" objections, and wants each to have "a ruling". Here those are two steps: a chair answers before advancement is requested, and a director sustains or overrules before it's approved.
 - **Does an unmarked feature that falls along with an at-risk one send the draft back?** Here it doesn't, since the spec lets at-risk features go "along with whatever relies on them". Reliance is fixed in review, as the marks are, and the list of features shows who could fall this way. Dropping such a feature by itself does send the draft back.
 - **What does a sustained objection do?** Here it sends the draft back for review. It then has its ruling, and doesn't block the next request.
+- **What ends a review?** Here a chair does, by calling for implementations again, with no waiting period and no director. So a group could reopen its draft, mark a feature and drop it within minutes. Every report lists each dropped feature, with who dropped it and when.
 - **Is sharing code transitive?** Here it is. If A shares a feature's code with B, and B with C, all three are one implementation of it, even if B fails its tests.
 - **Who may object?** Here anyone with an account but a director, and anyone may make an account. So someone with many accounts can delay a draft.
 
@@ -15,3 +16,18 @@
 5. A feature never leaves without review, unless it, or something that it relies on, was marked at risk in advance. Nothing that stays relies on what was dropped.
 6. Only a director advances a draft, on a report that a chair requested and whose evidence is still true.
 7. Reports, rulings and advanced drafts are never rewritten.
+
+## Other rules
+- A feature with no tests has no implementations, and a draft with no features can't advance.
+- A run replaces the product's last one. A test that it leaves out hasn't passed.
+- A result counts only for the features that its test was mapped to when it was filed. After a test or a feature is added, implementers file again. Otherwise results outlast a return to review.
+- Independence is about code, so one person's two products can be two implementations. The report names each product's implementer.
+- Products, results, disclosures and objections are taken at every stage until the draft advances.
+- A product can't be removed or handed over. Its results stay when its implementer loses their seat, until a chair withdraws them.
+- A disclosure adds to the earlier ones about the same codebase.
+- Features may rely on each other in a circle, and then fall together. In review, an editor restores a dropped feature by writing it again.
+- An objection can't be withdrawn. One that comes after the request still blocks approval, but needs no new report.
+- A report can't be approved while anything in its evidence, even a product's version, differs from what's true now. It lapses on a drop, a return to review or a newer request. Declining it makes the draft a candidate again.
+- A director rules on every draft, and can't sit in a group. Accounts can't be renamed or deleted, since the record names them.
+- A draft has at most 500 features (2,000 with the dropped ones), 20,000 mappings of a test to a feature, 30 products (10 from one implementer), 1,000 seats, 200 reports, and 50 objections from each person. A product names at most 20 codebases.
+- An id or a codebase has up to 64 lower-case letters, digits or hyphens. A title, a version or a test's name has up to 200 bytes, and a `text` up to 10,000.

@@ -1,3 +1,80 @@
 # Standard Advancement Evidence
 
 An HTTP service that lets a draft web standard advance once each feature has two independent implementations and every objection has received a ruling.
+
+## How a draft advances
+1. **review.** A director starts the draft and appoints a chair, who appoints the rest of the group. Editors map features to tests, say which rely on which, and mark some as at risk.
+2. **candidate.** A chair calls for implementations. From then on a feature can only gain tests or be dropped, and a drop takes whatever relies on it too. Dropping a feature that wasn't marked sends the draft back for review. Implementers file results and disclose shared code.
+3. **requested.** Once the evidence is sufficient and each objection has a chair's answer, a chair requests advancement. That saves an evidence report.
+4. **advanced.** A director rules on each objection, and then approves the report, provided that its evidence hasn't changed. The draft's record is then closed.
+
+A product implements a feature if its latest run passes all of that feature's tests. Products count as one implementation of a feature if, for that feature, one names the other as a `codebase`, both name the same one, or a chain of those links them. The service takes results and disclosures on trust, and matches codebases by their exact names, so the report lists every disclosure for the director to read.
+
+## Running it
+    stet build
+    DIRECTOR_NAME=dana DIRECTOR_PASSWORD='a long password' tmp/main
+
+It listens on `HOST` and `PORT` (127.0.0.1:8080), and keeps its data in the folder `DATA` (data). Starting it with a new `DIRECTOR_NAME` adds another director.
+
+This takes a draft all the way, with Ann in each of the group's roles to keep it short:
+
+```sh
+api() { curl -s -w '\n' -X "$2" "127.0.0.1:8080$3" ${1:+-H} ${1:+"Authorization: Bearer $1"} --json "${4-}"; }
+field() { grep -o "\"$1\":\"[^\"]*" | head -1 | cut -d'"' -f4; }
+dana=$(api '' POST /login '{"name":"dana","password":"a long password"}' | field token)
+ann=$(api '' POST /join '{"name":"ann","password":"another password"}' | field token)
+
+api $dana POST /drafts '{"id":"css","title":"Layout"}'
+for role in chair editor implementer; do api $dana PUT /drafts/css/seats/$role/ann; done
+api $ann PUT /drafts/css/features/grid '{"title":"Grid","tests":["a.html","b.html"]}'
+api $ann PUT /drafts/css/features/masonry '{"title":"Masonry","tests":["m.html"],"at_risk":true}'
+api $ann POST /drafts/css/call-for-implementations
+for id in lynx otter; do
+  api $ann POST /drafts/css/products '{"id":"'$id'","title":"A browser","shared_code":[]}'
+  api $ann PUT /drafts/css/products/$id/results '{"version":"1","outcomes":{"a.html":"passed","b.html":"passed"}}'
+done
+api $ann DELETE /drafts/css/features/masonry
+report=$(api $ann POST /drafts/css/reports '{"text":"Grid is ready."}' | field id)
+api $dana POST /drafts/css/reports/$report/ruling '{"verdict":"approved","text":"Agreed."}'
+```
+
+## Routes
+Anyone may read everything. A write needs the bearer token from `POST /join` or `POST /login`, until `POST /logout`. A director starts a draft with `POST /drafts`, and `GET /drafts` lists them. These are under `/drafts/:draft`, and `?` marks an optional field:
+
+| Route | Who | Body |
+|-|-|-|
+| `GET` the draft, `/seats`, `/features`, `/products`, `/products/:id/results`, `/evidence`, `/objections`, `/reports`, `/reports/:id` | anyone | |
+| `PUT`, `DELETE /seats/:role/:name` | chair, director | |
+| `PUT /features/:id` | editor | `title`, `tests`, `relies_on?`, `at_risk?` |
+| `DELETE /features/:id` | editor, chair | |
+| `POST /call-for-implementations`, `/reopen` | chair | |
+| `POST /products` | implementer | `id`, `title`, `shared_code` (a list of disclosures) |
+| `POST /products/:id/shared-code` | its implementer, chair | a disclosure: `codebase`, `features?` (all, if left out) |
+| `DELETE /products/:id/shared-code/:codebase` | director | |
+| `PUT /products/:id/results` | its implementer | `version`, `outcomes` (`passed`, `failed` or `skipped`, by test) |
+| `DELETE /products/:id/results` | its implementer, chair | |
+| `POST /objections` | anyone but a director | `text` |
+| `POST /objections/:id/answer` | chair | `text` |
+| `POST /objections/:id/ruling` | director | `verdict` (`sustained` or `overruled`), `text` |
+| `POST /reports` | chair | `text` |
+| `POST /reports/:id/ruling` | director | `verdict` (`approved` or `declined`), `text` |
+
+Drafts, objections and reports come in pages: pass `limit`, and the last page's `next` as `from`. Objections can be filtered by `status` (`unanswered`, `answered`, `sustained` or `overruled`). A refusal looks like `{"error":"stale_report","message":"…"}`. NOTES.md has the limits and the finer rules.
+
+## What's proved, and what's tested
+**Proved,** for every route, taking the store and sign-in on trust:
+- When a draft advances, each of its features has two products whose stored runs each pass all of its tests, and that have no code in common for it.
+- Only a director advances a draft, only on its pending report, and only when every objection has a ruling.
+- An objection or a report is never removed or reworded. Only a chair answers or requests, only a director rules, and an answer or a ruling is final.
+- Outside review, a feature's mark and what it relies on can't change, and it loses no tests.
+- Every drop is recorded, and leaves the draft in review unless the feature that was named was at risk.
+- Only an editor writes a feature, only a product's implementer files its results, and only a chair or a director changes a group.
+- Nothing about an advanced draft changes.
+
+**Proved** of the functions that work them out. That the routes give them every product, and act on their answers, is only tested:
+- Evidence is sufficient exactly when there's a feature, and each is passed in full by two products that no chain of shared code links.
+- What falls with a feature is exactly what relies on it, however indirectly.
+
+**Checked on every write:** an approved report's evidence is current, no feature relies on one that's gone, and only a director takes back a disclosure.
+
+**Only tested:** that results and disclosures are stored as they were sent, what replies show, the other permissions and changes of stage, most of the limits, and what happens in races, crashes and disk failures. test/largest.stet runs a draft with the most features, tests and products.
