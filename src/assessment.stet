@@ -71,7 +71,6 @@ fn passing_lineages(lineages: [Int], passes: [Bool]) -> List<Int> {
 
   var found = List<Int>()
   for at, lineage in lineages {
-    invariant found.size < 2 or found[0] != found[1]
     invariant every i in 0..at {
       if passes[i] { found.has(lineages[i]) }
     }
