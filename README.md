@@ -67,7 +67,7 @@ Drafts, objections and reports come in pages: pass `limit`, and the last page's 
 - Only a director advances a draft, only on its pending report, and only when every objection has a ruling.
 - An objection or a report is never removed or reworded. Only a chair answers or requests, only a director rules, and an answer or a ruling is final.
 - Outside review, a feature's mark and what it relies on can't change, and it loses no tests.
-- Every drop is recorded, and leaves the draft in review unless the feature that was named was at risk.
+- Every drop is recorded, and leaves the draft in review unless the feature, or the one that its record says it fell with, was at risk.
 - Only an editor writes a feature, only a product's implementer files its results, and only a chair or a director changes a group.
 - Nothing about an advanced draft changes.
 
@@ -77,4 +77,4 @@ Drafts, objections and reports come in pages: pass `limit`, and the last page's 
 
 **Checked on every write:** an approved report's evidence is current, no feature relies on one that's gone, and only a director takes back a disclosure.
 
-**Only tested:** that results and disclosures are stored as they were sent, what replies show, the other permissions and changes of stage, most of the limits, and what happens in races, crashes and disk failures. test/largest.stet runs a draft with the most features, tests and products.
+**Only tested:** that results and disclosures are stored as they were sent, the lookups of a person's role and of a disclosure's features (which the proofs share with the code), what replies show, the other permissions and changes of stage, most of the limits, and what happens in races, crashes and disk failures. test/largest.stet runs a draft with the most features, tests and products.
