@@ -32,6 +32,37 @@ pub spec fn are_related(entrants: [Entrant], feature: Str, i: Int, j: Int) -> Bo
   }
 }
 
+pub spec data Chain { links: List<Entrant> }
+
+// It runs from `one` to `other`, and each link shares the feature's code with the next.
+pub spec fn Chain.joins(self, feature: Str, one: Entrant, other: Entrant) -> Bool {
+  @links.size > 0
+    and identical(@links[0], one)
+    and identical(@links[@links.size - 1], other)
+    and every at in 1..@links.size { share_code(@links[at - 1], @links[at], feature) }
+}
+
+pub spec fn is_among(entrant: Entrant, entrants: [Entrant]) -> Bool {
+  any listed in entrants { identical(listed, entrant) }
+}
+
+pub proof fn chain_relates(entrants: [Entrant], feature: Str, chain: Chain, i: Int, j: Int) {
+  require 0 <= i < entrants.size and 0 <= j < entrants.size
+  require chain.joins(feature, entrants[i], entrants[j])
+  require every link in chain.links { is_among(link, entrants) }
+  claim are_related(entrants, feature, i, j)
+  decreases chain.links.size
+
+  rest = chain.links[..chain.links.size - 1]
+  if rest.size == 0 {
+    prove entrants[i].has_code(entrants[i].id, feature)
+    prove share_code(entrants[i], entrants[j], feature)
+  } else if entrants.find_where(it => identical(it, rest[rest.size - 1])) is some(previous) {
+    chain_relates(entrants, feature, Chain { links: rest }, i, previous)
+    prove share_code(entrants[previous], entrants[j], feature)
+  }
+}
+
 fn Entrant.codebases(self, feature: Str) -> Set<Text> {
   claim every codebase: Text { result.has(codebase) == @has_code(codebase, feature) }
 

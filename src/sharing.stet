@@ -15,6 +15,11 @@ pub fn Scope.covers(self, feature: Str) -> Bool { @all_features or @features.has
 pub data Product { title: Title, implementer: Person, shared_code: Map<Text, Scope> }
 
 pub fn Product.uses_code(self, codebase: Str, feature: Str) -> Bool {
+  // The code and its claims both call this, so only this claim would notice a mistake in it.
+  claim result == any named, scope in @shared_code {
+    named == codebase and (scope.all_features or scope.features.has(feature))
+  }
+
   @shared_code.get(codebase) is some(scope) and scope.covers(feature)
 }
 

@@ -1,12 +1,12 @@
 // The stored data. state_rules.stet says how it may change.
-part state_rules
+part state_rules, state_lemmas
 
 import json { Json }
 import server/saved_state { Tx }
 import server/store
-import ./assessment { Evidence, pass_apart }
+import ./assessment { Evidence, is_built_twice, pass_apart }
 import ./dissent { Objection, Status, Tally }
-import ./independence { Entrant }
+import ./independence { are_related, Chain, Entrant, is_among }
 import ./lifecycle { Draft }
 import ./outline { Dropped, Feature, Outline }
 import ./reporting { Report }
@@ -68,8 +68,15 @@ spec fn State.stores(self, draft: Str, entrant: Entrant) -> Bool {
     and identical(@runs.row((draft, entrant.id)), entrant.run)
 }
 
+spec fn State.stores_just(self, draft: Str, entrants: [Entrant]) -> Bool {
+  (every entrant in entrants { @stores(draft, entrant) }) and every entrant: Entrant {
+    if @stores(draft, entrant) { is_among(entrant, entrants) }
+  }
+}
+
 fn State.entrants_of(self, draft: Str) -> List<Entrant> {
-  claim every entrant in result { @stores(draft, entrant) }
+  // None is left out. A product with no results still matters, since it may link two that pass.
+  claim @stores_just(draft, result)
 
   @products.all()
     .under(draft)
@@ -77,23 +84,42 @@ fn State.entrants_of(self, draft: Str) -> List<Entrant> {
     .map(((key, product)) => { Entrant { id: key.1, product, run: @runs.get(key) } })
 }
 
-// Each stored feature is passed in full by two stored products that don't share its code.
-pub spec fn State.is_built(self, draft: Str) -> Bool {
-  every id: Text {
-    if @features.row((draft, id)) is some(feature) {
-      any one: Entrant {
-        any other: Entrant {
-          @stores(draft, one) and @stores(draft, other) and pass_apart(one, other, id, feature)
-        }
-      }
+// A chain of stored products, each sharing the feature's code with the next, joins these two.
+spec fn State.links(self, draft: Str, feature: Str, one: Entrant, other: Entrant) -> Bool {
+  any chain: Chain {
+    chain.joins(feature, one, other) and every link in chain.links { @stores(draft, link) }
+  }
+}
+
+spec fn State.has_two_implementations(self, draft: Str, id: Str, feature: Feature) -> Bool {
+  any one: Entrant {
+    any other: Entrant {
+      @stores(draft, one)
+        and @stores(draft, other)
+        and pass_apart(one, other, id, feature)
+        and not @links(draft, id, one, other)
     }
   }
 }
 
-pub fn State.evidence_for(self, draft: Str) -> Evidence {
-  claim if result.is_sufficient { @is_built(draft) }
+// The draft has a feature, and each is passed in full by two products that no shared code links.
+pub spec fn State.is_built(self, draft: Str) -> Bool {
+  (any id: Text { @features.row((draft, id)) is not none }) and every id: Text {
+    if @features.row((draft, id)) is some(feature) { @has_two_implementations(draft, id, feature) }
+  }
+}
 
-  assessment.assess(@outline_of(draft), @entrants_of(draft), @dropped.all().under(draft).values())
+pub fn State.evidence_for(self, draft: Str) -> Evidence {
+  claim result.is_sufficient == @is_built(draft)
+
+  (features, entrants) = (@outline_of(draft), @entrants_of(draft))
+  prove every id, feature in features {
+    is_built_twice(entrants, id, feature) == @has_two_implementations(draft, id, feature)
+  } by {
+    built_twice_as_stored(self, draft, entrants, id, feature)
+  }
+
+  assessment.assess(features, entrants, @dropped.all().under(draft).values())
 }
 
 pub fn State.bears_out(self, draft: Str, report: Report) -> Bool {

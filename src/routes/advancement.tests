@@ -39,6 +39,16 @@ test "products that share a feature's code are one implementation of it" {
   })
 }
 
+test "a product that has no results, or fails, still links two that pass" {
+  with_server(() => {
+    group = proven_group()
+    _ = group.register(group.rival, "stoat", `[{"codebase":"lynx"},{"codebase":"otter"}]`)
+    expect not is_sufficient(group) and implementations(group) == `[["lynx","otter"]]`
+    _ = group.file(group.rival, "stoat", [], failed: ["a", "b"])
+    expect refusal(group.request()) == "409 insufficient_evidence"
+  })
+}
+
 test "partial passes don't add up, even within one codebase or across versions" {
   with_server(() => {
     group = proven_group()
