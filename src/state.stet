@@ -63,6 +63,36 @@ pub fn State.outline_of(self, draft: Str) -> Outline {
   Map.of(@features.all().under(draft).to_list(), (((_, id), feature)) => (id, feature))
 }
 
+// Every stored feature that relies on one in `ids` is in `ids` too.
+pub spec fn State.has_dependents_of(self, draft: Str, ids: Set<Text>) -> Bool {
+  every id: Text {
+    every base in ids {
+      if @features.row((draft, id)) is some(feature) and feature.relies_on.has(base) { ids.has(id) }
+    }
+  }
+}
+
+// The feature `id` is `base`, or relies on it, however indirectly.
+pub spec fn State.rests_on(self, draft: Str, id: Text, base: Text) -> Bool {
+  opaque
+  every ids: Set<Text> {
+    if ids.has(base) and @has_dependents_of(draft, ids) { ids.has(id) }
+  }
+}
+
+// The features that leave if `named` is dropped.
+pub fn State.falling_with(self, draft: Str, named: Text) -> Set<Text> {
+  claim result.has(named) and @has_dependents_of(draft, result)
+  claim every id: Text { result.has(id) == @rests_on(draft, id, named) }
+
+  (features, roots) = (@outline_of(draft), Set.of([named]))
+  prove every ids: Set<Text> {
+    @has_dependents_of(draft, ids) == outline.strands_nothing(features, ids)
+  }
+
+  outline.with_dependents(features, roots)
+}
+
 spec fn State.stores(self, draft: Str, entrant: Entrant) -> Bool {
   identical(@products.row((draft, entrant.id)), some(entrant.product))
     and identical(@runs.row((draft, entrant.id)), entrant.run)
@@ -188,6 +218,20 @@ pub State is saved_state.Stored {
       drops_are_reviewed(before, after),
     )
     proved require kept_reviewed
+
+    kept_dependent = tx.keeps_rule(
+      "a feature only falls with one that it relies on, and that leaves too",
+      only_dependents_fall(before, after),
+    )
+    proved require kept_dependent
+
+    if not tx.skips_proof {
+      proved require every draft: Text {
+        every id: Text {
+          if has_left(before, after, draft, id) { leaves_fairly(before, after, draft, id) }
+        }
+      }
+    }
 
     tx.guard_rule("no feature relies on one that's gone", reliance_is_whole(before, after))
     tx.guard_rule("only a director takes back a disclosure", disclosures_stand(before, after, tx))

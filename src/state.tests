@@ -67,18 +67,18 @@ test "outside review, a feature only gains tests" {
     == "outside review, a feature only gains tests"
 }
 
-fn drop_grid(edit state: State) {
-  state.features.remove(("css", "grid"))
+fn drop_from(edit state: State, id: Str, along_with: Text? = none) {
+  state.features.remove(("css", id))
   record = Dropped {
-    id: "grid",
+    id,
     title: "Feature",
-    was_at_risk: true,  // This is a lie, which the rule mustn't believe.
-    along_with: none,
+    was_at_risk: true,  // This may be a lie, which the rule mustn't believe.
+    along_with,
     dropped_by: person("chair"),
     dropped_at: Moment.epoch(),
   }
 
-  state.dropped.put(("css", "grid"), record)
+  state.dropped.put(("css", id), record)
 }
 
 fn set_stage(edit state: State, stage: lifecycle.Stage) {
@@ -88,11 +88,47 @@ fn set_stage(edit state: State, stage: lifecycle.Stage) {
 test "a drop is recorded, and is reviewed unless it was marked at risk" {
   (is_recorded, is_reviewed) = (each(false, true), each(false, true))
   broken = broken_by("chair", sample(:candidate), state => {
-    if is_recorded { drop_grid(edit state) } else { state.features.remove(("css", "grid")) }
+    if is_recorded { drop_from(edit state, "grid") } else { state.features.remove(("css", "grid")) }
     if is_reviewed { set_stage(edit state, :review(:unmarked_feature_dropped)) }
   })
 
   expect (broken == "") == (is_recorded and is_reviewed)
+}
+
+// Only masonry is at risk. Gaps relies on it through lanes, while left and right rely on each
+// other.
+fn sample_with_reliance() -> State {
+  var state = sample(:candidate)
+  state.features.put(("css", "masonry"), feature(["m"], at_risk: true))
+  for (id, base) in [
+    ("lanes", "masonry"),
+    ("gaps", "lanes"),
+    ("left", "right"),
+    ("right", "left"),
+  ] {
+    var dependent = feature([])
+    dependent.relies_on.add(words.Slug(base))
+    state.features.put(("css", id), dependent)
+  }
+
+  state
+}
+
+test "a feature only falls with one that it relies on, and that leaves too" {
+  rule = "a feature only falls with one that it relies on, and that leaves too"
+  before = sample_with_reliance()
+  bystanders: List<Text> = each([], ["grid"], ["left", "right"])
+  broken = broken_by("chair", before, state => {
+    drop_from(edit state, "masonry")
+    for id in bystanders + ["lanes", "gaps"] { drop_from(edit state, id, "masonry") }
+  })
+
+  expect broken == if bystanders.is_empty() { "" } else { rule }
+  expect broken_by("chair", before, state => drop_from(edit state, "gaps", "masonry")) == rule
+  expect broken_by("chair", before, state => {
+    // Here no feature is dropped by name, since even masonry is said to fall with itself.
+    for id in bystanders + ["masonry", "lanes", "gaps"] { drop_from(edit state, id, "masonry") }
+  }) == rule
 }
 
 fn put_product(edit state: State, shared_code: [(Text, sharing.Scope)]) {
@@ -226,7 +262,7 @@ test "no feature relies on one that's gone" {
   var before = sample(:review(:new_draft)), subgrid = feature([])
   subgrid.relies_on.add("grid")
   before.features.put(("css", "subgrid"), subgrid)
-  expect broken_by("editor", before, state => drop_grid(edit state)) == rule
+  expect broken_by("editor", before, state => drop_from(edit state, "grid")) == rule
 
   subgrid.relies_on.add("flex")
   expect broken_by("editor", before, state => state.features.put(("css", "subgrid"), subgrid))

@@ -36,6 +36,45 @@ fn drops_are_reviewed(before: State, after: State) -> Bool {
   })
 }
 
+fn has_left(before: State, after: State, draft: Str, id: Str) -> Bool {
+  before.features.has((draft, id)) and not after.features.has((draft, id))
+}
+
+fn State.fell_with(self, draft: Str, id: Str) -> Text? { @dropped.get((draft, id))?.along_with }
+
+// Each feature that has left "along with" `named` relied on it.
+fn takes_only_dependents(before: State, after: State, draft: Str, named: Text) -> Bool {
+  claim result == every id: Text {
+    if has_left(before, after, draft, id) and after.fell_with(draft, id) == named {
+      before.rests_on(draft, id, named)
+    }
+  }
+
+  dependents = before.falling_with(draft, named)
+  before.features.all().under(draft).keys().all(((_, id)) => {
+    dependents.has(id) or after.features.has((draft, id)) or after.fell_with(draft, id) != named
+  })
+}
+
+// Working out what relies on a feature reads the whole outline. So that's done once, for the one
+// that was dropped by name, and not for each of those that fell with it.
+fn only_dependents_fall(before: State, after: State) -> Bool {
+  after.features.all_changes(before.features, ((draft, id), _, now) => {
+    if now is not none { return true }
+    named = after.fell_with(draft, id) else return takes_only_dependents(before, after, draft, id)
+    has_left(before, after, draft, named) and after.fell_with(draft, named) is none
+  })
+}
+
+// This doesn't read the records of the drops, so it holds whatever they say.
+spec fn leaves_fairly(before: State, after: State, draft: Text, id: Text) -> Bool {
+  after.is_in_review(draft) or any base: Text {
+    before.features.row((draft, base))?.at_risk == true
+      and after.features.row((draft, base)) is none
+      and before.rests_on(draft, id, base)
+  }
+}
+
 fn reliance_is_whole(before: State, after: State) -> Bool {
   after.features.all_changes(before.features, ((draft, id), _, now) => match now {
     some(feature) => feature.relies_on.all(base => after.features.has((draft, base)))

@@ -2,13 +2,14 @@
 import error
 import json { Json }
 import server/http { Anyone, Request, Response, SignedIn }
+import server/saved_state { Tx }
 import server/verbs { Verbs }
 import /src/access
 import /src/lifecycle
 import /src/outline {
   Dropped, Feature, FeatureIds, max_feature_ids, max_features, max_tests, Outline, Tests,
 }
-import /src/state { database }
+import /src/state { database, State }
 import /src/words { Slug, Title }
 
 pub fn add_routes(edit router: http.Router<Text>) {
@@ -107,24 +108,53 @@ fn drop_feature(caller: SignedIn<Text>, request: Request, draft: Str, id: Str) -
     current = access.permit(state, tx, draft, :drop_features)
     named = error.found(state.features.get((draft, id)))
     changed = current.after(if named.at_risk { :drop_at_risk } else { :drop_unmarked })
+    fallen = remove_with_dependents(edit state, tx, draft, Text(id))
     state.drafts.put(draft, changed)
-
-    fallen = outline.with_dependents(state.outline_of(draft), Set.of([Text(id)])).keys()
-    for gone in fallen {
-      feature = state.features.get((draft, gone)) else panic("only the draft's features fall")
-      record = Dropped {
-        id: gone,
-        title: feature.title,
-        was_at_risk: feature.at_risk,
-        along_with: if gone == id { none } else { id },
-        dropped_by: access.author(tx),
-        dropped_at: tx.now,
-      }
-
-      state.features.remove((draft, gone))
-      state.dropped.put((draft, gone), record)
-    }
-
     http.json_of(200, DropOutcome { dropped: fallen, stage: lifecycle.stage_name(changed.stage) })
   })
+}
+
+fn remove_with_dependents(edit state: State, tx: Tx, draft: Str, named: Text) -> List<Text> {
+  // What leaves is exactly the named feature and whatever relies on it.
+  claim every key: (Text, Text) {
+    if key.0 == draft and (old state).rests_on(draft, key.1, named) {
+      (old state).features.row(key) is not none
+        and state.features.row(key) is none
+        and state.dropped.row(key) is some(record)
+        and record.along_with == if key.1 == named { none } else { some(named) }
+    } else {
+      identical(state.features.row(key), (old state).features.row(key))
+        and identical(state.dropped.row(key), (old state).dropped.row(key))
+    }
+  }
+
+  fallen = state.falling_with(draft, named).keys()
+  for done, gone in fallen {
+    invariant every key: (Text, Text) {
+      if key.0 == draft and fallen[..done].has(key.1) {
+        (old state).features.row(key) is not none
+          and state.features.row(key) is none
+          and state.dropped.row(key) is some(record)
+          and record.along_with == if key.1 == named { none } else { some(named) }
+      } else {
+        identical(state.features.row(key), (old state).features.row(key))
+          and identical(state.dropped.row(key), (old state).dropped.row(key))
+      }
+    }
+
+    feature = state.features.get((draft, gone)) else panic("only the draft's features fall")
+    record = Dropped {
+      id: gone,
+      title: feature.title,
+      was_at_risk: feature.at_risk,
+      along_with: if gone == named { none } else { named },
+      dropped_by: access.author(tx),
+      dropped_at: tx.now,
+    }
+
+    state.features.remove((draft, gone))
+    state.dropped.put((draft, gone), record)
+  }
+
+  fallen
 }
