@@ -203,8 +203,10 @@ pub State is saved_state.Stored {
     )
     proved require kept_appointed
 
-    kept_mapped =
-      tx.keeps_rule("only an editor writes a feature", editors_write_features(before, after, tx))
+    kept_mapped = tx.keeps_rule(
+      "only an editor writes a feature, though a chair may drop one",
+      editors_write_features(before, after, tx),
+    )
     proved require kept_mapped
 
     kept_fixed = tx.keeps_rule(
@@ -232,6 +234,12 @@ pub State is saved_state.Stored {
         }
       }
     }
+
+    kept_recorded = tx.keeps_rule(
+      "a drop's record is true, and stays just until the feature is restored",
+      drop_records_stand(before, after, tx),
+    )
+    proved require kept_recorded
 
     tx.guard_rule("no feature relies on one that's gone", reliance_is_whole(before, after))
     tx.guard_rule("only a director takes back a disclosure", disclosures_stand(before, after, tx))

@@ -67,18 +67,23 @@ test "outside review, a feature only gains tests" {
     == "outside review, a feature only gains tests"
 }
 
+// The record is a true one, for a drop by the chair.
 fn drop_from(edit state: State, id: Str, along_with: Text? = none) {
-  state.features.remove(("css", id))
   record = Dropped {
     id,
     title: "Feature",
-    was_at_risk: true,  // This may be a lie, which the rule mustn't believe.
+    was_at_risk: state.features.get(("css", id))?.at_risk == true,
     along_with,
     dropped_by: person("chair"),
     dropped_at: Moment.epoch(),
   }
 
+  state.features.remove(("css", id))
   state.dropped.put(("css", id), record)
+}
+
+fn edit_record(edit state: State, id: Str, change: fn(edit Dropped)) {
+  _ = state.dropped.update(("css", id), change)
 }
 
 fn set_stage(edit state: State, stage: lifecycle.Stage) {
@@ -93,6 +98,66 @@ test "a drop is recorded, and is reviewed unless it was marked at risk" {
   })
 
   expect (broken == "") == (is_recorded and is_reviewed)
+}
+
+test "a record can't excuse a drop by saying that the feature was at risk" {
+  broken = broken_by("chair", sample(:candidate), state => {
+    drop_from(edit state, "grid")
+    edit_record(edit state, "grid", record => { record.was_at_risk = true })
+  })
+
+  expect broken == "a drop is recorded, and is reviewed unless it was marked at risk"
+}
+
+const record_rule = "a drop's record is true, and stays just until the feature is restored"
+
+type Lie = id | title | mark | author | time
+
+fn falsify(edit record: Dropped, lie: Lie) {
+  match lie {
+    :id => record.id = "flex"
+    :title => record.title = "Other"
+    :mark => record.was_at_risk = true
+    :author => record.dropped_by = person("editor")
+    :time => record.dropped_at = Moment.epoch() + 1s
+  }
+}
+
+test "a drop's record is true when it's written, and is never rewritten" {
+  lie = each(Lie.all)
+  var before = sample(:review(:new_draft))
+  expect broken_by("chair", before, state => {
+    drop_from(edit state, "grid")
+    edit_record(edit state, "grid", record => falsify(edit record, lie))
+  }) == record_rule
+
+  drop_from(edit before, "grid")
+  expect broken_by("chair", before, state => {
+    edit_record(edit state, "grid", record => falsify(edit record, lie))
+  }) == record_rule
+}
+
+test "a drop's record is erased just when its feature is restored" {
+  (is_erased, is_restored) = (each(false, true), each(false, true))
+  var before = sample(:review(:new_draft))
+  drop_from(edit before, "grid")
+  broken = broken_by("editor", before, state => {
+    if is_erased { state.dropped.remove(("css", "grid")) }
+    if is_restored { state.features.put(("css", "grid"), feature([])) }
+  })
+
+  expect broken == if is_erased == is_restored { "" } else { record_rule }
+  expect broken_by("chair", before, state => drop_from(edit state, "never-there")) == record_rule
+}
+
+test "only an editor or a chair drops a feature" {
+  user = each("director", "chair", "editor", "implementer", "")
+  broken = broken_by(user, sample(:review(:new_draft)), state => {
+    drop_from(edit state, "grid")
+    edit_record(edit state, "grid", record => { record.dropped_by = person(user) })
+  })
+
+  expect (broken == "") == (user is "chair" | "editor")
 }
 
 // Only masonry is at risk. Gaps relies on it through lanes, while left and right rely on each
@@ -262,7 +327,7 @@ test "no feature relies on one that's gone" {
   var before = sample(:review(:new_draft)), subgrid = feature([])
   subgrid.relies_on.add("grid")
   before.features.put(("css", "subgrid"), subgrid)
-  expect broken_by("editor", before, state => drop_from(edit state, "grid")) == rule
+  expect broken_by("chair", before, state => drop_from(edit state, "grid")) == rule
 
   subgrid.relies_on.add("flex")
   expect broken_by("editor", before, state => state.features.put(("css", "subgrid"), subgrid))

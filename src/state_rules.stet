@@ -15,7 +15,8 @@ fn seats_are_appointed(before: State, after: State, tx: Tx) -> Bool {
 
 fn editors_write_features(before: State, after: State, tx: Tx) -> Bool {
   after.features.all_changes(before.features, ((draft, _), _, now) => {
-    now is none or before.holds(draft, tx.user_id, :editor)
+    before.holds(draft, tx.user_id, :editor)
+      or (now is none and before.holds(draft, tx.user_id, :chair))
   })
 }
 
@@ -73,6 +74,25 @@ spec fn leaves_fairly(before: State, after: State, draft: Text, id: Text) -> Boo
       and after.features.row((draft, base)) is none
       and before.rests_on(draft, id, base)
   }
+}
+
+fn drop_records_stand(before: State, after: State, tx: Tx) -> Bool {
+  after.dropped.all_changes(before.dropped, (key, _, now) => {
+    record = now else return after.features.has(key)
+    feature = before.features.get(key) else return false
+    not after.features.has(key) and is_true_record(record, key.1, feature, tx)
+  })
+    and after.features.all_changes(before.features, (key, _, now) => {
+      now is none or not after.dropped.has(key)
+    })
+}
+
+pub fn is_true_record(record: Dropped, id: Str, feature: Feature, tx: Tx) -> Bool {
+  record.id == id
+    and record.title == feature.title
+    and record.was_at_risk == feature.at_risk
+    and record.dropped_by.id == tx.user_id
+    and record.dropped_at == tx.now
 }
 
 fn reliance_is_whole(before: State, after: State) -> Bool {

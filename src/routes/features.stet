@@ -9,7 +9,7 @@ import /src/lifecycle
 import /src/outline {
   Dropped, Feature, FeatureIds, max_feature_ids, max_features, max_tests, Outline, Tests,
 }
-import /src/state { database, State }
+import /src/state { database, is_true_record, State }
 import /src/words { Slug, Title }
 
 pub fn add_routes(edit router: http.Router<Text>) {
@@ -114,17 +114,27 @@ fn drop_feature(caller: SignedIn<Text>, request: Request, draft: Str, id: Str) -
   })
 }
 
+// The feature at `key` has left since `was`, with a true record of its fall with `named`.
+spec fn has_fallen(was: State, now: State, tx: Tx, key: (Text, Text), named: Text) -> Bool {
+  was.features.row(key) is some(feature)
+    and now.features.row(key) is none
+    and now.dropped.row(key) is some(record)
+    and is_true_record(record, key.1, feature, tx)
+    and record.along_with == if key.1 == named { none } else { some(named) }
+}
+
+spec fn is_untouched(was: State, now: State, key: (Text, Text)) -> Bool {
+  identical(now.features.row(key), was.features.row(key))
+    and identical(now.dropped.row(key), was.dropped.row(key))
+}
+
 fn remove_with_dependents(edit state: State, tx: Tx, draft: Str, named: Text) -> List<Text> {
   // What leaves is exactly the named feature and whatever relies on it.
   claim every key: (Text, Text) {
     if key.0 == draft and (old state).rests_on(draft, key.1, named) {
-      (old state).features.row(key) is not none
-        and state.features.row(key) is none
-        and state.dropped.row(key) is some(record)
-        and record.along_with == if key.1 == named { none } else { some(named) }
+      has_fallen(old state, state, tx, key, named)
     } else {
-      identical(state.features.row(key), (old state).features.row(key))
-        and identical(state.dropped.row(key), (old state).dropped.row(key))
+      is_untouched(old state, state, key)
     }
   }
 
@@ -132,13 +142,9 @@ fn remove_with_dependents(edit state: State, tx: Tx, draft: Str, named: Text) ->
   for done, gone in fallen {
     invariant every key: (Text, Text) {
       if key.0 == draft and fallen[..done].has(key.1) {
-        (old state).features.row(key) is not none
-          and state.features.row(key) is none
-          and state.dropped.row(key) is some(record)
-          and record.along_with == if key.1 == named { none } else { some(named) }
+        has_fallen(old state, state, tx, key, named)
       } else {
-        identical(state.features.row(key), (old state).features.row(key))
-          and identical(state.dropped.row(key), (old state).dropped.row(key))
+        is_untouched(old state, state, key)
       }
     }
 
