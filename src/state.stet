@@ -197,6 +197,12 @@ pub State is saved_state.Stored {
     )
     proved require kept_chartered
 
+    kept_called = tx.keeps_rule(
+      "a draft starts in review, which only a chair ends",
+      chairs_end_reviews(before, after, tx),
+    )
+    proved require kept_called
+
     kept_appointed = tx.keeps_rule(
       "only a director or a chair changes a group",
       seats_are_appointed(before, after, tx),
@@ -255,6 +261,18 @@ pub State is saved_state.Stored {
       objections_stand(before, after, tx),
     )
     proved require kept_heard
+
+    kept_sustained = tx.keeps_rule(
+      "a sustained objection sends the draft back for review",
+      sustaining_reopens(before, after),
+    )
+    proved require kept_sustained
+
+    kept_lapsed = tx.keeps_rule(
+      "a request takes a new report, which a drop makes lapse",
+      lapsed_reports_stay_lapsed(before, after),
+    )
+    proved require kept_lapsed
 
     kept_reported = tx.keeps_rule(
       "a chair's report only gains a director's ruling",

@@ -41,6 +41,20 @@ test "only a director starts a draft, and nobody removes one" {
   expect broken_by("director", sample(:candidate), state => state.drafts.remove("css")) == rule
 }
 
+const review_rule = "a draft starts in review, which only a chair ends"
+
+test "only a chair ends a review, and only by calling for implementations" {
+  user = each("director", "chair", "editor", "implementer", "")
+  stage: lifecycle.Stage = each(:candidate, :requested("1"), :advanced("1"))
+  expect broken_by(user, sample(:review(:reopened)), state => set_stage(edit state, stage))
+    == if user == "chair" and stage is :candidate { "" } else { review_rule }
+}
+
+test "a new draft can't skip its review" {
+  draft = Draft { title: "Layout", chartered_by: person("director"), stage: :candidate }
+  expect broken_by("director", State {}, state => state.drafts.put("css", draft)) == review_rule
+}
+
 test "only a director or a chair changes a group" {
   user = each("director", "chair", "editor", "implementer", "")
   broken =
@@ -253,6 +267,22 @@ test "an objection only gains a chair's answer and a director's ruling" {
   expect broken_by(user, before, state => state.objections.remove(("css", "1"))) != ""
 }
 
+test "a sustained objection sends the draft back for review" {
+  (verdict, is_sent_back) = (each(dissent.Verdict.all), each(false, true))
+  answered = Objection { complaint: statement("Slow."), answer: statement("Fast."), ruling: none }
+  ruled = Objection { ..answered, ruling: dissent.Ruling { verdict, reason: statement("So.") } }
+  var before = sample(each(:candidate, :requested("1")))
+  before.objections.put(("css", "1"), answered)
+  broken = broken_by("director", before, state => {
+    state.objections.put(("css", "1"), ruled)
+    if is_sent_back { set_stage(edit state, :review(:objection_sustained)) }
+  })
+
+  is_fair = is_sent_back or verdict is :overruled
+  expect broken
+    == if is_fair { "" } else { "a sustained objection sends the draft back for review" }
+}
+
 fn report_on(state: State, text: words.Prose = "Ready.") -> Report {
   Report {
     request: statement(text),
@@ -281,6 +311,25 @@ test "a chair's report only gains a director's ruling" {
     == (user == "director")
   before.reports.put(("css", "1"), ruled)
   expect broken_by(user, before, state => state.reports.put(("css", "1"), report)) != ""
+}
+
+test "a request takes a new report, which a drop makes lapse" {
+  rule = "a request takes a new report, which a drop makes lapse"
+  var before = sample_with_reliance()
+  before.reports.put(("css", "lapsed"), report_on(before))
+  id = each("lapsed", "missing", "new")
+  broken = broken_by("chair", before, state => {
+    state.reports.put(("css", "new"), report_on(before))
+    set_stage(edit state, :requested(id))
+  })
+
+  expect broken == if id == "new" { "" } else { rule }
+
+  set_stage(edit before, :requested("lapsed"))
+  expect broken_by("chair", before, state => {
+    drop_from(edit state, "masonry")
+    for dependent in ["lanes", "gaps"] { drop_from(edit state, dependent, "masonry") }
+  }) == rule
 }
 
 type Flaw = nothing | not_director | not_requested | one_product | stale_report | open_objection

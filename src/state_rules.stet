@@ -7,6 +7,16 @@ fn drafts_are_chartered(before: State, after: State, tx: Tx) -> Bool {
   })
 }
 
+fn chairs_end_reviews(before: State, after: State, tx: Tx) -> Bool {
+  after.drafts.all_changes(before.drafts, (draft, was, now) => match (was?.stage, now?.stage) {
+    (_, some(:review(_))) => true
+    (none, _) => false
+    (some(:review(_)), stage) =>
+      stage is some(:candidate) and before.holds(draft, tx.user_id, :chair)
+    else => true
+  })
+}
+
 fn seats_are_appointed(before: State, after: State, tx: Tx) -> Bool {
   after.seats.all_changes(before.seats, ((draft, _, _), _, _) => {
     is_director(tx) or before.holds(draft, tx.user_id, :chair)
@@ -135,6 +145,29 @@ fn objections_stand(before: State, after: State, tx: Tx) -> Bool {
       and (later.answer == earlier.answer or may_answer)
       and (later.ruling == earlier.ruling or may_rule)
   })
+}
+
+fn sustaining_reopens(before: State, after: State) -> Bool {
+  after.objections.all_changes(before.objections, ((draft, _), was, now) => {
+    not is_sustained(now) or is_sustained(was) or after.is_in_review(draft)
+  })
+}
+
+fn is_sustained(objection: Objection?) -> Bool { objection?.ruling?.verdict is some(:sustained) }
+
+fn State.awaits(self, draft: Str, report: Str) -> Bool {
+  @drafts.get(draft)?.stage is some(:requested(id)) and id == report
+}
+
+fn lapsed_reports_stay_lapsed(before: State, after: State) -> Bool {
+  after.drafts.all_changes(before.drafts, (draft, _, now) => {
+    some(:requested(id)) = now?.stage else return true
+    before.awaits(draft, id)
+      or (after.reports.has((draft, id)) and not before.reports.has((draft, id)))
+  })
+    and after.features.all_changes(before.features, ((draft, _), _, now) => {
+      now is not none or after.drafts.get(draft)?.stage is not some(:requested(_))
+    })
 }
 
 fn reports_stand(before: State, after: State, tx: Tx) -> Bool {
