@@ -296,6 +296,12 @@ pub State is saved_state.Stored {
     )
     proved require kept_earned
 
+    kept_decided = tx.keeps_rule(
+      "a draft advances just when its pending report is approved",
+      rulings_decide_reports(before, after),
+    )
+    proved require kept_decided
+
     kept_closed =
       tx.keeps_rule("nothing about an advanced draft changes", records_stay_closed(before, after))
     proved require kept_closed

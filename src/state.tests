@@ -307,8 +307,13 @@ test "a chair's report only gains a director's ruling" {
     ruling: reporting.Decision { verdict: :declined, reason: statement("No.") },
   }
 
-  expect (broken_by(user, before, state => state.reports.put(("css", "1"), ruled)) == "")
-    == (user == "director")
+  set_stage(edit before, :requested("1"))
+  broken = broken_by(user, before, state => {
+    state.reports.put(("css", "1"), ruled)
+    set_stage(edit state, :candidate)
+  })
+
+  expect (broken == "") == (user == "director")
   before.reports.put(("css", "1"), ruled)
   expect broken_by(user, before, state => state.reports.put(("css", "1"), report)) != ""
 }
@@ -332,43 +337,99 @@ test "a request takes a new report, which a drop makes lapse" {
   }) == rule
 }
 
-type Flaw = nothing | not_director | not_requested | one_product | stale_report | open_objection
-
-test "a draft advances only on current evidence and every ruling" {
-  flaw = each(Flaw.all)
-  var before = sample(if flaw is :not_requested { :candidate } else { :requested("1") })
+// Two products pass the only feature, and report "1" says so.
+fn sample_with_report() -> State {
+  var state = sample(:requested("1"))
   outcomes = testing.by_feature(
-    before.outline_of("css"),
+    state.outline_of("css"),
     Map.of_pairs([(outline.TestName("a"), testing.Outcome.passed)]),
   )
   for id in ["lynx", "otter"] {
-    before.products.put(("css", id), Product {
+    state.products.put(("css", id), Product {
       title: "P",
       implementer: person(id),
       shared_code: Map(),
     })
 
-    before.runs.put(("css", id), Frozen.of(Run {
-      version: "1",
-      filed_at: Moment.epoch(),
-      outcomes,
-    }))
+    state.runs.put(("css", id), Frozen.of(Run { version: "1", filed_at: Moment.epoch(), outcomes }))
   }
 
-  if flaw is :one_product { before.runs.remove(("css", "otter")) }
-  before.reports.put(("css", "1"), report_on(before))
-  if flaw is :stale_report { before.runs.remove(("css", "otter")) }
+  state.reports.put(("css", "1"), report_on(state))
+  state
+}
+
+fn decide(edit state: State, verdict: reporting.Verdict) {
+  _ = state.reports.update(("css", "1"), report => {
+    report.ruling = reporting.Decision { verdict, reason: statement("So.") }
+  })
+}
+
+fn advance(edit state: State) {
+  decide(edit state, :approved)
+  set_stage(edit state, :advanced("1"))
+}
+
+type Flaw = nothing | not_director | not_requested | one_product | stale_report | open_objection
+
+test "a draft advances only on current evidence and every ruling" {
+  flaw = each(Flaw.all)
+  var before = sample_with_report()
+  if flaw is :not_requested { set_stage(edit before, :candidate) }
+  if flaw is :one_product | :stale_report { before.runs.remove(("css", "otter")) }
+  if flaw is :one_product { before.reports.put(("css", "1"), report_on(before)) }
   if flaw is :open_objection {
     objection = Objection { complaint: statement("Slow."), answer: statement("No."), ruling: none }
     before.objections.put(("css", "1"), objection)
   }
 
-  user = if flaw is :not_director { "chair" } else { "director" }
-  expect broken_by(user, before, state => set_stage(edit state, :advanced("1"))) == match flaw {
+  broken = if flaw is :not_director {
+    broken_by("chair", before, state => set_stage(edit state, :advanced("1")))
+  } else {
+    broken_by("director", before, state => advance(edit state))
+  }
+
+  expect broken == match flaw {
     :nothing => ""
     :one_product | :stale_report => "an approved report is sufficient and current"
     else => "a director advances a draft on request, after every ruling"
   }
+}
+
+test "a draft advances just when its pending report is approved" {
+  rule = "a draft advances just when its pending report is approved"
+  verdict: reporting.Verdict? = each(none, some(:approved), some(:declined))
+  stage: lifecycle.Stage = each(:candidate, :requested("1"), :advanced("1"))
+  var before = sample_with_report()
+  broken = broken_by("director", before, state => {
+    if verdict is some(given) { decide(edit state, given) }
+    set_stage(edit state, stage)
+  })
+
+  expect broken == match (verdict, stage) {
+    (some(:approved), :advanced(_)) | (some(:declined), :candidate) => ""
+    (none, :candidate | :requested(_)) => ""
+    else => rule
+  }
+
+  set_stage(edit before, :candidate)
+  expect broken_by("director", before, state => decide(edit state, :declined)) == rule
+}
+
+test "the change that advances a draft can't also spoil its evidence" {
+  var before = sample_with_report()
+  before.seats.put(("css", "director", "chair"), Seat { person: person("director"), role: :chair })
+  broken = broken_by("director", before, state => {
+    advance(edit state)
+    match each(0..3) {
+      0 => state.runs.remove(("css", "otter"))
+      1 => state.seats.remove(("css", "chair", "chair"))
+      else => _ = state.products.update(("css", "otter"), product => {
+        product.disclose("lynx", sharing.Scope { all_features: true, features: Set() })
+      })
+    }
+  })
+
+  expect broken == "nothing about an advanced draft changes"
 }
 
 test "no feature relies on one that's gone" {

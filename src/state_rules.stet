@@ -185,6 +185,21 @@ fn advancement_is_earned(before: State, after: State, tx: Tx) -> Bool {
   })
 }
 
+fn rulings_decide_reports(before: State, after: State) -> Bool {
+  after.drafts.all_changes(before.drafts, (draft, _, now) => {
+    some(:advanced(id)) = now?.stage else return true
+    after.reports.get((draft, id))?.ruling?.verdict is some(:approved)
+  })
+    and after.reports.all_changes(before.reports, ((draft, id), _, now) => {
+      verdict = now?.ruling?.verdict else return true
+      stage = after.drafts.get(draft)?.stage
+      before.awaits(draft, id) and match verdict {
+        :approved => stage == some(:advanced(id))
+        :declined => stage is some(:candidate)
+      }
+    })
+}
+
 fn approved_reports_are_current(before: State, after: State) -> Bool {
   after.drafts.all_changes(before.drafts, (draft, _, now) => {
     some(:advanced(id)) = now?.stage else return true
@@ -193,15 +208,21 @@ fn approved_reports_are_current(before: State, after: State) -> Bool {
   })
 }
 
+// The rules on advancing look at the rows as they were, so the change that advances a draft mustn't
+// slip in a feature, a disclosure or an objection.
+fn stays_open(before: State, after: State, draft: Str) -> Bool {
+  before.is_open(draft) and after.is_open(draft)
+}
+
 fn records_stay_closed(before: State, after: State) -> Bool {
   // A new table won't compile until it's listed here.
   State { drafts, seats, features, dropped, products, runs, objections, reports } = after
   drafts.all_changes(before.drafts, (draft, _, _) => before.is_open(draft))
-    and seats.all_changes(before.seats, (key, _, _) => before.is_open(key.0))
-    and features.all_changes(before.features, (key, _, _) => before.is_open(key.0))
-    and dropped.all_changes(before.dropped, (key, _, _) => before.is_open(key.0))
-    and products.all_changes(before.products, (key, _, _) => before.is_open(key.0))
-    and runs.all_changes(before.runs, (key, _, _) => before.is_open(key.0))
-    and objections.all_changes(before.objections, (key, _, _) => before.is_open(key.0))
     and reports.all_changes(before.reports, (key, _, _) => before.is_open(key.0))
+    and seats.all_changes(before.seats, (key, _, _) => stays_open(before, after, key.0))
+    and features.all_changes(before.features, (key, _, _) => stays_open(before, after, key.0))
+    and dropped.all_changes(before.dropped, (key, _, _) => stays_open(before, after, key.0))
+    and products.all_changes(before.products, (key, _, _) => stays_open(before, after, key.0))
+    and runs.all_changes(before.runs, (key, _, _) => stays_open(before, after, key.0))
+    and objections.all_changes(before.objections, (key, _, _) => stays_open(before, after, key.0))
 }
