@@ -152,7 +152,14 @@ pub fn State.evidence_for(self, draft: Str) -> Evidence {
   assessment.assess(features, entrants, @dropped.all().under(draft).values())
 }
 
+// With this name for it, a proof needn't show that two walks of the same tables agree.
+pub spec fn State.is_current(self, draft: Str, evidence: Evidence) -> Bool {
+  opaque
+  evidence == @evidence_for(draft)
+}
+
 pub fn State.bears_out(self, draft: Str, report: Report) -> Bool {
+  claim result == @is_current(draft, report.evidence.value)
   claim if result and report.evidence.is_sufficient { @is_built(draft) }
 
   report.evidence.value == @evidence_for(draft)
@@ -280,10 +287,12 @@ pub State is saved_state.Stored {
     )
     proved require kept_reported
 
-    tx.guard_rule(
+    kept_current = tx.keeps_rule(
       "an approved report is sufficient and current",
       approved_reports_are_current(before, after),
     )
+    proved require kept_current
+
     if not tx.skips_proof {
       proved require every draft: Text {
         if before.is_open(draft) and not after.is_open(draft) { before.is_built(draft) }
