@@ -33,6 +33,23 @@ pub data Evidence is Json {
   products: List<ProductSummary>,
 }
 
+pub spec fn Finding.tells_of(self, id: Str, feature: Feature) -> Bool {
+  @id == id
+    and @title == feature.title
+    and @at_risk == feature.at_risk
+    and @test_count == feature.tests.size
+}
+
+pub spec fn ProductSummary.tells_of(self, entrant: Entrant) -> Bool {
+  @id == entrant.id
+    and @implementer == entrant.product.implementer
+    and identical(@shared_code, entrant.product.shared_code)
+    and match entrant.run {
+      some(run) => @version is some(version) and version == run.version
+      none => @version is none
+    }
+}
+
 // Nothing passes a feature that has no tests.
 pub spec fn passes_fully(entrant: Entrant, id: Str, feature: Feature) -> Bool {
   feature.tests.size > 0
@@ -86,6 +103,7 @@ fn passing_lineages(lineages: [Int], passes: [Bool]) -> List<Int> {
 }
 
 fn finding_for(entrants: [Entrant], id: Str, feature: Feature) -> Finding {
+  claim result.tells_of(id, feature)
   claim result.is_implemented == is_built_twice(entrants, id, feature)
 
   // One engine under several brands is never enough.
@@ -146,6 +164,17 @@ pub fn assess(features: Outline, entrants: [Entrant], take dropped: List<Dropped
       }
     }
   }
+
+  // Nothing is left out of what the director reads.
+  claim every id, feature in features {
+    any finding in result.features { finding.tells_of(id, feature) }
+  }
+
+  claim every entrant in entrants {
+    any summary in result.products { summary.tells_of(entrant) }
+  }
+
+  claim identical(result.dropped, old dropped)
 
   findings = features.map((id, feature) => finding_for(entrants, id, feature))
   Evidence {

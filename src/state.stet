@@ -142,6 +142,23 @@ pub spec fn State.is_built(self, draft: Str) -> Bool {
 pub fn State.evidence_for(self, draft: Str) -> Evidence {
   claim result.is_sufficient == @is_built(draft)
 
+  // The director is shown every feature, drop, product and disclosure.
+  claim every id: Text {
+    if @features.row((draft, id)) is some(feature) {
+      any finding in result.features { finding.tells_of(id, feature) }
+    }
+  }
+
+  claim every id: Text {
+    if @dropped.row((draft, id)) is some(record) { result.dropped.has(record) }
+  }
+
+  claim every entrant: Entrant {
+    if @stores(draft, entrant) {
+      any summary in result.products { summary.tells_of(entrant) }
+    }
+  }
+
   (features, entrants) = (@outline_of(draft), @entrants_of(draft))
   prove every id, feature in features {
     is_built_twice(entrants, id, feature) == @has_two_implementations(draft, id, feature)
@@ -176,6 +193,18 @@ pub fn State.tally_objections(self, draft: Str) -> Tally {
     sustained: @count_objections(draft, :sustained),
     overruled: @count_objections(draft, :overruled),
   }
+}
+
+fn State.has_every_answer(self, draft: Str) -> Bool {
+  claim if result {
+    every id: Text {
+      if @objections.row((draft, id)) is some(objection) {
+        objection.answer is not none or objection.ruling is not none
+      }
+    }
+  }
+
+  @count_objections(draft, :unanswered) == 0
 }
 
 pub fn State.has_every_ruling(self, draft: Str) -> Bool {
@@ -286,6 +315,12 @@ pub State is saved_state.Stored {
       reports_stand(before, after, tx),
     )
     proved require kept_reported
+
+    kept_ready = tx.keeps_rule(
+      "a request needs sufficient evidence, and an answer to every objection",
+      requests_are_ready(before, after),
+    )
+    proved require kept_ready
 
     kept_current = tx.keeps_rule(
       "an approved report is sufficient and current",

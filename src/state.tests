@@ -185,7 +185,7 @@ fn sample_with_reliance() -> State {
     ("left", "right"),
     ("right", "left"),
   ] {
-    var dependent = feature([])
+    var dependent = feature(["a"])
     dependent.relies_on.add(words.Slug(base))
     state.features.put(("css", id), dependent)
   }
@@ -283,6 +283,23 @@ test "a sustained objection sends the draft back for review" {
     == if is_fair { "" } else { "a sustained objection sends the draft back for review" }
 }
 
+// Adds two products that pass every test that the samples map.
+fn with_two_passes(take state: State) -> State {
+  filed = Map.of(["a", "m"], name => (outline.TestName(name), testing.Outcome.passed))
+  outcomes = testing.by_feature(state.outline_of("css"), filed)
+  for id in ["lynx", "otter"] {
+    state.products.put(("css", id), Product {
+      title: "P",
+      implementer: person(id),
+      shared_code: Map(),
+    })
+
+    state.runs.put(("css", id), Frozen.of(Run { version: "1", filed_at: Moment.epoch(), outcomes }))
+  }
+
+  state
+}
+
 fn report_on(state: State, text: words.Prose = "Ready.") -> Report {
   Report {
     request: statement(text),
@@ -293,7 +310,7 @@ fn report_on(state: State, text: words.Prose = "Ready.") -> Report {
 
 test "a chair's report only gains a director's ruling" {
   user = each("director", "chair", "editor")
-  var before = sample(:candidate)
+  var before = with_two_passes(sample(:candidate))
   (report, reworded) = (report_on(before), report_on(before, "Nearly ready."))
   expect (broken_by(user, before, state => state.reports.put(("css", "1"), report)) == "")
     == (user == "chair")
@@ -320,7 +337,7 @@ test "a chair's report only gains a director's ruling" {
 
 test "a request takes a new report, which a drop makes lapse" {
   rule = "a request takes a new report, which a drop makes lapse"
-  var before = sample_with_reliance()
+  var before = with_two_passes(sample_with_reliance())
   before.reports.put(("css", "lapsed"), report_on(before))
   id = each("lapsed", "missing", "new")
   broken = broken_by("chair", before, state => {
@@ -337,23 +354,24 @@ test "a request takes a new report, which a drop makes lapse" {
   }) == rule
 }
 
+test "a request needs sufficient evidence, and an answer to every objection" {
+  rule = "a request needs sufficient evidence, and an answer to every objection"
+  (is_built, is_answered) = (each(false, true), each(false, true))
+  var before = if is_built { with_two_passes(sample(:candidate)) } else { sample(:candidate) }
+  answer = if is_answered { some(statement("Fast.")) } else { none }
+  before.objections.put(("css", "1"), Objection {
+    complaint: statement("Slow."),
+    answer,
+    ruling: none,
+  })
+
+  expect broken_by("chair", before, state => state.reports.put(("css", "1"), report_on(before)))
+    == if is_built and is_answered { "" } else { rule }
+}
+
 // Two products pass the only feature, and report "1" says so.
 fn sample_with_report() -> State {
-  var state = sample(:requested("1"))
-  outcomes = testing.by_feature(
-    state.outline_of("css"),
-    Map.of_pairs([(outline.TestName("a"), testing.Outcome.passed)]),
-  )
-  for id in ["lynx", "otter"] {
-    state.products.put(("css", id), Product {
-      title: "P",
-      implementer: person(id),
-      shared_code: Map(),
-    })
-
-    state.runs.put(("css", id), Frozen.of(Run { version: "1", filed_at: Moment.epoch(), outcomes }))
-  }
-
+  var state = with_two_passes(sample(:requested("1")))
   state.reports.put(("css", "1"), report_on(state))
   state
 }

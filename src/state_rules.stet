@@ -178,6 +178,13 @@ fn reports_stand(before: State, after: State, tx: Tx) -> Bool {
   })
 }
 
+fn requests_are_ready(before: State, after: State) -> Bool {
+  after.reports.all_changes(before.reports, ((draft, _), was, now) => match (was, now) {
+    (none, some(report)) => report.evidence.is_sufficient and after.has_every_answer(draft)
+    else => true
+  })
+}
+
 fn advancement_is_earned(before: State, after: State, tx: Tx) -> Bool {
   after.drafts.all_changes(before.drafts, (draft, was, now) => {
     some(:advanced(id)) = now?.stage else return true
