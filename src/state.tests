@@ -236,7 +236,7 @@ test "only a product's implementer files its results" {
   user = each("director", "chair", "editor", "implementer", "")
   var before = sample(:candidate)
   put_product(edit before, [])
-  run = Frozen.of(Run { version: "1", filed_at: Moment.epoch(), outcomes: Map() })
+  run = Frozen.of(Run.new("1", Moment.epoch(), Map(), Map()))
   broken = broken_by(user, before, state => state.runs.put(("css", "lynx"), run))
   expect (broken == "") == (user == "implementer")
 }
@@ -286,7 +286,7 @@ test "a sustained objection sends the draft back for review" {
 // Adds two products that pass every test that the samples map.
 fn with_two_passes(take state: State) -> State {
   filed = Map.of(["a", "m"], name => (outline.TestName(name), testing.Outcome.passed))
-  outcomes = testing.by_feature(state.outline_of("css"), filed)
+  run = Frozen.of(Run.new("1", Moment.epoch(), state.outline_of("css"), filed))
   for id in ["lynx", "otter"] {
     state.products.put(("css", id), Product {
       title: "P",
@@ -294,7 +294,7 @@ fn with_two_passes(take state: State) -> State {
       shared_code: Map(),
     })
 
-    state.runs.put(("css", id), Frozen.of(Run { version: "1", filed_at: Moment.epoch(), outcomes }))
+    state.runs.put(("css", id), run)
   }
 
   state

@@ -1,5 +1,6 @@
 // A product's test results.
 import json { Json }
+import server/store
 import ./outline { Feature, Outline, TestName }
 import ./words { Title }
 
@@ -10,15 +11,63 @@ pub type Outcomes = Map<TestName, Outcome>
 //
 // The outcomes are kept under the features that their tests had at the time. Otherwise an editor
 // could give a feature a new id, and keep its passes while losing its disclosures.
-pub data Run is Json { version: Title, filed_at: Moment, outcomes: Map<Text, Outcomes> }
+//
+// The fields are read-only, so that no route can edit a run after it's filed.
+pub type Run {
+  pub readonly version: Title,
+  pub readonly filed_at: Moment,
+  pub readonly outcomes: Map<Text, Outcomes>,
+}
+
+pub Run is Json
+pub Run is store.Row
+
+pub fn Run.new(version: Title, filed_at: Moment, features: Outline, filed: Outcomes) -> Run {
+  Run { version, filed_at, outcomes: by_feature(features, filed) }
+}
+
+// `sorted` has the outcome that was filed for each of a feature's tests, and nothing else.
+pub spec fn is_as_filed(
+  sorted: Map<Text, Outcomes>,
+  id: Text,
+  feature: Feature?,
+  filed: Outcomes,
+) -> Bool {
+  every name: TestName {
+    sorted.get(id)?.get(name)
+      == if feature is some(mapped) and mapped.tests.has(name) { filed.get(name) } else { none }
+  }
+}
+
+fn outcomes_of(feature: Feature, filed: Outcomes) -> Outcomes {
+  claim every name: TestName {
+    result.get(name) == if feature.tests.has(name) { filed.get(name) } else { none }
+  }
+
+  var outcomes: Outcomes = Map()
+  for name in feature.tests {
+    if filed.get(name) is some(outcome) { outcomes[name] = outcome }
+  }
+
+  outcomes
+}
 
 // Leaves out the tests that no feature is mapped to.
-pub fn by_feature(features: Outline, filed: Outcomes) -> Map<Text, Outcomes> {
+fn by_feature(features: Outline, filed: Outcomes) -> Map<Text, Outcomes> {
+  claim every id: Text { is_as_filed(result, id, features.get(id), filed) }
+
   var sorted = Map<Text, Outcomes>()
   for id, feature in features {
-    for name in feature.tests {
-      if filed.get(name) is some(outcome) { sorted.get_or_insert(id, Map())[name] = outcome }
+    invariant every done: Text {
+      if _rest.has(done) {
+        not sorted.has(done)
+      } else {
+        is_as_filed(sorted, done, features.get(done), filed)
+      }
     }
+
+    outcomes = outcomes_of(feature, filed)
+    if not outcomes.is_empty() { sorted[id] = outcomes }
   }
 
   sorted

@@ -5,7 +5,7 @@ import server/http { Anyone, Request, Response, SignedIn }
 import server/verbs { Verbs }
 import /src/access
 import /src/state { database }
-import /src/testing { Outcomes, Run }
+import /src/testing { is_as_filed, Outcomes, Run }
 import /src/words { Title }
 
 pub fn add_routes(edit router: http.Router<Text>) {
@@ -27,11 +27,23 @@ data Receipt is Json { recorded: Int, ignored: Int }
 
 fn file(caller: SignedIn<Text>, request: Request, draft: Str, id: Str, new: NewRun) -> Response {
   database.write(request, caller, (state, tx) => {
+    // The product's stored run is the one that was sent. So a test that failed, was skipped or was
+    // left out never counts as passed.
+    claim if succeeds {
+      state.runs.row((draft, id)) is some(run)
+        and run.version == new.version
+        and every feature: Text {
+          is_as_filed(run.outcomes, feature, state.features.row((draft, feature)), new.outcomes)
+        }
+    }
+
+    claim if succeeds { state.runs.differs_only_at(old state.runs, (draft, id)) }
+
     product = error.found(state.products.get((draft, id)))
     _ = access.permit(state, tx, draft, :file_results(product.implementer.id))
-    outcomes = testing.by_feature(state.outline_of(draft), new.outcomes)
-    recorded = Set.of(outcomes.values().flat_map(tests => tests.keys())).size
-    state.runs.put((draft, id), Frozen.of(Run { version: new.version, filed_at: tx.now, outcomes }))
+    filed = Run.new(new.version, tx.now, state.outline_of(draft), new.outcomes)
+    recorded = Set.of(filed.outcomes.values().flat_map(tests => tests.keys())).size
+    state.runs.put((draft, id), Frozen.of(filed))
     http.json_of(200, Receipt { recorded, ignored: new.outcomes.size - recorded })
   })
 }

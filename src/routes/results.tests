@@ -21,6 +21,20 @@ test "a run replaces the one before, and keeps only the tests that are mapped" {
   })
 }
 
+test "only a test that was sent as passed counts as passed" {
+  (sent, count) = each((`,"b":"passed"`, 1), (`,"b":"failed"`, 0), (`,"b":"skipped"`, 0), ("", 0))
+  with_server(() => {
+    group = new_group("css")
+    _ = group.map("grid", ["a", "b"])
+    _ = group.register(group.maker, "lynx")
+    outcomes = `{"a":"passed"` + sent + `}`
+    body = `{"version":"1","outcomes":` + outcomes + `}`
+    expect group.maker.put("/drafts/css/products/lynx/results", body).status() == 200
+    expect group.get("/products/lynx/results").json_at("outcomes.grid") == outcomes
+    expect group.get("/evidence").int_at("features.0.implementations.size") == count
+  })
+}
+
 test "only a product's seated implementer files its results, and a chair may withdraw them" {
   with_server(() => {
     group = new_group("css")
