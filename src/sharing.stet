@@ -32,6 +32,8 @@ pub fn Product.disclose(edit self, codebase: Str, added: Scope) {
     }
   }
 
+  claim keeps_disclosures(old self, self) and @implementer == old @implementer
+
   var scope = copy added
   if @shared_code.get(codebase) is some(earlier) {
     scope.all_features = scope.all_features or earlier.all_features
@@ -42,6 +44,14 @@ pub fn Product.disclose(edit self, codebase: Str, added: Scope) {
 }
 
 pub fn keeps_disclosures(was: Product, now: Product) -> Bool {
+  claim if result {
+    every code: Text {
+      every feature: Text {
+        if was.uses_code(code, feature) { now.uses_code(code, feature) }
+      }
+    }
+  }
+
   was.shared_code.all((codebase, earlier) => {
     later = now.shared_code.get(codebase) else return false
     later.all_features or (not earlier.all_features and later.features.has_all(earlier.features))

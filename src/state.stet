@@ -284,10 +284,19 @@ pub State is saved_state.Stored {
     proved require kept_recorded
 
     tx.guard_rule("no feature relies on one that's gone", reliance_is_whole(before, after))
-    tx.guard_rule("only a director takes back a disclosure", disclosures_stand(before, after, tx))
+
+    kept_disclosed =
+      tx.keeps_rule("only a director takes back a disclosure", disclosures_stand(before, after, tx))
+    proved require kept_disclosed
+
+    kept_owned = tx.keeps_rule(
+      "an implementer registers their own product, and it stays theirs",
+      products_keep_owners(before, after, tx),
+    )
+    proved require kept_owned
 
     kept_filed = tx.keeps_rule(
-      "only a product's implementer files its results",
+      "only a product's implementer files its results, though a chair may withdraw them",
       owners_file_results(before, after, tx),
     )
     proved require kept_filed

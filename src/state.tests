@@ -239,6 +239,27 @@ test "only a product's implementer files its results" {
   run = Frozen.of(Run.new("1", Moment.epoch(), Map(), Map()))
   broken = broken_by(user, before, state => state.runs.put(("css", "lynx"), run))
   expect (broken == "") == (user == "implementer")
+
+  var dismissed = copy before
+  dismissed.seats.remove(("css", "implementer", "implementer"))
+  expect broken_by(user, dismissed, state => state.runs.put(("css", "lynx"), run)) != ""
+
+  before.runs.put(("css", "lynx"), run)
+  expect (broken_by(user, before, state => state.runs.remove(("css", "lynx"))) == "")
+    == (user is "implementer" | "chair")
+}
+
+test "an implementer registers their own product, and it stays theirs" {
+  rule = "an implementer registers their own product, and it stays theirs"
+  (user, owner) = (each("chair", "implementer"), each("chair", "implementer"))
+  product = Product { title: "Lynx", implementer: person(owner), shared_code: Map() }
+  var before = sample(:candidate)
+  expect broken_by(user, before, state => state.products.put(("css", "lynx"), product))
+    == if user == owner and user == "implementer" { "" } else { rule }
+
+  put_product(edit before, [])
+  expect broken_by(user, before, state => state.products.put(("css", "lynx"), product))
+    == if owner == "implementer" { "" } else { rule }
 }
 
 test "an objection only gains a chair's answer and a director's ruling" {
@@ -465,7 +486,13 @@ test "no feature relies on one that's gone" {
 test "nothing about an advanced draft changes" {
   which = each(0..5)
   objection = Objection { complaint: statement("Late."), answer: none, ruling: none }
-  broken = broken_by(if which == 0 { "editor" } else { "chair" }, sample(:advanced("1")), state => {
+  user = match which {
+    0 => "editor"
+    3 => "implementer"
+    else => "chair"
+  }
+
+  broken = broken_by(user, sample(:advanced("1")), state => {
     match which {
       0 => state.features.put(("css", "grid"), feature(["a", "b"]))
       1 => set_stage(edit state, :candidate)

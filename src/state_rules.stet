@@ -128,10 +128,18 @@ fn disclosures_stand(before: State, after: State, tx: Tx) -> Bool {
   })
 }
 
+fn products_keep_owners(before: State, after: State, tx: Tx) -> Bool {
+  after.products.all_changes(before.products, ((draft, _), was, now) => match was {
+    some(earlier) => now?.implementer.id == earlier.implementer.id
+    none => now?.implementer.id == tx.user_id and before.holds(draft, tx.user_id, :implementer)
+  })
+}
+
 fn owners_file_results(before: State, after: State, tx: Tx) -> Bool {
   after.runs.all_changes(before.runs, (key, _, now) => {
-    now is none
-      or (before.products.get(key) is some(product) and product.implementer.id == tx.user_id)
+    is_owner = before.products.get(key) is some(product) and product.implementer.id == tx.user_id
+    (is_owner and before.holds(key.0, tx.user_id, :implementer))
+      or (now is none and before.holds(key.0, tx.user_id, :chair))
   })
 }
 

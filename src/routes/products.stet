@@ -45,7 +45,28 @@ fn list(_: Anyone, request: Request, draft: Str) -> ProductList {
 // A disclosure that leaves out `features` covers them all.
 data Disclosure is Json { codebase: Slug, features: FeatureIds? }
 
+spec fn Disclosure.covers(self, codebase: Text, feature: Text) -> Bool {
+  @codebase == codebase and match @features {
+    some(ids) => any id in ids { id == feature }
+    none => true
+  }
+}
+
 fn add_disclosure(edit product: Product, known: Outline, disclosure: Disclosure) {
+  claim if succeeds {
+    every code: Text {
+      every feature: Text {
+        product.uses_code(code, feature)
+          == ((old product).uses_code(code, feature) or disclosure.covers(code, feature))
+      }
+    }
+  }
+
+  claim if succeeds {
+    sharing.keeps_disclosures(old product, product)
+      and product.implementer == old product.implementer
+  }
+
   var scope = Scope { all_features: disclosure.features is none, features: Set() }
   if disclosure.features is some(ids) {
     error.check(not ids.is_empty(), "Name a feature, or leave out the list to cover them all.")
@@ -67,6 +88,16 @@ data NewProduct is Json { id: Slug, title: Title, shared_code: List<Disclosure> 
 
 fn register(caller: SignedIn<Text>, request: Request, draft: Str, new: NewProduct) -> Response {
   database.write(request, caller, (state, tx) => {
+    // The product is stored with just the disclosures that were sent.
+    claim if succeeds {
+      state.products.row((draft, new.id)) is some(stored) and every code: Text {
+        every feature: Text {
+          stored.uses_code(code, feature)
+            == any sent in new.shared_code { sent.covers(code, feature) }
+        }
+      }
+    }
+
     _ = access.permit(state, tx, draft, :register_product)
     if state.products.has((draft, new.id)) {
       fail error.conflict("A product has that id.", code: "taken")
@@ -75,7 +106,18 @@ fn register(caller: SignedIn<Text>, request: Request, draft: Str, new: NewProduc
     check_room(state.products.all().under(draft).values(), tx.user_id)
     known = state.outline_of(draft)
     var product = Product { title: new.title, implementer: access.author(tx), shared_code: Map() }
-    for disclosure in new.shared_code { add_disclosure(edit product, known, disclosure) }
+    for done, disclosure in new.shared_code {
+      invariant product.implementer.id == tx.user_id
+      invariant every code: Text {
+        every feature: Text {
+          product.uses_code(code, feature)
+            == any at in 0..done { new.shared_code[at].covers(code, feature) }
+        }
+      }
+
+      add_disclosure(edit product, known, disclosure)
+    }
+
     state.products.insert((draft, new.id), product)
     Created(view_of(new.id, product)).respond()
   })
@@ -99,6 +141,18 @@ fn disclose(
   disclosure: Disclosure,
 ) -> Response {
   database.write(request, caller, (state, tx) => {
+    // The stored product gains just the disclosure that was sent.
+    claim if succeeds {
+      (old state).products.row((draft, id)) is some(was)
+        and state.products.row((draft, id)) is some(now)
+        and every code: Text {
+          every feature: Text {
+            now.uses_code(code, feature)
+              == (was.uses_code(code, feature) or disclosure.covers(code, feature))
+          }
+        }
+    }
+
     var product = error.found(state.products.get((draft, id)))
     _ = access.permit(state, tx, draft, :discount(product.implementer.id))
     add_disclosure(edit product, state.outline_of(draft), disclosure)
