@@ -283,7 +283,9 @@ pub State is saved_state.Stored {
     )
     proved require kept_recorded
 
-    tx.guard_rule("no feature relies on one that's gone", reliance_is_whole(before, after))
+    kept_whole =
+      tx.keeps_rule("no feature relies on one that's gone", reliance_is_whole(before, after))
+    proved require kept_whole
 
     kept_disclosed =
       tx.keeps_rule("only a director takes back a disclosure", disclosures_stand(before, after, tx))

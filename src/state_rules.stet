@@ -113,8 +113,15 @@ fn reliance_is_whole(before: State, after: State) -> Bool {
 }
 
 fn State.is_relied_on(self, draft: Str, id: Str) -> Bool {
+  claim result == any other: Text {
+    @features.row((draft, other)) is some(feature) and feature.relies_on.has(id)
+  }
+
   for row in @features.all().under(draft) {
-    if row.read(feature => feature.relies_on.has(id)) { return true }
+    if row.read(feature => feature.relies_on.has(id)) {
+      prove @features.row((draft, row.key().1)) is some(feature) and feature.relies_on.has(id)
+      return true
+    }
   }
 
   false

@@ -138,6 +138,16 @@ fn remove_with_dependents(edit state: State, tx: Tx, draft: Str, named: Text) ->
     }
   }
 
+  // Nothing that stays relies on what has left.
+  claim every id: Text {
+    every gone: Text {
+      if state.features.row((draft, id)) is some(feature)
+          and (old state).rests_on(draft, gone, named) {
+        not feature.relies_on.has(gone)
+      }
+    }
+  }
+
   fallen = state.falling_with(draft, named).keys()
   for done, gone in fallen {
     invariant every key: (Text, Text) {
