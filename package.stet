@@ -8,3 +8,6 @@ limits src/main.stet
   may edit ($DATA or data) including $MORE_DATA
   nobody may use saved_state.Tx.skip_proof
   only src/routes/results may use src/testing.Run.new
+  // The record names its authors, and someone with a seat mustn't become a director.
+  nobody may use members.set_name, members.change_name, members.set_role
+  nobody may use members.remove_account, members.delete_account

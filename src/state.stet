@@ -12,7 +12,7 @@ import ./outline { Dropped, Feature, Outline }
 import ./reporting { Report }
 import ./sharing { Product }
 import ./testing { Run }
-import ./words { Person }
+import ./words { Person, Statement }
 
 // The role that a director's account has.
 pub const director_role = 1
@@ -54,6 +54,9 @@ pub type State {
 pub State is store.Tables
 
 pub fn State.holds(self, draft: Str, account: Str, role: Role) -> Bool {
+  // The rules and the routes both call this, so only this claim would notice a mistake in it.
+  claim result == (@seats.row((draft, account, role.name)) is not none)
+
   @seats.has((draft, account, role.name))
 }
 
@@ -245,6 +248,12 @@ pub State is saved_state.Stored {
     )
     proved require kept_appointed
 
+    kept_listed = tx.keeps_rule(
+      "a seat grants the role that it shows, to the person that it names",
+      seats_match_their_keys(before, after),
+    )
+    proved require kept_listed
+
     kept_mapped = tx.keeps_rule(
       "only an editor writes a feature, though a chair may drop one",
       editors_write_features(before, after, tx),
@@ -360,5 +369,9 @@ pub State is saved_state.Stored {
     kept_closed =
       tx.keeps_rule("nothing about an advanced draft changes", records_stay_closed(before, after))
     proved require kept_closed
+
+    kept_signed =
+      tx.keeps_rule("nobody writes in another's name", authors_are_true(before, after, tx))
+    proved require kept_signed
   }
 }

@@ -8,8 +8,8 @@ fn feature(tests: [outline.TestName], at_risk: Bool = false) -> Feature {
   Feature { title: "Feature", tests: Set.of(tests), relies_on: Set(), at_risk }
 }
 
-fn statement(text: words.Prose) -> words.Statement {
-  words.Statement { text, author: person("ann"), made_at: Moment.epoch() }
+fn statement(text: words.Prose, author: Str = "chair") -> Statement {
+  Statement { text, author: person(author), made_at: Moment.epoch() }
 }
 
 // A state with one draft, "css", in which each role is held by an account of that name.
@@ -60,6 +60,14 @@ test "only a director or a chair changes a group" {
   broken =
     broken_by(user, sample(:candidate), state => state.seats.remove(("css", "chair", "chair")))
   expect (broken == "") == (user is "director" | "chair")
+}
+
+test "a seat grants the role that it shows, to the person that it names" {
+  (account, role) = (each("ann", "bo"), each(Role.all))
+  seat = Seat { person: person(account), role }
+  broken =
+    broken_by("chair", sample(:candidate), state => state.seats.put(("css", "ann", "chair"), seat))
+  expect (broken == "") == (account == "ann" and role is :chair)
 }
 
 test "only an editor writes a feature" {
@@ -267,7 +275,7 @@ test "an objection only gains a chair's answer and a director's ruling" {
   answered = Objection { ..filed, answer: statement("Fast.") }
   ruled = Objection {
     ..answered,
-    ruling: dissent.Ruling { verdict: :overruled, reason: statement("Yes.") },
+    ruling: dissent.Ruling { verdict: :overruled, reason: statement("Yes.", "director") },
   }
 
   reworded = Objection { ..filed, complaint: statement("Fine.") }
@@ -276,6 +284,7 @@ test "an objection only gains a chair's answer and a director's ruling" {
     ("editor", filed, answered, false),
     ("director", answered, ruled, true),
     ("chair", answered, ruled, false),
+    ("director", filed, Objection { ..ruled, answer: none }, false),
     ("chair", answered, filed, false),
     ("director", ruled, answered, false),
     ("director", filed, reworded, false),
@@ -288,10 +297,22 @@ test "an objection only gains a chair's answer and a director's ruling" {
   expect broken_by(user, before, state => state.objections.remove(("css", "1"))) != ""
 }
 
+test "a director can't object" {
+  user = each("director", "chair", "stranger")
+  objection = Objection { complaint: statement("Slow.", user), answer: none, ruling: none }
+  broken =
+    broken_by(user, sample(:candidate), state => state.objections.put(("css", "1"), objection))
+  expect (broken == "") == (user != "director")
+}
+
 test "a sustained objection sends the draft back for review" {
   (verdict, is_sent_back) = (each(dissent.Verdict.all), each(false, true))
   answered = Objection { complaint: statement("Slow."), answer: statement("Fast."), ruling: none }
-  ruled = Objection { ..answered, ruling: dissent.Ruling { verdict, reason: statement("So.") } }
+  ruled = Objection {
+    ..answered,
+    ruling: dissent.Ruling { verdict, reason: statement("So.", "director") },
+  }
+
   var before = sample(each(:candidate, :requested("1")))
   before.objections.put(("css", "1"), answered)
   broken = broken_by("director", before, state => {
@@ -342,7 +363,7 @@ test "a chair's report only gains a director's ruling" {
 
   ruled = Report {
     ..report,
-    ruling: reporting.Decision { verdict: :declined, reason: statement("No.") },
+    ruling: reporting.Decision { verdict: :declined, reason: statement("No.", "director") },
   }
 
   set_stage(edit before, :requested("1"))
@@ -399,7 +420,7 @@ fn sample_with_report() -> State {
 
 fn decide(edit state: State, verdict: reporting.Verdict) {
   _ = state.reports.update(("css", "1"), report => {
-    report.ruling = reporting.Decision { verdict, reason: statement("So.") }
+    report.ruling = reporting.Decision { verdict, reason: statement("So.", "director") }
   })
 }
 
@@ -503,4 +524,37 @@ test "nothing about an advanced draft changes" {
   })
 
   expect broken == "nothing about an advanced draft changes"
+}
+
+type Writing = charter | complaint | answer | objection_ruling | request | report_ruling
+
+test "nobody writes in another's name" {
+  (writing, is_forged) = (each(Writing.all), each(false, true))
+  user = if writing is :complaint | :answer | :request { "chair" } else { "director" }
+  said = statement("So.", if is_forged { "editor" } else { user })
+  filed = Objection { complaint: statement("Slow."), answer: none, ruling: none }
+  answered = Objection { ..filed, answer: statement("Fast.") }
+  var before = sample_with_report()
+  before.objections.put(("css", "1"), if writing is :answer { filed } else { answered })
+  broken = broken_by(user, before, state => match writing {
+    :charter => state.drafts.put("svg", Draft {
+      title: "Drawing",
+      chartered_by: said.author,
+      stage: :review(:new_draft),
+    })
+    :complaint => state.objections.put(("css", "2"), Objection { ..filed, complaint: said })
+    :answer => state.objections.put(("css", "1"), Objection { ..filed, answer: said })
+    :objection_ruling => {
+      ruling = dissent.Ruling { verdict: :overruled, reason: said }
+      state.objections.put(("css", "1"), Objection { ..answered, ruling })
+    }
+    :request => state.reports.put(("css", "2"), Report { ..report_on(before), request: said })
+    :report_ruling => {
+      ruling = reporting.Decision { verdict: :declined, reason: said }
+      _ = state.reports.update(("css", "1"), report => { report.ruling = ruling })
+      set_stage(edit state, :candidate)
+    }
+  })
+
+  expect broken == if is_forged { "nobody writes in another's name" } else { "" }
 }

@@ -23,6 +23,14 @@ fn seats_are_appointed(before: State, after: State, tx: Tx) -> Bool {
   })
 }
 
+// Roles are looked up by a seat's key, while the public list shows its row.
+fn seats_match_their_keys(before: State, after: State) -> Bool {
+  after.seats.all_changes(before.seats, ((_, account, role), _, now) => {
+    seat = now else return true
+    seat.person.id == account and seat.role.name == role
+  })
+}
+
 fn editors_write_features(before: State, after: State, tx: Tx) -> Bool {
   after.features.all_changes(before.features, ((draft, _), _, now) => {
     before.holds(draft, tx.user_id, :editor)
@@ -153,9 +161,9 @@ fn owners_file_results(before: State, after: State, tx: Tx) -> Bool {
 fn objections_stand(before: State, after: State, tx: Tx) -> Bool {
   after.objections.all_changes(before.objections, ((draft, _), was, now) => {
     later = now else return false
-    earlier = was else return later.answer is none and later.ruling is none
+    earlier = was else return later.answer is none and later.ruling is none and not is_director(tx)
     may_answer = earlier.answer is none and before.holds(draft, tx.user_id, :chair)
-    may_rule = earlier.ruling is none and is_director(tx)
+    may_rule = earlier.answer is not none and earlier.ruling is none and is_director(tx)
     later.complaint == earlier.complaint
       and (later.answer == earlier.answer or may_answer)
       and (later.ruling == earlier.ruling or may_rule)
@@ -228,6 +236,26 @@ fn approved_reports_are_current(before: State, after: State) -> Bool {
     report = before.reports.get((draft, id)) else return false
     report.evidence.is_sufficient and before.bears_out(draft, report)
   })
+}
+
+fn is_old_or_signed(was: Statement?, now: Statement?, tx: Tx) -> Bool {
+  statement = now else return true
+  was == now or (statement.author.id == tx.user_id and statement.made_at == tx.now)
+}
+
+fn authors_are_true(before: State, after: State, tx: Tx) -> Bool {
+  after.drafts.all_changes(before.drafts, (_, was, now) => {
+    now?.chartered_by.id == (was?.chartered_by.id else tx.user_id)
+  })
+    and after.objections.all_changes(before.objections, (_, was, now) => {
+      is_old_or_signed(was?.complaint, now?.complaint, tx)
+        and is_old_or_signed(was?.answer, now?.answer, tx)
+        and is_old_or_signed(was?.ruling?.reason, now?.ruling?.reason, tx)
+    })
+    and after.reports.all_changes(before.reports, (_, was, now) => {
+      is_old_or_signed(was?.request, now?.request, tx)
+        and is_old_or_signed(was?.ruling?.reason, now?.ruling?.reason, tx)
+    })
 }
 
 // The rules on advancing look at the rows as they were, so the change that advances a draft mustn't
