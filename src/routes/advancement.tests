@@ -5,8 +5,8 @@ import /src/scenes { Group, new_group, refusal, with_server }
 with scenarios
 
 // Two products pass both of the only feature's tests.
-fn proven_group() -> Group {
-  group = new_group("css")
+fn proven_group(draft: Str = "css") -> Group {
+  group = new_group(draft)
   _ = group.map("grid", ["a", "b"])
   _ = group.call()
   for (client, id) in [(group.maker, "lynx"), (group.rival, "otter")] {
@@ -128,6 +128,18 @@ test "a report keeps its evidence, and lapses when another is requested" {
     as_requested = group.get("/evidence").body
     _ = admit_sharing(group)
     expect group.get("/reports/{second}").json_at("evidence") == as_requested
+  })
+}
+
+test "a draft has room for 200 reports, and the last can still be approved" {
+  set_time_limit(120s)
+  with_server(() => {
+    (group, other) = (proven_group(), proven_group("svg"))
+    ids = List.filled_by(200, _ => group.request().text_at("id"))
+    expect refusal(group.request()) == "409 too_many_reports"
+    expect group.get("/reports?limit=200").int_at("reports.size") == 200
+    expect other.request().status() == 201
+    expect group.decide(ids[199], "approved").status() == 200
   })
 }
 

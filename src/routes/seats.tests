@@ -1,4 +1,4 @@
-import server/scenarios { anonymous }
+import server/scenarios { anonymous, wait }
 import /src/scenes { new_group, refusal, sign_up, with_server }
 
 with scenarios
@@ -27,5 +27,30 @@ test "a seat needs a draft, a role and an account that isn't a director's" {
     expect director.put("/drafts/css/seats/king/css-editor", "").status() == 404
     expect director.put("/drafts/css/seats/chair/nobody", "").status() == 404
     expect refusal(director.put("/drafts/css/seats/chair/director", "")) == "409 is_director"
+  })
+}
+
+test "a group has room for 1,000 seats" {
+  set_time_limit(120s)
+  with_server(() => {
+    group = new_group("css")  // This fills four.
+    for number in 0..332 {
+      wait(10m)  // Sign-ups from one address are limited.
+      _ = sign_up("member-{number}")
+      for role in Role.all {
+        expect group.chair.put("/drafts/css/seats/{role.name}/member-{number}", "").status() == 200
+      }
+    }
+
+    extra = "/drafts/css/seats/editor/css-chair"
+    expect refusal(group.chair.put(extra, "")) == "409 too_many_seats"
+    expect group.get("/seats").int_at("seats.size") == 1_000
+
+    // Neither a seat that's already held nor another group's takes any room.
+    expect group.chair.put("/drafts/css/seats/editor/css-editor", "").status() == 200
+    _ = new_group("svg")
+
+    _ = group.chair.delete("/drafts/css/seats/chair/member-0")
+    expect group.chair.put(extra, "").status() == 200
   })
 }
