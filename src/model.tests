@@ -1,0 +1,262 @@
+// Runs generated steps on the server and on a plain model of SPEC.md and NOTES.md. The rules on the
+// stored data would all hold of a server that refused everything, and this wouldn't. The model
+// mustn't call the server's code, or it would share that code's mistakes.
+import json
+import server/scenarios { kill, Reply, start }
+import ./scenes { Group, new_group, with_server }
+
+// There are three features, three products and two tests, so that steps often meet.
+type Number = Int where 0 <= it < 3
+type Codebase = Int where 0 <= it < 4  // The last is a library, and the others are the products.
+type Tests = neither | a | b | both
+
+table names(tests: Tests) -> List<Text> {
+  :neither => []
+  :a       => ["a"]
+  :b       => ["b"]
+  :both    => ["a", "b"]
+}
+
+data Feature { tests: Tests, base: Number?, at_risk: Bool }
+data Disclosure { product: Number, codebase: Codebase, feature: Number? }
+
+type Step =
+  | map(Number, Feature)
+  | drop(Number)
+  | call
+  | reopen
+  | file(product: Number, passed: Tests)
+  | withdraw(Number)
+  | disclose(Disclosure)
+  | strike(Number, Codebase)
+  | object
+  | answer
+  | rule(is_sustained: Bool)
+  | request
+  | decide(is_approved: Bool)
+
+type Steps = List<Step> where it.size <= 12
+type Stage = review | candidate | requested | advanced
+
+// What a report says that can change while it waits.
+data Snapshot {
+  test_counts: Map<Number, Int>,
+  pass_counts: Map<(Number, Number), Int>,
+  disclosures: Set<Disclosure>,
+}
+
+// Objections are answered, and then ruled on, in the order that they came.
+data Model {
+  stage: Stage = :review,
+  features: Map<Number, Feature> = Map(),
+  passes: Map<Number, Set<(Number, Text)>> = Map(),  // by product, then a feature and a test
+  disclosures: Set<Disclosure> = Set(),
+  objections: Int = 0,
+  answers: Int = 0,
+  rulings: Int = 0,
+  reported: Snapshot? = none,
+}
+
+fn Model.pass_count(self, product: Number, id: Number) -> Int {
+  passed = @passes.get(product) else return 0
+  names(@features[id].tests).count(name => passed.has((id, name)))
+}
+
+fn Model.passes_fully(self, product: Number, id: Number) -> Bool {
+  0 < @pass_count(product, id) == names(@features[id].tests).size
+}
+
+fn Model.is_implemented(self, id: Number) -> Bool {
+  first = @passes.keys().first_where(product => @passes_fully(product, id)) else return false
+  var linked = [false; 4]
+  linked[first] = true
+  for _ in 0..4 {
+    for shared in @disclosures {
+      if (shared.feature else id) == id and (linked[shared.product] or linked[shared.codebase]) {
+        linked[shared.product] = true
+        linked[shared.codebase] = true
+      }
+    }
+  }
+
+  @passes.any((product, _) => @passes_fully(product, id) and not linked[product])
+}
+
+fn Model.is_sufficient(self) -> Bool {
+  not @features.is_empty() and @features.all((id, _) => @is_implemented(id))
+}
+
+fn Model.snapshot(self) -> Snapshot {
+  var pass_counts = Map<(Number, Number), Int>()
+  for product, _ in @passes {
+    for id, _ in @features { pass_counts[(product, id)] = @pass_count(product, id) }
+  }
+
+  test_counts = Map.of(@features.keys(), id => (id, Int(names(@features[id].tests).size)))
+  Snapshot { test_counts, pass_counts, disclosures: @disclosures }
+}
+
+fn Model.allows(self, step: Step) -> Bool {
+  @stage is not :advanced and match step {
+    :map(id, now) if @stage is :review =>
+      (now.base else id) == id or @features.has(now.base else id)
+    :map(id, now) => @features.get(id) is some(was)
+      and (was.base, was.at_risk) == (now.base, now.at_risk)
+      and names(was.tests).all(name => names(now.tests).has(name))
+    :drop(id) => @features.has(id)
+    :call => @stage is :review
+    :reopen => @stage is not :review
+    :file(_, _) | :object => true
+    :withdraw(product) => @passes.has(product)
+    :disclose(shared) => if shared.feature is some(id) { @features.has(id) } else { true }
+    :strike(product, codebase) =>
+      @disclosures.any(it => (it.product, it.codebase) == (product, codebase))
+    :answer => @answers < @objections
+    :rule(_) => @rulings < @answers
+    :request => @stage is not :review and @is_sufficient() and @answers == @objections
+    :decide(false) => @stage is :requested
+    :decide(true) => @stage is :requested and @reported == @snapshot() and @rulings == @objections
+  }
+}
+
+fn Model.apply(edit self, step: Step) {
+  match step {
+    :map(id, feature) => @features[id] = feature
+    :drop(id) => {
+      if not @features[id].at_risk { @stage = :review }
+      if @stage is :requested { @stage = :candidate }
+      _ = @features.swap_remove(id)
+      for _ in 0..3 {
+        left = @features.keys()
+        @features.retain((other, feature) => left.has(feature.base else other))
+      }
+    }
+    :call => @stage = :candidate
+    :reopen => @stage = :review
+    :file(product, tests) => {
+      var passed = Set<(Number, Text)>()
+      for id, feature in @features {
+        for name in names(feature.tests) {
+          if names(tests).has(name) { passed.add((id, name)) }
+        }
+      }
+
+      @passes[product] = passed
+    }
+    :withdraw(product) => _ = @passes.swap_remove(product)
+    :disclose(shared) => @disclosures.add(shared)
+    :strike(product, codebase) =>
+      @disclosures.retain(it => (it.product, it.codebase) != (product, codebase))
+    :object => @objections += 1
+    :answer => @answers += 1
+    :rule(is_sustained) => {
+      @rulings += 1
+      if is_sustained { @stage = :review }
+    }
+    :request => {
+      @reported = @snapshot()
+      @stage = :requested
+    }
+    :decide(is_approved) => @stage = if is_approved { :advanced } else { :candidate }
+  }
+}
+
+// The ids that the server has given out.
+data Ids { objections: List<Text> = [], report: Text = "none" }
+
+fn send(group: Group, model: Model, ids: Ids, step: Step) -> Reply {
+  products = "{group.path}/products"
+  match step {
+    :map(id, feature) => {
+      relies_on: List<Text> = if feature.base is some(base) { ["f{base}"] } else { [] }
+      group.map("f{id}", names(feature.tests), relies_on, feature.at_risk)
+    }
+    :drop(id) => group.drop_feature("f{id}")
+    :call => group.call()
+    :reopen => group.reopen()
+    :file(product, passed) => {
+      // Unless they pass, "a" fails and "b" is left out.
+      failed: List<Text> = if passed is :a | :both { [] } else { ["a"] }
+      group.file(group.maker, "p{product}", names(passed), failed)
+    }
+    :withdraw(product) => group.maker.delete("{products}/p{product}/results")
+    :disclose(shared) => {
+      var body = json.object().put("codebase", "p{shared.codebase}")
+      if shared.feature is some(id) { body = body.put("features", ["f{id}"]) }
+      group.chair.post("{products}/p{shared.product}/shared-code", body.finish())
+    }
+    :strike(product, codebase) =>
+      group.director.delete("{products}/p{product}/shared-code/p{codebase}")
+    :object => group.object(group.rival)
+    :answer => group.answer(ids.objections.get(model.answers) else "none")
+    :rule(is_sustained) => group.rule(
+      ids.objections.get(model.rulings) else "none",
+      if is_sustained { "sustained" } else { "overruled" },
+    )
+    :request => group.request()
+    :decide(is_approved) =>
+      group.decide(ids.report, if is_approved { "approved" } else { "declined" })
+  }
+}
+
+fn expect_same(group: Group, model: Model) {
+  expect group.stage() == model.stage.name
+  evidence = group.get("/evidence")
+  expect evidence.json_at("is_sufficient") == "{model.is_sufficient()}"
+  expect evidence.int_at("features.size") == model.features.size
+  for at, id in model.features.keys().sorted() {
+    expect evidence.text_at("features.{at}.id") == "f{id}"
+    expect evidence.json_at("features.{at}.is_implemented") == "{model.is_implemented(id)}"
+  }
+}
+
+// Random steps would seldom get this far, so each run begins with a report that's ready to approve.
+const opening: List<Step> = [
+  :map(0, Feature { tests: :both, base: none, at_risk: false }),
+  :map(1, Feature { tests: :a, base: none, at_risk: true }),
+  :map(2, Feature { tests: :b, base: 1, at_risk: false }),
+  :call,
+  :file(0, :both),
+  :file(1, :both),
+  :request,
+]
+
+// And it ends by trying to advance, first as things stand and then after mending what it can.
+const closing: List<Step> = [
+  :decide(true),
+  :answer,
+  :rule(false),
+  :decide(true),
+  :call,
+  :file(0, :both),
+  :file(2, :both),
+  :request,
+  :decide(true),
+  :object,
+]
+
+test "the server accepts and refuses just what a plain model does" (steps: Steps) with scenarios {
+  set_time_limit(5m)
+  with_server(() => {
+    group = new_group("css")
+    for product in 0..3 { _ = group.register(group.maker, "p{product}") }
+    var model = Model {}, ids = Ids {}
+    for step in opening + steps + closing {
+      reply = send(group, model, ids, step)
+      if model.allows(step) {
+        expect (step, reply.status() is 200 | 201 | 204) == (step, true)
+        model.apply(step)
+        if step is :object { ids.objections.push(reply.text_at("id")) }
+        if step is :request { ids.report = reply.text_at("id") }
+      } else {
+        expect (step, reply.status() is 404 | 409) == (step, true)
+      }
+
+      expect_same(group, model)
+    }
+
+    kill()
+    start([])
+    expect_same(group, model)
+  })
+}
