@@ -69,10 +69,12 @@ fn takes_only_dependents(before: State, after: State, draft: Str, named: Text) -
     }
   }
 
+  keys = before.features.all().under(draft).keys()
+  fallen =
+    keys.filter(key => not after.features.has(key) and after.fell_with(draft, key.1) == named)
+  if fallen.is_empty() { return true }
   dependents = before.falling_with(draft, named)
-  before.features.all().under(draft).keys().all(((_, id)) => {
-    dependents.has(id) or after.features.has((draft, id)) or after.fell_with(draft, id) != named
-  })
+  fallen.all(key => dependents.has(key.1))
 }
 
 // Working out what relies on a feature reads the whole outline. So that's done once, for the one

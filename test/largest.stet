@@ -49,7 +49,7 @@ fn long_id(number: Int) -> Text { number.zero_pad(64) }
 fn test_name(number: Int) -> Text { number.zero_pad(200) }
 
 // Each feature relies on all of those before it.
-fn map_features(editor: web.Client) {
+fn map_features(editor: web.Client, draft: Str) {
   for number in 0..feature_count {
     feature = json.object()
       .put("title", "Feature")
@@ -59,7 +59,7 @@ fn map_features(editor: web.Client) {
       )
       .put("relies_on", List.filled_by(number, at => long_id(at)))
       .put("at_risk", true)
-    _ = send(editor, "PUT", "/drafts/big/features/{long_id(number)}", feature.finish())
+    _ = send(editor, "PUT", "/drafts/{draft}/features/{long_id(number)}", feature.finish())
   }
 }
 
@@ -92,11 +92,25 @@ fn add_products(implementers: [web.Client]) {
 fn main() {
   var server = start()
   (director, ann) = (signed_in("/login", "director"), signed_in("/join", "ann"))
-  _ = send(director, "POST", "/drafts", `{"id":"big","title":"Big"}`)
-  for role in ["chair", "editor"] { _ = send(director, "PUT", "/drafts/big/seats/{role}/ann") }
+  for draft in ["big", "doomed"] {
+    charter = json.object().put("id", draft).put("title", "Big").finish()
+    _ = send(director, "POST", "/drafts", charter)
+    for role in ["chair", "editor"] {
+      _ = send(director, "PUT", "/drafts/{draft}/seats/{role}/ann")
+    }
 
-  map_features(ann)
-  _ = send(ann, "POST", "/drafts/big/call-for-implementations")
+    map_features(ann, draft)
+    _ = send(ann, "POST", "/drafts/{draft}/call-for-implementations")
+  }
+
+  // These are the drops that give the rules the most to check.
+  for number in [feature_count / 2, 0] {
+    outcome = send(ann, "DELETE", "/drafts/doomed/features/{long_id(number)}").json()
+    if outcome.at("dropped").items().count() != feature_count / 2 {
+      panic("the wrong features fell")
+    }
+  }
+
   var implementers = List<web.Client>()
   for name in ["bob", "cat", "dan"] {
     implementers.push(signed_in("/join", name))

@@ -14,7 +14,12 @@ import /src/words { Slug, Title }
 
 pub fn add_routes(edit router: http.Router<Text>) {
   router.read("GET /drafts/:draft/features", list)
-  router.write("DELETE /drafts/:draft/features/:id", drop_feature)
+
+  // Dropping all of the largest draft's features takes nearly as long as the default allows.
+  router.with(http.Options { cpu: 5s }, group => {
+    group.write("DELETE /drafts/:draft/features/:id", drop_feature)
+  })
+
   router.with(http.Options { max_body: 5 << 20 }, group => {
     group.write("PUT /drafts/:draft/features/:id", save)
   })
