@@ -210,7 +210,8 @@ fn expect_same(group: Group, model: Model) {
   }
 }
 
-// Random steps would seldom get this far, so each run begins with a report that's ready to approve.
+// Random steps would seldom get this far, so each run begins with a report that only lacks a ruling
+// on one objection.
 const opening: List<Step> = [
   :map(0, Feature { tests: :both, base: none, at_risk: false }),
   :map(1, Feature { tests: :a, base: none, at_risk: true }),
@@ -218,6 +219,8 @@ const opening: List<Step> = [
   :call,
   :file(0, :both),
   :file(1, :both),
+  :object,
+  :answer,
   :request,
 ]
 
