@@ -56,10 +56,8 @@ pub proof fn chain_relates(entrants: [Entrant], feature: Str, chain: Chain, i: I
   rest = chain.links[..chain.links.size - 1]
   if rest.size == 0 {
     prove entrants[i].has_code(entrants[i].id, feature)
-    prove share_code(entrants[i], entrants[j], feature)
   } else if entrants.find_where(it => identical(it, rest[rest.size - 1])) is some(previous) {
     chain_relates(entrants, feature, Chain { links: rest }, i, previous)
-    prove share_code(entrants[previous], entrants[j], feature)
   }
 }
 

@@ -88,12 +88,7 @@ pub fn State.falling_with(self, draft: Str, named: Text) -> Set<Text> {
   claim result.has(named) and @has_dependents_of(draft, result)
   claim every id: Text { result.has(id) == @rests_on(draft, id, named) }
 
-  (features, roots) = (@outline_of(draft), Set.of([named]))
-  prove every ids: Set<Text> {
-    @has_dependents_of(draft, ids) == outline.strands_nothing(features, ids)
-  }
-
-  outline.with_dependents(features, roots)
+  outline.with_dependents(@outline_of(draft), Set.of([named]))
 }
 
 spec fn State.stores(self, draft: Str, entrant: Entrant) -> Bool {

@@ -42,7 +42,6 @@ proof fn link_extends(
     }
   } by {
     spec longer = Chain { links: chain.links + [next] }
-    prove identical(chain.links[chain.links.size - 1], last)
     prove longer.joins(id, first, next) and every link in longer.links { state.stores(draft, link) }
   }
 }

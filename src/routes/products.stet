@@ -107,7 +107,6 @@ fn register(caller: SignedIn<Text>, request: Request, draft: Str, new: NewProduc
     known = state.outline_of(draft)
     var product = Product { title: new.title, implementer: access.author(tx), shared_code: Map() }
     for done, disclosure in new.shared_code {
-      invariant product.implementer.id == tx.user_id
       invariant every code: Text {
         every feature: Text {
           product.uses_code(code, feature)
