@@ -125,6 +125,11 @@ data NewRuling is Json { verdict: Verdict, text: Prose }
 
 fn rule(caller: Staff<Text>, request: Request, draft: Str, id: Str, new: NewRuling) -> Response {
   database.write(request, caller, (state, tx) => {
+    // The stored verdict is the one that the director sent.
+    claim if succeeds {
+      state.reports.row((draft, id))?.ruling?.verdict == new.verdict
+    }
+
     current = access.permit(state, tx, draft, :rule)
     var report = error.found(state.reports.get((draft, id)))
     if current.stage != :requested(id) or report.ruling is not none {

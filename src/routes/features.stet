@@ -68,6 +68,14 @@ fn save(
   new: NewFeature,
 ) -> Response {
   database.write(request, caller, (state, tx) => {
+    // The stored feature is the one that was sent.
+    claim if succeeds {
+      state.features.row((draft, id)) is some(stored)
+        and stored.tests == new.tests
+        and stored.relies_on == new.relies_on
+        and stored.at_risk == new.at_risk
+    }
+
     stage = access.permit(state, tx, draft, :map_features).stage
     NewFeature { title, tests, relies_on, at_risk } = new
     feature = Feature { title, tests, relies_on, at_risk }

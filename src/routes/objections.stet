@@ -91,6 +91,11 @@ data NewRuling is Json { verdict: Verdict, text: Prose }
 
 fn rule(caller: Staff<Text>, request: Request, draft: Str, id: Str, new: NewRuling) -> Response {
   database.write(request, caller, (state, tx) => {
+    // The stored verdict is the one that the director sent.
+    claim if succeeds {
+      state.objections.row((draft, id))?.ruling?.verdict == new.verdict
+    }
+
     current = access.permit(state, tx, draft, :rule)
     var objection = error.found(state.objections.get((draft, id)))
     match objection.status() {
