@@ -16,6 +16,8 @@
 5. A feature never leaves without review, unless it, or something that it relies on, was marked at risk in advance. Nothing that stays relies on what was dropped.
 6. Only a director advances a draft, on a report that a chair requested and whose evidence is still true.
 7. Reports, rulings and advanced drafts are never rewritten.
+8. Only a chair ends a review, and a sustained objection always sends the draft back for one.
+9. The record is true. Results, disclosures and verdicts are stored as they were sent, nobody writes in another's name, and a drop stays on record until its feature is restored.
 
 ## Other rules
 - A feature with no tests has no implementations, and a draft with no features can't advance.

@@ -62,19 +62,30 @@ Anyone may read everything. A write needs the bearer token from `POST /join` or 
 Drafts, objections and reports come in pages: pass `limit`, and the last page's `next` as `from`. Objections can be filtered by `status` (`unanswered`, `answered`, `sustained` or `overruled`). A refusal looks like `{"error":"stale_report","message":"…"}`. NOTES.md has the limits and the finer rules.
 
 ## What's proved, and what's tested
-**Proved,** for every route, taking the store and sign-in on trust:
-- When a draft advances, each of its features has two products whose stored runs each pass all of its tests, and that have no code in common for it.
-- Only a director advances a draft, only on its pending report, and only when every objection has a ruling.
-- An objection or a report is never removed or reworded. Only a chair answers or requests, only a director rules, and an answer or a ruling is final.
-- Outside review, a feature's mark and what it relies on can't change, and it loses no tests.
-- Every drop is recorded, and leaves the draft in review unless the feature, or the one that its record says it fell with, was at risk.
-- Only an editor writes a feature, only a product's implementer files its results, and only a chair or a director changes a group.
-- Nothing about an advanced draft changes.
+**Proved for every route,** including any that's added later. These are in `State.rules`, which also checks each on every write, but for the two marked †:
+- When a draft advances, it has a feature, and each has two products whose stored runs each pass all of its tests, and that no chain of stored disclosures links for it. †
+- A draft advances just when a director approves its pending report. Every objection then has a ruling, and the report's evidence equals a fresh assessment. Nothing about the draft changes afterward.
+- A request takes a chair, a new report whose evidence says that it's sufficient, and an answer to every objection. A report that has lapsed is never ruled on, and a drop makes one lapse.
+- A draft starts in review, and only a chair ends a review. A sustained objection sends the draft back.
+- An objection or a report is never removed or reworded. Only a chair answers, only a director rules, a director doesn't object, and an answer or a ruling is final.
+- Outside review, no feature is added, a feature's mark and what it relies on can't change, and it loses no tests.
+- A drop leaves the draft in review, unless the feature was at risk, or relied (however indirectly) on an at-risk one that left in the same change. †
+- No feature relies on one that's gone. A drop's record is true, including what the feature fell with, and stays as it is until the feature is restored.
+- Only an editor writes a feature, and only an editor or a chair drops one. Only a chair or a director changes a group.
+- A product stays with the implementer who registered it. Only they file its results, only they or a chair withdraw them, and only a director takes back a disclosure.
+- A charter, an objection, an answer, a request, a ruling or a drop has the id of the account that made it.
 
-**Proved** of the functions that work them out. That the routes give them every product, and act on their answers, is only tested:
-- Evidence is sufficient exactly when there's a feature, and each is passed in full by two products that no chain of shared code links.
-- What falls with a feature is exactly what relies on it, however indirectly.
+**Proved of today's routes,** and of the functions that they call:
+- A run is stored with just the outcomes that were sent, for the tests that each feature has then. Only the results route may make a run, by a limit in package.stet.
+- A disclosure, a verdict, and a feature's tests, mark and what it relies on are stored as they were sent.
+- A drop removes exactly the named feature and whatever relies on it.
+- The assessment finds the evidence sufficient exactly when the stored rows meet the first rule above. It lists every stored feature, drop and product, with each product's version and disclosures.
 
-**Checked on every write:** an approved report's evidence is current, no feature relies on one that's gone, and only a director takes back a disclosure.
+**Where the proofs stop.** They start at a request that has been parsed and end at the stored rows, and they take the store and sign-in on trust, including who is a director. They're about each change, so they don't vouch for rows that were edited in some other way. They don't say that a request is accepted, or that a result or a disclosure is honest.
 
-**Only tested:** that results and disclosures are stored as they were sent, the lookups of a person's role and of a disclosure's features (which the proofs share with the code), what replies show, the other permissions and changes of stage, most of the limits, and what happens in races, crashes and disk failures. test/largest.stet runs a draft with the most features, tests and products.
+**Only tested:**
+- That valid requests are accepted. src/model.tests runs generated steps on the server and on a plain model, and compares what's refused, the stage, and which features remain and are implemented.
+- What replies show, including how the evidence groups products and counts partial passes, and a report's count of objections.
+- Who may disclose or reopen, that a director can't be seated, and the other changes of stage.
+- The limits on how many features, tests, products, codebases, seats, reports and objections there can be. test/largest.stet runs a draft with the most features, tests and products, and the largest drops.
+- What happens in races, crashes and disk failures.
