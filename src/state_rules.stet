@@ -72,6 +72,14 @@ fn takes_only_dependents(before: State, after: State, draft: Str, named: Text) -
   keys = before.features.all().under(draft).keys()
   fallen =
     keys.filter(key => not after.features.has(key) and after.fell_with(draft, key.1) == named)
+
+  // The proof is slow without this step.
+  prove every id: Text {
+    if has_left(before, after, draft, id) and after.fell_with(draft, id) == named {
+      keys.has((draft, id)) and fallen.has((draft, id))
+    }
+  }
+
   if fallen.is_empty() { return true }
   dependents = before.falling_with(draft, named)
   fallen.all(key => dependents.has(key.1))
