@@ -85,7 +85,7 @@ Drafts, objections and reports come in pages: pass `limit`, and the last page's 
 
 **Only tested:**
 - That valid requests are accepted. src/model.tests runs generated steps on the server and on a plain model, and compares what's refused, the stage, and which features remain and are implemented.
-- What replies show, including how the evidence groups products and counts partial passes, and a report's count of objections.
+- What replies show, including how the evidence groups products and counts partial passes, a report's count of objections, and the name beside an account's id.
 - Who may disclose or reopen, that a director can't be seated, and the other changes of stage.
 - The limits on how many features, tests, products, codebases, seats, reports and objections there can be. test/largest.stet runs a draft with the most features, tests and products, and the largest drops.
 - What happens in races, crashes and disk failures.
