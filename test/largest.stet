@@ -89,6 +89,33 @@ fn add_products(implementers: [web.Client]) {
   }
 }
 
+// Registers a product that discloses a library for `listed` features, and then fills the rest of
+// the largest body with that library's name. Returns how long it took.
+fn time_registration(implementer: web.Client, id: Str, listed: Int) -> Duration {
+  first = json.object().put("codebase", "a").put("features", List.filled_by(listed, long_id))
+  disclosures = first.finish() + `,{"codebase":"a"}`.repeat(58_000)
+  body = """
+    \{"id":"{id}","title":"P","shared_code":[{disclosures}]}
+    """
+  started = Clock.monotonic()
+  _ = send(implementer, "POST", "/drafts/doomed/products", body)
+  Clock.monotonic() - started
+}
+
+// Every other writer waits for a registration, so a disclosure mustn't cost more for coming after a
+// long one. Taking the best of a few tries leaves out a busy machine's pauses.
+fn check_repeated_disclosures(implementer: web.Client) {
+  var after_short = 1h, after_long = 1h
+  for number in 0..4 {
+    after_short = min(after_short, time_registration(implementer, "short-{number}", 1))
+    after_long = min(after_long, time_registration(implementer, "long-{number}", feature_count))
+  }
+
+  if after_long > after_short * 5 {
+    panic("disclosures took {after_long} after a long one, and {after_short} after a short one")
+  }
+}
+
 fn main() {
   var server = start()
   (director, ann) = (signed_in("/login", "director"), signed_in("/join", "ann"))
@@ -102,6 +129,9 @@ fn main() {
     map_features(ann, draft)
     _ = send(ann, "POST", "/drafts/{draft}/call-for-implementations")
   }
+
+  _ = send(ann, "PUT", "/drafts/doomed/seats/implementer/ann")
+  check_repeated_disclosures(ann)
 
   // These are the drops that give the rules the most to check.
   for number in [feature_count / 2, 0] {
