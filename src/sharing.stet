@@ -34,13 +34,9 @@ pub fn Product.disclose(edit self, codebase: Str, added: Scope) {
 
   claim keeps_disclosures(old self, self) and @implementer == old @implementer
 
-  var scope = copy added
-  if @shared_code.get(codebase) is some(earlier) {
-    scope.all_features = scope.all_features or earlier.all_features
-    scope.features.add_all(earlier.features)
-  }
-
-  @shared_code[codebase] = scope
+  edit scope = @shared_code.get_or_insert(codebase, Scope { all_features: false, features: Set() })
+  scope.all_features = scope.all_features or added.all_features
+  scope.features.add_all(added.features)
 }
 
 pub fn keeps_disclosures(was: Product, now: Product) -> Bool {

@@ -28,7 +28,7 @@ test "a disclosure only widens, until a director strikes it" {
       == "409 unknown_feature"
     _ = group.maker.post(path, `{"codebase":"lib","features":["grid"]}`)
     widened = group.chair.post(path, `{"codebase":"lib","features":["flex"]}`)
-    expect widened.json_at("shared_code.lib") == `{"all_features":false,"features":["flex","grid"]}`
+    expect widened.json_at("shared_code.lib") == `{"all_features":false,"features":["grid","flex"]}`
 
     for member in [group.maker, group.chair] { expect member.delete("{path}/lib").status() == 403 }
     expect group.director.delete("{path}/lib").status() == 204
