@@ -59,3 +59,24 @@ test "a draft has room for thirty products" {
   check_room(List.filled(29, product), "b")
   expect check_room(List.filled(30, product), "b") fails error.Error { status: 409, .. }
 }
+
+test "replacing features doesn't let a product's disclosures outgrow the largest draft" {
+  set_time_limit(120s)
+  with_server(() => {
+    group = new_group("css")
+    ids = List.filled_by(500, number => Text("f{number}"))
+    for id in ids { _ = group.map(id, []) }
+    fullest = List.filled_by(
+      20,
+      number => json.object().put("codebase", "c{number}").put("features", ids).finish(),
+    )
+    expect group.register(group.maker, "lynx", "[{fullest.join(",")}]").status() == 201
+
+    _ = group.drop_feature("f0")
+    _ = group.map("new", [])
+    path = "/drafts/css/products/lynx/shared-code"
+    reply = group.maker.post(path, `{"codebase":"c0","features":["new"]}`)
+    expect reply.status() == 409 and reply.text_at("error") == "too_many_listed"
+    expect group.maker.post(path, `{"codebase":"c0"}`).status() == 200
+  })
+}
