@@ -5,6 +5,7 @@ import ./words { Person, Title }
 pub const max_products = 30
 pub const max_products_per_implementer = 10
 pub const max_codebases = 20
+pub const max_listed = 10_000  // That's every feature of the largest draft, for every codebase.
 
 // The features for which a product uses some shared code. `all_features` covers later ones too.
 pub data Scope is Json { all_features: Bool, features: Set<Text> }
@@ -21,6 +22,11 @@ pub fn Product.uses_code(self, codebase: Str, feature: Str) -> Bool {
   }
 
   @shared_code.get(codebase) is some(scope) and scope.covers(feature)
+}
+
+// How many features its disclosures list in all, including those that have since been dropped.
+pub fn Product.listed_count(self) -> Int {
+  @shared_code.map((_, scope) => scope.features.size).sum()
 }
 
 pub fn Product.disclose(edit self, codebase: Str, added: Scope) {

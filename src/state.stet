@@ -295,6 +295,8 @@ pub State is saved_state.Stored {
       tx.keeps_rule("only a director takes back a disclosure", disclosures_stand(before, after, tx))
     proved require kept_disclosed
 
+    tx.guard_rule("a product stays small enough to report", products_stay_small(before, after))
+
     kept_owned = tx.keeps_rule(
       "an implementer registers their own product, and it stays theirs",
       products_keep_owners(before, after, tx),

@@ -240,6 +240,21 @@ test "only a director takes back a disclosure" {
   expect broken_by("director", before, state => put_product(edit state, [])) == ""
 }
 
+fn put_listing(edit state: State, count: Size) {
+  features = Set.of(List.filled_by(count, number => Text("f{number}")))
+  put_product(edit state, [("lib", sharing.Scope { all_features: false, features })])
+}
+
+test "a product stays small enough to report" {
+  (was, now, is_allowed) =
+    each((0, 10_000, true), (0, 10_001, false), (10_002, 10_001, true), (10_001, 10_002, false))
+  var before = sample(:candidate)
+  put_listing(edit before, was)
+  user = if now < was { "director" } else { "implementer" }
+  expect broken_by(user, before, state => put_listing(edit state, now))
+    == if is_allowed { "" } else { "a product stays small enough to report" }
+}
+
 test "only a product's implementer files its results" {
   user = each("director", "chair", "editor", "implementer", "")
   var before = sample(:candidate)

@@ -153,6 +153,14 @@ fn disclosures_stand(before: State, after: State, tx: Tx) -> Bool {
   })
 }
 
+// Every report copies every product's disclosures. One that was saved when they had no limit may
+// stay as large as it is.
+fn products_stay_small(before: State, after: State) -> Bool {
+  after.products.all_changes(before.products, (_, was, now) => {
+    (now?.listed_count() else 0) <= max(sharing.max_listed, was?.listed_count() else 0)
+  })
+}
+
 fn products_keep_owners(before: State, after: State, tx: Tx) -> Bool {
   after.products.all_changes(before.products, ((draft, _), was, now) => match was {
     some(earlier) => now?.implementer.id == earlier.implementer.id
