@@ -5,7 +5,9 @@ import server/http { Anyone, Created, Reply, Request, Response, SignedIn, Staff 
 import server/verbs { Verbs }
 import /src/access
 import /src/outline { FeatureIds, Outline }
-import /src/sharing { max_codebases, max_products, max_products_per_implementer, Product, Scope }
+import /src/sharing {
+  max_codebases, max_listed, max_products, max_products_per_implementer, Product, Scope,
+}
 import /src/state { database }
 import /src/words { Person, Slug, Title }
 import ./features { check_known }
@@ -75,10 +77,22 @@ fn add_disclosure(edit product: Product, known: Outline, disclosure: Disclosure)
   }
 
   product.disclose(disclosure.codebase, scope)
+}
+
+fn check_codebases(product: Product) {
   if product.shared_code.size > max_codebases {
     fail error.conflict(
       "A product names at most {max_codebases} codebases.",
       code: "too_many_codebases",
+    )
+  }
+}
+
+fn check_listed(product: Product) {
+  if product.listed_count() > max_listed {
+    fail error.conflict(
+      "A product's disclosures list at most {max_listed} features. Leave out the list to cover them all.",
+      code: "too_many_listed",
     )
   }
 }
@@ -117,6 +131,8 @@ fn register(caller: SignedIn<Text>, request: Request, draft: Str, new: NewProduc
       add_disclosure(edit product, known, disclosure)
     }
 
+    check_codebases(product)
+    check_listed(product)
     state.products.insert((draft, new.id), product)
     Created(view_of(new.id, product)).respond()
   })
@@ -155,6 +171,8 @@ fn disclose(
     var product = error.found(state.products.get((draft, id)))
     _ = access.permit(state, tx, draft, :discount(product.implementer.id))
     add_disclosure(edit product, state.outline_of(draft), disclosure)
+    check_codebases(product)
+    if disclosure.features is not none { check_listed(product) }
     state.products.put((draft, id), product)
     http.json_of(200, view_of(id, product))
   })
