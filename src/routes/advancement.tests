@@ -228,3 +228,18 @@ test "when an approval races with an objection and a disclosure, either it or th
     expect statuses == if group.stage() == "advanced" { [200, 409, 409] } else { [409, 201, 200] }
   })
 }
+
+test "filling up two products' disclosures doesn't stop anyone from linking them" {
+  with_server(() => {
+    group = proven_group()
+    for id in ["lynx", "otter"] {
+      for number in 0..20 {
+        junk = json.object().put("codebase", "{id}-{number}").finish()
+        expect group.chair.post("/drafts/css/products/{id}/shared-code", junk).status() == 200
+      }
+    }
+
+    expect admit_sharing(group).status() == 200
+    expect refusal(group.request()) == "409 insufficient_evidence"
+  })
+}
