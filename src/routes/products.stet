@@ -8,7 +8,7 @@ import /src/outline { FeatureIds, Outline }
 import /src/sharing {
   max_codebases, max_listed, max_products, max_products_per_implementer, Product, Scope,
 }
-import /src/state { database }
+import /src/state { database, State }
 import /src/words { Person, Slug, Title }
 import ./features { check_known }
 
@@ -68,6 +68,8 @@ fn add_disclosure(edit product: Product, known: Outline, disclosure: Disclosure)
     sharing.keeps_disclosures(old product, product)
       and product.implementer == old product.implementer
   }
+
+  claim if disclosure.features is none { succeeds }
 
   var scope = Scope { all_features: disclosure.features is none, features: Set() }
   if disclosure.features is some(ids) {
@@ -148,6 +150,15 @@ fn check_room(registered: [Product], account: Str) {
   }
 }
 
+// The draft hasn't advanced, and the account is a chair or the product's own seated implementer.
+spec fn speaks_for(state: State, account: Text, draft: Str, id: Str) -> Bool {
+  state.drafts.row(draft) is some(current)
+    and current.stage is not :advanced(_)
+    and state.products.row((draft, id)) is some(product)
+    and (state.holds(draft, account, :chair)
+      or (state.holds(draft, account, :implementer) and product.implementer.id == account))
+}
+
 fn disclose(
   caller: SignedIn<Text>,
   request: Request,
@@ -166,6 +177,13 @@ fn disclose(
               == (was.uses_code(code, feature) or disclosure.covers(code, feature))
           }
         }
+    }
+
+    // Whatever has been disclosed before, it's always possible to say that two products are one.
+    claim if speaks_for(old state, old tx.user_id, draft, id)
+        and (old state).products.row((draft, disclosure.codebase)) is not none
+        and disclosure.features is none {
+      succeeds
     }
 
     var product = error.found(state.products.get((draft, id)))
