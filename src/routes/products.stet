@@ -81,10 +81,12 @@ fn add_disclosure(edit product: Product, known: Outline, disclosure: Disclosure)
   product.disclose(disclosure.codebase, scope)
 }
 
-fn check_codebases(product: Product) {
-  if product.shared_code.size > max_codebases {
+// The draft's own products take no room, so that there's always a way to link two of them.
+fn check_codebases(state: State, draft: Str, product: Product) {
+  outside = product.shared_code.count((codebase, _) => not state.products.has((draft, codebase)))
+  if outside > max_codebases {
     fail error.conflict(
-      "A product names at most {max_codebases} codebases.",
+      "A product names at most {max_codebases} codebases, besides the draft's products.",
       code: "too_many_codebases",
     )
   }
@@ -133,7 +135,7 @@ fn register(caller: SignedIn<Text>, request: Request, draft: Str, new: NewProduc
       add_disclosure(edit product, known, disclosure)
     }
 
-    check_codebases(product)
+    check_codebases(state, draft, product)
     check_listed(product)
     state.products.insert((draft, new.id), product)
     Created(view_of(new.id, product)).respond()
@@ -189,7 +191,10 @@ fn disclose(
     var product = error.found(state.products.get((draft, id)))
     _ = access.permit(state, tx, draft, :discount(product.implementer.id))
     add_disclosure(edit product, state.outline_of(draft), disclosure)
-    check_codebases(product)
+    if not state.products.has((draft, disclosure.codebase)) {
+      check_codebases(state, draft, product)
+    }
+
     if disclosure.features is not none { check_listed(product) }
     state.products.put((draft, id), product)
     http.json_of(200, view_of(id, product))

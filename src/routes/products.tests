@@ -54,6 +54,18 @@ test "products and codebases are limited" {
   })
 }
 
+test "naming another product takes none of the room for codebases" {
+  library_count = each(20, 21)
+  with_server(() => {
+    group = new_group("css")
+    _ = group.register(group.rival, "otter")
+    codebases = [Text("otter")] + List.filled_by(library_count, number => Text("c{number}"))
+    disclosures = codebases.map(codebase => json.object().put("codebase", codebase).finish())
+    expect group.register(group.maker, "lynx", "[{disclosures.join(",")}]").status()
+      == if library_count == 20 { 201 } else { 409 }
+  })
+}
+
 test "a draft has room for thirty products" {
   product = Product { title: "P", implementer: Person { id: "a", name: "a" }, shared_code: Map() }
   check_room(List.filled(29, product), "b")
