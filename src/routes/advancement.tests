@@ -243,3 +243,13 @@ test "filling up two products' disclosures doesn't stop anyone from linking them
     expect refusal(group.request()) == "409 insufficient_evidence"
   })
 }
+
+test "a dropped feature's shared code can be disclosed, since its results come back with it" {
+  with_server(() => {
+    group = proven_group()
+    _ = group.drop_feature("grid")
+    expect admit_sharing(group).status() == 200
+    _ = group.map("grid", ["a", "b"])
+    expect not is_sufficient(group) and implementations(group) == `[["lynx","otter"]]`
+  })
+}
