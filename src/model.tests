@@ -108,7 +108,7 @@ fn Model.allows(self, step: Step) -> Bool {
     :reopen => @stage is not :review
     :file(_, _) | :object => true
     :withdraw(product) => @passes.has(product)
-    :disclose(shared) => if shared.feature is some(id) { @features.has(id) } else { true }
+    :disclose(_) => true  // Results outlast a drop, and the opening maps every feature.
     :strike(product, codebase) =>
       @disclosures.any(it => (it.product, it.codebase) == (product, codebase))
     :answer => @answers < @objections
