@@ -88,16 +88,14 @@ fn save(
     state.features.put((draft, id), feature)
     state.dropped.remove((draft, id))
     features = state.outline_of(draft)
-    check_known(features, relies_on)
+    if not relies_on.all(base => features.has(base)) { fail unknown_feature() }
     check_size(features, state.dropped.count_under(draft))
     http.empty(204)
   })
 }
 
-pub fn check_known(features: Outline, ids: FeatureIds) {
-  if not ids.all(id => features.has(id)) {
-    fail error.conflict("The draft lacks a feature that you named.", code: "unknown_feature")
-  }
+pub fn unknown_feature() -> error.Error {
+  error.conflict("The draft lacks a feature that you named.", code: "unknown_feature")
 }
 
 fn check_size(features: Outline, dropped_count: Int = 0) {

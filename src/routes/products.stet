@@ -4,13 +4,13 @@ import json { Json }
 import server/http { Anyone, Created, Reply, Request, Response, SignedIn, Staff }
 import server/verbs { Verbs }
 import /src/access
-import /src/outline { FeatureIds, Outline }
+import /src/outline { FeatureIds }
 import /src/sharing {
   max_codebases, max_listed, max_products, max_products_per_implementer, Product, Scope,
 }
 import /src/state { database, State }
 import /src/words { Person, Slug, Title }
-import ./features { check_known }
+import ./features { unknown_feature }
 
 pub fn add_routes(edit router: http.Router<Text>) {
   router.read("GET /drafts/:draft/products", list)
@@ -54,7 +54,13 @@ spec fn Disclosure.covers(self, codebase: Text, feature: Text) -> Bool {
   }
 }
 
-fn add_disclosure(edit product: Product, known: Outline, disclosure: Disclosure) {
+// A disclosure may name a dropped feature, since its results count again if it's restored.
+fn known_features(state: State, draft: Str) -> Set<Text> {
+  keys = state.features.all().under(draft).keys() + state.dropped.all().under(draft).keys()
+  Set.of(keys.map(((_, id)) => id))
+}
+
+fn add_disclosure(edit product: Product, known: Set<Text>, disclosure: Disclosure) {
   claim if succeeds {
     every code: Text {
       every feature: Text {
@@ -74,7 +80,7 @@ fn add_disclosure(edit product: Product, known: Outline, disclosure: Disclosure)
   var scope = Scope { all_features: disclosure.features is none, features: Set() }
   if disclosure.features is some(ids) {
     error.check(not ids.is_empty(), "Name a feature, or leave out the list to cover them all.")
-    check_known(known, ids)
+    if not ids.all(id => known.has(id)) { fail unknown_feature() }
     for id in ids { scope.features.add(id) }
   }
 
@@ -122,7 +128,7 @@ fn register(caller: SignedIn<Text>, request: Request, draft: Str, new: NewProduc
     }
 
     check_room(state.products.all().under(draft).values(), tx.user_id)
-    known = state.outline_of(draft)
+    known = known_features(state, draft)
     var product = Product { title: new.title, implementer: access.author(tx), shared_code: Map() }
     for done, disclosure in new.shared_code {
       invariant every code: Text {
@@ -190,7 +196,7 @@ fn disclose(
 
     var product = error.found(state.products.get((draft, id)))
     _ = access.permit(state, tx, draft, :discount(product.implementer.id))
-    add_disclosure(edit product, state.outline_of(draft), disclosure)
+    add_disclosure(edit product, known_features(state, draft), disclosure)
     if not state.products.has((draft, disclosure.codebase)) {
       check_codebases(state, draft, product)
     }
