@@ -1,5 +1,5 @@
 import tasks
-import server/scenarios { power_loss, start }
+import server/scenarios { power_loss, start, wait }
 import /src/scenes { Group, new_group, refusal, with_server }
 
 with scenarios
@@ -128,6 +128,30 @@ test "a report keeps its evidence, and lapses when another is requested" {
     as_requested = group.get("/evidence").body
     _ = admit_sharing(group)
     expect group.get("/reports/{second}").json_at("evidence") == as_requested
+  })
+}
+
+test "a chair saves at most ten reports in any day, whatever becomes of them" {
+  ending = each(0..3)
+  with_server(() => {
+    (group, other) = (proven_group(), proven_group("svg"))
+    for _ in 0..10 {
+      wait(1h)
+      report = group.request().text_at("id")
+      if ending == 1 { expect group.decide(report, "declined").status() == 200 }
+      if ending == 2 {
+        expect (group.reopen().status(), group.call().status()) == (200, 200)
+      }
+    }
+
+    expect group.request().status() == 409
+    expect other.request().status() == 201
+
+    wait(14h + 59m)
+    expect refusal(group.request()) == "409 too_many_reports"
+    wait(2m)  // The first is now a day old.
+    expect group.request().status() == 201
+    expect refusal(group.request()) == "409 too_many_reports"
   })
 }
 
