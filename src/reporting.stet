@@ -4,6 +4,9 @@ import ./assessment { Evidence }
 import ./dissent { Tally }
 import ./words { Statement }
 
+// Each report keeps a whole copy of the evidence for good, however little it takes to ask for one.
+pub const max_daily_reports = 10
+
 pub type Verdict = approved | declined
 pub data Decision is Json { verdict: Verdict, reason: Statement }
 

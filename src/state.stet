@@ -9,7 +9,7 @@ import ./dissent { Objection, Status, Tally }
 import ./independence { are_related, Chain, Entrant, is_among }
 import ./lifecycle { Draft }
 import ./outline { Dropped, Feature, Outline }
-import ./reporting { Report }
+import ./reporting { max_daily_reports, Report }
 import ./sharing { Product }
 import ./testing { Run }
 import ./words { Person, Statement }
@@ -180,6 +180,13 @@ pub fn State.bears_out(self, draft: Str, report: Report) -> Bool {
   report.evidence.value == @evidence_for(draft)
 }
 
+// Counts the reports of the 24 hours up to `now`, as far as one over the limit. A report that seems
+// to come later isn't counted, so a clock that was wrong can't hold a draft up.
+pub fn State.count_recent_reports(self, draft: Str, now: Moment) -> Int {
+  latest = @reports.all().under(draft).reversed().limit(max_daily_reports + 1).values()
+  latest.count(report => now - 24h < report.request.made_at <= now)
+}
+
 fn State.count_objections(self, draft: Str, status: Status) -> Int {
   @objections.count_by(it => it.status, (draft, status.name))
 }
@@ -332,6 +339,8 @@ pub State is saved_state.Stored {
       reports_stand(before, after, tx),
     )
     proved require kept_reported
+
+    tx.guard_rule("a draft gains only a few reports a day", reports_come_slowly(before, after, tx))
 
     kept_ready = tx.keeps_rule(
       "a request needs sufficient evidence, and an answer to every objection",

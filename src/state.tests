@@ -392,6 +392,20 @@ test "a chair's report only gains a director's ruling" {
   expect broken_by(user, before, state => state.reports.put(("css", "1"), report)) != ""
 }
 
+test "a draft gains only a few reports a day" {
+  (count, age) = (each(9, 10), each(-1s, 0s, 24h - 1s, 24h))
+  var before = with_two_passes(sample(:candidate))
+  report = report_on(before)
+  earlier = Report {
+    ..report,
+    request: Statement { ..report.request, made_at: Moment.epoch() - age },
+  }
+
+  for number in 0..count { before.reports.put(("css", "{number}"), earlier) }
+  expect broken_by("chair", before, state => state.reports.put(("css", "new"), report))
+    == if count == 10 and 0s <= age < 24h { "a draft gains only a few reports a day" } else { "" }
+}
+
 test "a request takes a new report, which a drop makes lapse" {
   rule = "a request takes a new report, which a drop makes lapse"
   var before = with_two_passes(sample_with_reliance())

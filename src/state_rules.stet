@@ -219,6 +219,12 @@ fn reports_stand(before: State, after: State, tx: Tx) -> Bool {
   })
 }
 
+fn reports_come_slowly(before: State, after: State, tx: Tx) -> Bool {
+  after.reports.all_changes(before.reports, ((draft, _), was, _) => {
+    was is not none or after.count_recent_reports(draft, tx.now) <= max_daily_reports
+  })
+}
+
 fn requests_are_ready(before: State, after: State) -> Bool {
   after.reports.all_changes(before.reports, ((draft, _), was, now) => match (was, now) {
     (none, some(report)) => report.evidence.is_sufficient and after.has_every_answer(draft)

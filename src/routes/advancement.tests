@@ -159,7 +159,11 @@ test "a draft has room for 200 reports, and the last can still be approved" {
   set_time_limit(120s)
   with_server(() => {
     (group, other) = (proven_group(), proven_group("svg"))
-    ids = List.filled_by(200, _ => group.request().text_at("id"))
+    ids = List.filled_by(200, _ => {
+      wait(3h)  // A day's reports are limited too.
+      group.request().text_at("id")
+    })
+
     expect refusal(group.request()) == "409 too_many_reports"
     expect group.get("/reports?limit=200").int_at("reports.size") == 200
     expect other.request().status() == 201
