@@ -54,6 +54,7 @@ data Model {
   objections: Int = 0,
   answers: Int = 0,
   rulings: Int = 0,
+  requests: Int = 0,  // A run takes less than a day.
   reported: Snapshot? = none,
 }
 
@@ -113,7 +114,8 @@ fn Model.allows(self, step: Step) -> Bool {
       @disclosures.any(it => (it.product, it.codebase) == (product, codebase))
     :answer => @answers < @objections
     :rule(_) => @rulings < @answers
-    :request => @stage is not :review and @is_sufficient() and @answers == @objections
+    :request =>
+      @stage is not :review and @is_sufficient() and @answers == @objections and @requests < 10
     :decide(false) => @stage is :requested
     :decide(true) => @stage is :requested and @reported == @snapshot() and @rulings == @objections
   }
@@ -154,6 +156,7 @@ fn Model.apply(edit self, step: Step) {
       if is_sustained { @stage = :review }
     }
     :request => {
+      @requests += 1
       @reported = @snapshot()
       @stage = :requested
     }

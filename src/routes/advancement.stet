@@ -7,7 +7,7 @@ import /src/access
 import /src/assessment { Evidence }
 import /src/dissent { Tally }
 import /src/lifecycle { Stage }
-import /src/reporting { Decision, Report, Verdict }
+import /src/reporting { Decision, max_daily_reports, Report, Verdict }
 import /src/state { database, State }
 import /src/words { Prose, Statement }
 import ./paging { Paging }
@@ -75,6 +75,13 @@ fn request_advancement(
     requested = access.permit(state, tx, draft, :preside).after(:request(id))
     if state.reports.count_under(draft) >= max_reports {
       fail error.conflict("A draft has at most {max_reports} reports.", code: "too_many_reports")
+    }
+
+    if state.count_recent_reports(draft, tx.now) >= max_daily_reports {
+      fail error.conflict(
+        "A draft gets at most {max_daily_reports} reports in 24 hours.",
+        code: "too_many_reports",
+      )
     }
 
     evidence = state.evidence_for(draft)
