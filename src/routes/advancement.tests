@@ -155,19 +155,20 @@ test "a chair saves at most ten reports in any day, whatever becomes of them" {
   })
 }
 
-test "a draft has room for 200 reports, and the last can still be approved" {
+test "a draft can still advance after 200 reports have come to nothing" {
   set_time_limit(120s)
   with_server(() => {
-    (group, other) = (proven_group(), proven_group("svg"))
-    ids = List.filled_by(200, _ => {
-      wait(3h)  // A day's reports are limited too.
-      group.request().text_at("id")
-    })
+    group = proven_group()
+    for _ in 0..200 {
+      expect group.request().status() == 201
+      wait(3h)  // A day's reports are limited.
+    }
 
-    expect refusal(group.request()) == "409 too_many_reports"
+    _ = (group.reopen(), group.call())
     expect group.get("/reports?limit=200").int_at("reports.size") == 200
-    expect other.request().status() == 201
-    expect group.decide(ids[199], "approved").status() == 200
+    last = group.request()
+    expect last.status() == 201
+    expect group.decide(last.text_at("id"), "approved").status() == 200
   })
 }
 
