@@ -180,11 +180,27 @@ pub fn State.bears_out(self, draft: Str, report: Report) -> Bool {
   report.evidence.value == @evidence_for(draft)
 }
 
+pub spec fn State.has_no_report_after(self, draft: Str, time: Moment) -> Bool {
+  every id: Text {
+    if @reports.row((draft, id)) is some(report) { report.request.made_at <= time }
+  }
+}
+
 // Counts the reports of the 24 hours up to `now`, as far as one over the limit. A report that seems
 // to come later isn't counted, so a clock that was wrong can't hold a draft up.
 pub fn State.count_recent_reports(self, draft: Str, now: Moment) -> Int {
-  latest = @reports.all().under(draft).reversed().limit(max_daily_reports + 1).values()
-  latest.count(report => now - 24h < report.request.made_at <= now)
+  claim if @has_no_report_after(draft, now - 24h) { result == 0 }
+
+  latest = @reports.all().under(draft).reversed().limit(max_daily_reports + 1).to_list()
+  prove every (key, report) in latest {
+    key.0 == draft and identical(@reports.row((draft, key.1)), some(report))
+  }
+
+  prove if @has_no_report_after(draft, now - 24h) {
+    every (_, report) in latest { report.request.made_at <= now - 24h }
+  }
+
+  latest.count(((_, report)) => now - 24h < report.request.made_at <= now)
 }
 
 fn State.count_objections(self, draft: Str, status: Status) -> Int {

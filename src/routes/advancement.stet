@@ -64,6 +64,12 @@ const max_reports = 200
 
 data NewRequest is Json { text: Prose }
 
+spec fn is_ready(state: State, draft: Str) -> Bool {
+  state.drafts.row(draft)?.stage is some(:candidate | :requested(_))
+    and state.is_built(draft)
+    and state.tally_objections(draft).unanswered == 0
+}
+
 fn request_advancement(
   caller: SignedIn<Text>,
   request: Request,
@@ -71,6 +77,13 @@ fn request_advancement(
   new: NewRequest,
 ) -> Response {
   database.write(request, caller, (state, tx) => {
+    // Nothing in a draft's past shuts it out. Once it's ready, a chair waits a day at most.
+    claim if (old state).holds(draft, old tx.user_id, :chair)
+        and is_ready(old state, draft)
+        and (old state).has_no_report_after(draft, old tx.now - 24h) {
+      succeeds
+    }
+
     id = tx.new_id()
     requested = access.permit(state, tx, draft, :preside).after(:request(id))
     if state.reports.count_under(draft) >= max_reports {
