@@ -14,7 +14,7 @@
 3. A product counts for a feature only if it passes every one of that feature's tests by itself.
 4. No draft advances over an objection that has no ruling, and nobody can make an objection disappear.
 5. A feature never leaves without review, unless it, or something that it relies on, was marked at risk in advance. Nothing that stays relies on what was dropped.
-6. Only a director advances a draft, on a report that a chair requested and whose evidence is still true.
+6. Only a director advances a draft, on a report that a chair requested and whose evidence is still true. A draft that's ready can always be put to a director within a day.
 7. Reports, rulings and advanced drafts are never rewritten.
 8. Only a chair ends a review, and a sustained objection always sends the draft back for one.
 9. The record is true. Results, disclosures and verdicts are stored as they were sent, nobody writes in another's name, and a drop stays on record until its feature is restored.
@@ -31,5 +31,5 @@
 - An objection can't be withdrawn. One that comes after the request still blocks approval, but needs no new report.
 - A report can't be approved while anything in its evidence, even a product's version, differs from what's true now. It lapses on a drop, a return to review or a newer request. Declining it makes the draft a candidate again.
 - A director rules on every draft, and can't sit in a group. Accounts can't be renamed or deleted, since the record names them.
-- A draft has at most 500 features (2,000 with the dropped ones), 20,000 mappings of a test to a feature, 30 products (10 from one implementer), 1,000 seats, 200 reports (10 in any 24 hours), and 50 objections from each person. A product names at most 20 codebases besides the draft's products, and its disclosures list at most 10,000 features in all, including dropped ones.
+- A draft has at most 500 features (2,000 with the dropped ones), 20,000 mappings of a test to a feature, 30 products (10 from one implementer), 1,000 seats, 10 reports in any 24 hours, and 50 objections from each person. A product names at most 20 codebases besides the draft's products, and its disclosures list at most 10,000 features in all, including dropped ones.
 - An id or a codebase has up to 64 lower-case letters, digits or hyphens. A title, a version or a test's name has up to 200 bytes, and a `text` up to 10,000.

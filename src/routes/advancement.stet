@@ -60,8 +60,6 @@ fn summary_of(id: Str, report: Report, stage: Stage) -> ReportView {
   }
 }
 
-const max_reports = 200
-
 data NewRequest is Json { text: Prose }
 
 spec fn is_ready(state: State, draft: Str) -> Bool {
@@ -86,10 +84,6 @@ fn request_advancement(
 
     id = tx.new_id()
     requested = access.permit(state, tx, draft, :preside).after(:request(id))
-    if state.reports.count_under(draft) >= max_reports {
-      fail error.conflict("A draft has at most {max_reports} reports.", code: "too_many_reports")
-    }
-
     if state.count_recent_reports(draft, tx.now) >= max_daily_reports {
       fail error.conflict(
         "A draft gets at most {max_daily_reports} reports in 24 hours.",
