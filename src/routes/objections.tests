@@ -41,6 +41,19 @@ test "objections are listed by status, and one person's limit doesn't silence an
   })
 }
 
+test "new accounts don't give one stranger more room for objections" {
+  set_time_limit(120s)
+  with_server(() => {
+    group = new_group("css")
+    for number in 0..4 {
+      alias = sign_up("alias-{number}")
+      for _ in 0..50 { expect group.object(alias).status() == 201 }
+    }
+
+    expect group.object(sign_up("alias-4")).status() == 429
+  })
+}
+
 test "whatever fails, an acknowledged objection is kept and a retry doesn't file it twice" {
   set_time_limit(120s)
   with_server(() => {
