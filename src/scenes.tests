@@ -3,8 +3,9 @@ import json
 import server/scenarios { Reply, TestClient, anonymous, as_user }
 import ./main
 
+// The server trusts x-forwarded-for, so that a scene can give its clients different addresses.
 pub fn with_server(scene: fn()) {
-  settings = ["DIRECTOR_NAME=director", "DIRECTOR_PASSWORD=director password"]
+  settings = ["DIRECTOR_NAME=director", "DIRECTOR_PASSWORD=director password", "STET_BEHIND_PROXY=http"]
   scenarios.run(main.main, settings: settings, scene)
 }
 

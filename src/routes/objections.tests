@@ -1,5 +1,5 @@
 import tasks
-import server/scenarios { anonymous }
+import server/scenarios { anonymous, wait }
 import /src/scenes { new_group, refusal, sign_up, with_server }
 
 with scenarios
@@ -51,6 +51,37 @@ test "new accounts don't give one stranger more room for objections" {
     }
 
     expect group.object(sign_up("alias-4")).status() == 429
+  })
+}
+
+type AccountCount = Int where 5 <= it <= 12
+type RetryCount = Int where 0 <= it <= 2
+
+test "however its accounts take turns, an address saves 200 objections and silences no other" (
+  account_count: AccountCount,
+  retry_count: RetryCount,
+) {
+  set_time_limit(5m)
+  with_server(() => {
+    (group, other) = (new_group("css"), new_group("svg"))
+    crowd = List.filled_by(account_count, number => sign_up("alias-{number}"))
+
+    // Neither a refusal nor a retry saves anything, so they take no room.
+    retrying = crowd[0].with_header("idempotency-key", "first")
+    for _ in 0..=retry_count {
+      expect group.object(retrying).status() == 201
+      expect group.object(group.director).status() == 403
+    }
+
+    statuses = tasks.map_index(220, at => group.object(crowd[at % account_count]).status())
+    expect statuses.count(status => status == 201) == 199
+    expect statuses.count(status => status == 429) == 21
+
+    expect group.object(group.rival.with_header("x-forwarded-for", "203.0.113.7")).status() == 201
+    expect other.object(crowd[0]).status() == 201
+    wait(10m)
+    expect group.object(group.maker).status() == 201
+    expect group.object(group.maker).status() == 429
   })
 }
 
