@@ -32,4 +32,5 @@
 - A report can't be approved while anything in its evidence, even a product's version, differs from what's true now. It lapses on a drop, a return to review or a newer request. Declining it makes the draft a candidate again.
 - A director rules on every draft, and can't sit in a group. Accounts can't be renamed or deleted, since the record names them.
 - A draft has at most 500 features (2,000 with the dropped ones), 20,000 mappings of a test to a feature, 30 products (10 from one implementer), 1,000 seats, 10 reports in any 24 hours, and 50 objections from each person. A product names at most 20 codebases besides the draft's products, and its disclosures list at most 10,000 features in all, including dropped ones.
+- One address may file 200 objections to a draft at once, and then about one every seven minutes. Past that it gets 429. A restart resets the count.
 - An id or a codebase has up to 64 lower-case letters, digits or hyphens. A title, a version or a test's name has up to 200 bytes, and a `text` up to 10,000.

@@ -14,7 +14,7 @@ A product implements a feature if its latest run passes all of that feature's te
     stet build
     DIRECTOR_NAME=dana DIRECTOR_PASSWORD='a long password' tmp/main
 
-It listens on `HOST` and `PORT` (127.0.0.1:8080), and keeps its data in the folder `DATA` (data). Starting it with a new `DIRECTOR_NAME` adds another director.
+It listens on `HOST` and `PORT` (127.0.0.1:8080), and keeps its data in the folder `DATA` (data). Starting it with a new `DIRECTOR_NAME` adds another director. Behind a proxy, set `STET_BEHIND_PROXY=https` (or `http`), or every caller shares one address's limits on sign-ups and objections.
 
 This takes a draft all the way, with Ann in each of the group's roles to keep it short:
 

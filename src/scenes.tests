@@ -5,7 +5,11 @@ import ./main
 
 // The server trusts x-forwarded-for, so that a scene can give its clients different addresses.
 pub fn with_server(scene: fn()) {
-  settings = ["DIRECTOR_NAME=director", "DIRECTOR_PASSWORD=director password", "STET_BEHIND_PROXY=http"]
+  settings = [
+    "DIRECTOR_NAME=director",
+    "DIRECTOR_PASSWORD=director password",
+    "STET_BEHIND_PROXY=http",
+  ]
   scenarios.run(main.main, settings: settings, scene)
 }
 

@@ -2,6 +2,7 @@
 import error
 import json { Json }
 import server/http { Anyone, Created, Reply, Request, Response, SignedIn, Staff }
+import server/rate
 import server/verbs { Verbs }
 import /src/access
 import /src/dissent { Objection, Ruling, Status, Verdict }
@@ -18,6 +19,9 @@ pub fn add_routes(edit router: http.Router<Text>) {
 
 // There's no limit for a whole draft, since whoever reached it would silence everyone else.
 const max_objections_per_person = 50
+
+// Anyone may make accounts, so each address has a limit for each draft too.
+const per_address = rate.Rate { name: "objections", n: 200, per: 24h, burst: 200 }
 
 data ObjectionView is Json {
   id: Text,
@@ -55,7 +59,27 @@ fn list(_: Anyone, request: Request, draft: Str, wanted: Paging, filter: Filter)
 
 data Words is Json { text: Prose }
 
+// Only an objection that's saved uses up the address's allowance. So someone who crowds out their
+// neighbors leaves objections that hold up the draft in their place.
 fn object(caller: SignedIn<Text>, request: Request, draft: Str, sent: Words) -> Response {
+  if not database.state().drafts.has(draft) { fail error.not_found() }  // Don't track made-up ones.
+  key = "{request.source()} {draft}"
+  receipt = rate.try_charge(per_address, key, 1) else fail rate.over_limit_error(per_address, key)
+  response = save_objection(caller, request, draft, sent) catch e {
+    rate.refund(per_address, take receipt)
+    fail e
+  }
+
+  if response.is_repeat {
+    rate.refund(per_address, take receipt)
+  } else {
+    rate.commit(take receipt)
+  }
+
+  response
+}
+
+fn save_objection(caller: SignedIn<Text>, request: Request, draft: Str, sent: Words) -> Response {
   database.write(request, caller, (state, tx) => {
     _ = access.permit(state, tx, draft, :object)
     if state.objections.count_by(it => it.author, (draft, tx.user_id))
