@@ -1,5 +1,4 @@
 // A product's test results.
-import json { Json }
 import server/store
 import ./outline { Feature, Outline, TestName }
 import ./words { Title }
@@ -12,14 +11,14 @@ pub type Outcomes = Map<TestName, Outcome>
 // The outcomes are kept under the features that their tests had at the time. Otherwise an editor
 // could give a feature a new id, and keep its passes while losing its disclosures.
 //
-// The fields are read-only, so that no route can edit a run after it's filed.
+// The fields are read-only, so that no route can edit a run after it's filed. It has no line for
+// Json, since any route could then make one by reading it.
 pub type Run {
   pub readonly version: Title,
   pub readonly filed_at: Moment,
   pub readonly outcomes: Map<Text, Outcomes>,
 }
 
-pub Run is Json
 pub Run is store.Row
 
 pub fn Run.new(version: Title, filed_at: Moment, features: Outline, filed: Outcomes) -> Run {

@@ -16,8 +16,13 @@ pub fn add_routes(edit router: http.Router<Text>) {
   })
 }
 
-fn show(_: Anyone, request: Request, draft: Str, id: Str) -> Run {
-  database.read(request, state => error.found(state.runs.get((draft, id))).value)
+data RunView is Json { version: Text, filed_at: Moment, outcomes: Map<Text, Outcomes> }
+
+fn show(_: Anyone, request: Request, draft: Str, id: Str) -> RunView {
+  database.read(request, state => {
+    run = error.found(state.runs.get((draft, id)))
+    RunView { version: run.version, filed_at: run.filed_at, outcomes: run.outcomes }
+  })
 }
 
 data NewRun is Json { version: Title, outcomes: Outcomes }
