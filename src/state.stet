@@ -395,5 +395,17 @@ pub State is saved_state.Stored {
     kept_signed =
       tx.keeps_rule("nobody writes in another's name", authors_are_true(before, after, tx))
     proved require kept_signed
+
+    kept_spoken = tx.keeps_rule(
+      "only its implementer, a chair or a director edits a product",
+      products_are_edited_by_right(before, after, tx),
+    )
+    proved require kept_spoken
+
+    kept_steered = tx.keeps_rule(
+      "only a chair reopens a draft, and an editor changes its stage only as a drop does",
+      stages_change_by_right(before, after, tx),
+    )
+    proved require kept_steered
   }
 }

@@ -50,6 +50,18 @@ test "only a chair ends a review, and only by calling for implementations" {
     == if user == "chair" and stage is :candidate { "" } else { review_rule }
 }
 
+test "only a chair reopens a draft, and an editor changes its stage only as a drop does" {
+  user = each("director", "chair", "editor", "implementer", "")
+  (stage, allowed): (lifecycle.Stage, List<Text>) = each(
+    (:review(:reopened), ["chair"]),
+    (:review(:objection_sustained), ["chair", "director"]),
+    (:review(:unmarked_feature_dropped), ["chair", "director", "editor"]),
+    (:candidate, ["chair", "director", "editor"]),
+  )
+  broken = broken_by(user, sample(:requested("1")), state => set_stage(edit state, stage))
+  expect (broken == "") == allowed.has(user)
+}
+
 test "a new draft can't skip its review" {
   draft = Draft { title: "Layout", chartered_by: person("director"), stage: :candidate }
   expect broken_by("director", State {}, state => state.drafts.put("css", draft)) == review_rule
@@ -238,6 +250,21 @@ test "only a director takes back a disclosure" {
   expect broken_by("chair", before, state => put_product(edit state, [])) == rule
   expect broken_by("chair", before, state => state.products.remove(("css", "lynx"))) == rule
   expect broken_by("director", before, state => put_product(edit state, [])) == ""
+}
+
+test "only its implementer, a chair or a director edits a product" {
+  (user, is_seated) =
+    (each("director", "chair", "editor", "implementer", "rival"), each(false, true))
+  var before = sample(:candidate)
+  before.seats.put(("css", "rival", "implementer"), Seat {
+    person: person("rival"),
+    role: :implementer,
+  })
+
+  put_product(edit before, [])
+  if not is_seated { before.seats.remove(("css", "implementer", "implementer")) }
+  expect (broken_by(user, before, state => put_listing(edit state, 1)) == "")
+    == (user is "director" | "chair" or (user == "implementer" and is_seated))
 }
 
 fn put_listing(edit state: State, count: Size) {

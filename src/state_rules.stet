@@ -17,6 +17,18 @@ fn chairs_end_reviews(before: State, after: State, tx: Tx) -> Bool {
   })
 }
 
+fn stages_change_by_right(before: State, after: State, tx: Tx) -> Bool {
+  after.drafts.all_changes(before.drafts, (draft, was, now) => {
+    if was?.stage == now?.stage or before.holds(draft, tx.user_id, :chair) { return true }
+    match now?.stage {
+      some(:review(:reopened)) => false
+      some(:candidate | :review(:unmarked_feature_dropped)) =>
+        is_director(tx) or before.holds(draft, tx.user_id, :editor)
+      else => is_director(tx)
+    }
+  })
+}
+
 fn seats_are_appointed(before: State, after: State, tx: Tx) -> Bool {
   after.seats.all_changes(before.seats, ((draft, _, _), _, _) => {
     is_director(tx) or before.holds(draft, tx.user_id, :chair)
@@ -165,6 +177,15 @@ fn products_keep_owners(before: State, after: State, tx: Tx) -> Bool {
   after.products.all_changes(before.products, ((draft, _), was, now) => match was {
     some(earlier) => now?.implementer.id == earlier.implementer.id
     none => now?.implementer.id == tx.user_id and before.holds(draft, tx.user_id, :implementer)
+  })
+}
+
+// One false disclosure is enough to hold a draft up.
+fn products_are_edited_by_right(before: State, after: State, tx: Tx) -> Bool {
+  after.products.all_changes(before.products, ((draft, _), _, now) => {
+    (now?.implementer.id == tx.user_id and before.holds(draft, tx.user_id, :implementer))
+      or before.holds(draft, tx.user_id, :chair)
+      or is_director(tx)
   })
 }
 
