@@ -75,6 +75,13 @@ fn request_advancement(
   new: NewRequest,
 ) -> Response {
   database.write(request, caller, (state, tx) => {
+    // The report that now waits for a director has the evidence as it stands.
+    claim if succeeds {
+      state.drafts.row(draft)?.stage is some(:requested(pending))
+        and state.reports.row((draft, pending)) is some(saved)
+        and (old state).is_current(draft, saved.evidence.value)
+    }
+
     // Nothing in a draft's past shuts it out. Once it's ready, a chair waits a day at most.
     claim if (old state).holds(draft, old tx.user_id, :chair)
         and is_ready(old state, draft)
