@@ -66,26 +66,30 @@ Drafts, objections and reports come in pages: pass `limit`, and the last page's 
 - When a draft advances, it has a feature, and each has two products whose stored runs each pass all of its tests, and that no chain of stored disclosures links for it. †
 - A draft advances just when a director approves its pending report. Every objection then has a ruling, and the report's evidence equals a fresh assessment. Nothing about the draft changes afterward.
 - A request takes a chair, a new report whose evidence says that it's sufficient, and an answer to every objection. A report that has lapsed is never ruled on, and a drop makes one lapse.
-- A draft starts in review, and only a chair ends a review. A sustained objection sends the draft back.
+- A draft starts in review, and only a chair ends a review or reopens one. Only a chair, an editor or a director changes a draft's stage. A sustained objection sends the draft back.
 - An objection or a report is never removed or reworded. Only a chair answers, only a director rules, a director doesn't object, and an answer or a ruling is final.
 - Outside review, no feature is added, a feature's mark and what it relies on can't change, and it loses no tests.
 - A drop leaves the draft in review, unless the feature was at risk, or relied (however indirectly) on an at-risk one that left in the same change. †
 - No feature relies on one that's gone. A drop's record is true, including what the feature fell with, and stays as it is until the feature is restored.
 - Only an editor writes a feature, and only an editor or a chair drops one. Only a chair or a director changes a group.
-- A product stays with the implementer who registered it. Only they file its results, only they or a chair withdraw them, and only a director takes back a disclosure.
+- A product stays with the implementer who registered it. Only they file its results, only they or a chair withdraw them, and only a director takes back a disclosure. Nobody else edits the product.
 - A charter, an objection, an answer, a request, a ruling or a drop has the id of the account that made it.
 
 **Proved of today's routes,** and of the functions that they call:
 - A run is stored with just the outcomes that were sent, for the tests that each feature has then. Only the results route may make a run, by a limit in package.stet.
 - A disclosure, a verdict, and a feature's tests, mark and what it relies on are stored as they were sent.
+- Until the draft advances, a chair or a product's seated implementer can always disclose that it shares all features with another product, whatever limits it has reached.
+- A chair's request is accepted if the draft is out of review and hasn't advanced, its features are implemented, its count of unanswered objections is zero, and it has had no report for a day. The report has the evidence as it then stands.
 - A drop removes exactly the named feature and whatever relies on it.
 - The assessment finds the evidence sufficient exactly when the stored rows meet the first rule above. It lists every stored feature, drop and product, with each product's version and disclosures.
 
-**Where the proofs stop.** They start at a request that has been parsed and end at the stored rows, and they take the store and sign-in on trust, including who is a director. They're about each change, so they don't vouch for rows that were edited in some other way. They don't say that a request is accepted, or that a result or a disclosure is honest.
+**Checked on every write,** but not proved: a product's disclosures don't grow past 10,000 listed features, and a draft gains at most 10 reports in 24 hours.
+
+**Where the proofs stop.** They start at a request that has been parsed and end at the stored rows, and they take the store and sign-in on trust, including who is a director. They're about each change, so they don't vouch for rows that were edited in some other way. Where they say that a request is accepted, they mean that its route doesn't refuse it, and it can still fail for lack of memory, time or disk. They don't say that a result or a disclosure is honest.
 
 **Only tested:**
-- That valid requests are accepted. src/model.tests runs generated steps on the server and on a plain model, and compares what's refused, the stage, and which features remain and are implemented.
+- That other valid requests are accepted. src/model.tests runs generated steps on the server and on a plain model, and compares what's refused, the stage, and which features remain and are implemented.
 - What replies show, including how the evidence groups products and counts partial passes, a report's count of objections, and the name beside an account's id.
-- Who may disclose or reopen, that a director can't be seated, and the other changes of stage.
-- The limits on how many features, tests, products, codebases, seats, reports and objections there can be. test/largest.stet runs a draft with the most features, tests and products, and the largest drops.
+- That a director can't be seated, that a strike or a withdrawal removes just what it names, and the other changes of stage.
+- The limits on how many features, tests, products, codebases, seats and objections there can be. test/largest.stet runs a draft with the most features, tests and products, and the largest drops.
 - What happens in races, crashes and disk failures.
