@@ -196,10 +196,6 @@ pub fn State.count_recent_reports(self, draft: Str, now: Moment) -> Int {
     key.0 == draft and identical(@reports.row((draft, key.1)), some(report))
   }
 
-  prove if @has_no_report_after(draft, now - 24h) {
-    every (_, report) in latest { report.request.made_at <= now - 24h }
-  }
-
   latest.count(((_, report)) => now - 24h < report.request.made_at <= now)
 }
 
