@@ -81,6 +81,28 @@ pub fn Group.register(self, client: TestClient, id: Str, shared_code: Str = "[]"
   )
 }
 
+// With no features, the disclosure is for all of them.
+pub fn Group.disclose(
+  self,
+  client: TestClient,
+  id: Str,
+  codebase: Str,
+  features: [Text] = [],
+) -> Reply {
+  var body = json.object().put("codebase", codebase)
+  if not features.is_empty() { body = body.put("features", features) }
+  client.post("{@path}/products/{id}/shared-code", body.finish())
+}
+
+// The maker registers "p", and the rival "q".
+pub fn Group.register_both(self) {
+  expect @register(@maker, "p").status() == 201 and @register(@rival, "q").status() == 201
+}
+
+pub fn Group.pass_both(self, tests: [Text]) {
+  expect @file(@maker, "p", tests).status() == 200 and @file(@rival, "q", tests).status() == 200
+}
+
 pub fn Group.file(self, client: TestClient, id: Str, passed: [Text], failed: [Text] = []) -> Reply {
   outcomes = Map.of(
     passed + failed,

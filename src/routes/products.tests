@@ -1,5 +1,5 @@
 import server/scenarios
-import /src/scenes { new_group, refusal, with_server }
+import /src/scenes { Group, new_group, refusal, with_server }
 
 with scenarios
 
@@ -90,5 +90,37 @@ test "replacing features doesn't let a product's disclosures outgrow the largest
     reply = group.maker.post(path, `{"codebase":"c0","features":["new"]}`)
     expect reply.status() == 409 and reply.text_at("error") == "too_many_listed"
     expect group.maker.post(path, `{"codebase":"c0"}`).status() == 200
+  })
+}
+
+fn implementations(group: Group, feature: Str) -> Text {
+  evidence = group.get("/evidence")
+  for at in 0..evidence.int_at("features.size") {
+    if evidence.text_at("features.{at}.id") == feature {
+      return evidence.json_at("features.{at}.implementations")
+    }
+  }
+
+  panic("the draft lacks {feature}")
+}
+
+// q shares grid with p. Then grid becomes grid-2, which both pass.
+fn group_after_renaming() -> Group {
+  group = new_group("css")
+  _ = group.map("grid", ["a", "b"])
+  group.register_both()
+  _ = group.disclose(group.rival, "q", "p", ["grid"])
+  _ = group.editor.delete("/drafts/css/features/grid")
+  _ = group.map("grid-2", ["a", "b"])
+  _ = group.call()
+  group.pass_both(["a", "b"])
+  group
+}
+
+test "a renamed feature doesn't count shared code twice" {
+  with_server(() => {
+    group = group_after_renaming()
+    expect implementations(group, "grid-2") == `[["p","q"]]`
+    expect refusal(group.request()) == "409 insufficient_evidence"
   })
 }
