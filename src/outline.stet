@@ -33,6 +33,15 @@ pub fn only_adds_tests(was: Feature, now: Feature) -> Bool {
     and now.tests.has_all(was.tests)
 }
 
+// The feature is new or has gained a test, so other code may now lie behind it.
+pub fn has_grown(was: Feature?, now: Feature) -> Bool {
+  // The routes and the rules both call this, so only this claim would notice a mistake in it.
+  claim result == (was is none or any name in now.tests { was?.tests.has(name) != true })
+
+  earlier = was else return true
+  not earlier.tests.has_all(now.tests)
+}
+
 // The record of a feature that has left. `along_with` is the feature that it fell with, unless it
 // was dropped by name.
 pub data Dropped is Json {

@@ -24,6 +24,14 @@ pub fn Product.uses_code(self, codebase: Str, feature: Str) -> Bool {
   @shared_code.get(codebase) is some(scope) and scope.covers(feature)
 }
 
+// One of its disclosures neither lists the feature nor is for all features.
+pub fn Product.omits(self, feature: Str) -> Bool {
+  // The routes and the rules both call this, so only this claim would notice a mistake in it.
+  claim result == any codebase, _ in @shared_code { not @uses_code(codebase, feature) }
+
+  @shared_code.any((_, scope) => not scope.covers(feature))
+}
+
 // How many features its disclosures list in all, including those that have since been dropped.
 pub fn Product.listed_count(self) -> Int {
   @shared_code.map((_, scope) => scope.features.size).sum()

@@ -45,6 +45,10 @@ pub type State {
   pub features: store.Table<(Text, Text), Feature> = store.Table(),
   pub dropped: store.Table<(Text, Text), Dropped> = store.Table(),
   pub products: store.Table<(Text, Text), Product> = store.Table(),
+  // A row says that a feature is unconfirmed for a product. Its key ends with the product and the
+  // feature. These aren't kept in the product's row, which is too large to write again for each new
+  // feature.
+  pub unconfirmed: store.Table<(Text, Text, Text), ()> = store.Table(),
   pub runs: store.Table<(Text, Text), Frozen<Run>> = store.Table(),  // then a product
   pub objections: store.Table<(Text, Text), Objection, store.InMemory, ObjectionIndexes> =
     store.Table(),
@@ -89,6 +93,17 @@ pub fn State.falling_with(self, draft: Str, named: Text) -> Set<Text> {
   claim every id: Text { result.has(id) == @rests_on(draft, id, named) }
 
   outline.with_dependents(@outline_of(draft), Set.of([named]))
+}
+
+// The keys of the products that have a disclosure which doesn't cover the feature.
+pub fn State.products_omitting(self, draft: Str, feature: Str) -> List<(Text, Text)> {
+  claim every key: (Text, Text) {
+    result.has(key)
+      == (key.0 == draft and @products.row(key) is some(product) and product.omits(feature))
+  }
+
+  keys = @products.all().under(draft).keys()
+  keys.filter(key => @products.read(key, product => product.omits(feature)) == true)
 }
 
 spec fn State.stores(self, draft: Str, entrant: Entrant) -> Bool {
@@ -313,6 +328,18 @@ pub State is saved_state.Stored {
     kept_disclosed =
       tx.keeps_rule("only a director takes back a disclosure", disclosures_stand(before, after, tx))
     proved require kept_disclosed
+
+    kept_covered = tx.keeps_rule(
+      "a feature that's added or given a test in review doesn't escape a product's disclosures",
+      changed_features_stay_covered(before, after),
+    )
+    proved require kept_covered
+
+    kept_confirmed = tx.keeps_rule(
+      "only such a change makes a feature unconfirmed, and only the product's implementer confirms it",
+      implementers_confirm_features(before, after, tx),
+    )
+    proved require kept_confirmed
 
     tx.guard_rule("a product stays small enough to report", products_stay_small(before, after))
 

@@ -252,6 +252,51 @@ test "only a director takes back a disclosure" {
   expect broken_by("director", before, state => put_product(edit state, [])) == ""
 }
 
+const covered_rule =
+  "a feature that's added or given a test in review doesn't escape a product's disclosures"
+
+const confirmed_rule =
+  "only such a change makes a feature unconfirmed, and only the product's implementer confirms it"
+
+test "a feature becomes unconfirmed when it's added or given a test in review" {
+  (stage, id, tests, is_due): (lifecycle.Stage, Text, List<outline.TestName>, Bool) = each(
+    (:review(:reopened), "flex", [], true),
+    (:review(:reopened), "grid", ["a", "b"], true),
+    (:review(:reopened), "grid", ["b"], true),
+    (:review(:reopened), "grid", [], false),
+    (:candidate, "grid", ["a", "b"], false),
+  )
+  is_marked = each(false, true)
+  var before = sample(stage)
+  put_listing(edit before, 1)
+  broken = broken_by("editor", before, state => {
+    state.features.put(("css", id), feature(tests))
+    if is_marked { state.unconfirmed.put(("css", "lynx", id), ()) }
+  })
+
+  expect broken
+    == if is_marked == is_due { "" } else if is_due { covered_rule } else { confirmed_rule }
+}
+
+test "only a product's seated implementer confirms a feature" {
+  (user, is_seated) =
+    (each("director", "chair", "editor", "implementer", "rival"), each(false, true))
+  var before = sample(:candidate)
+  before.seats.put(("css", "rival", "implementer"), Seat {
+    person: person("rival"),
+    role: :implementer,
+  })
+
+  put_listing(edit before, 1)
+  before.unconfirmed.put(("css", "lynx", "grid"), ())
+  if not is_seated { before.seats.remove(("css", "implementer", "implementer")) }
+  expect broken_by(user, before, state => state.unconfirmed.remove(("css", "lynx", "grid")))
+    == if user == "implementer" and is_seated { "" } else { confirmed_rule }
+
+  set_stage(edit before, :advanced("1"))
+  expect broken_by(user, before, state => state.unconfirmed.remove(("css", "lynx", "grid"))) != ""
+}
+
 test "only its implementer, a chair or a director edits a product" {
   (user, is_seated) =
     (each("director", "chair", "editor", "implementer", "rival"), each(false, true))

@@ -165,6 +165,27 @@ fn disclosures_stand(before: State, after: State, tx: Tx) -> Bool {
   })
 }
 
+// A draft in review has gained this feature, or the feature has gained a test.
+fn grows_in_review(before: State, after: State, draft: Str, id: Str) -> Bool {
+  now = after.features.get((draft, id)) else return false
+  before.is_in_review(draft) and outline.has_grown(before.features.get((draft, id)), now)
+}
+
+fn changed_features_stay_covered(before: State, after: State) -> Bool {
+  after.features.all_changes(before.features, ((draft, id), _, _) => {
+    not grows_in_review(before, after, draft, id)
+      or before.products_omitting(draft, id).all(key => after.unconfirmed.has((draft, key.1, id)))
+  })
+}
+
+fn implementers_confirm_features(before: State, after: State, tx: Tx) -> Bool {
+  after.unconfirmed.all_changes(before.unconfirmed, ((draft, product, feature), _, now) => {
+    if now is not none { return grows_in_review(before, after, draft, feature) }
+    before.products.read((draft, product), it => it.implementer.id == tx.user_id) == true
+      and before.holds(draft, tx.user_id, :implementer)
+  })
+}
+
 // Every report copies every product's disclosures. One that was saved when they had no limit may
 // stay as large as it is.
 fn products_stay_small(before: State, after: State) -> Bool {
@@ -311,13 +332,15 @@ fn stays_open(before: State, after: State, draft: Str) -> Bool {
 
 fn records_stay_closed(before: State, after: State) -> Bool {
   // A new table won't compile until it's listed here.
-  State { drafts, seats, features, dropped, products, runs, objections, reports } = after
+  State { drafts, seats, features, dropped, products, unconfirmed, runs, objections, reports } =
+    after
   drafts.all_changes(before.drafts, (draft, _, _) => before.is_open(draft))
     and reports.all_changes(before.reports, (key, _, _) => before.is_open(key.0))
     and seats.all_changes(before.seats, (key, _, _) => stays_open(before, after, key.0))
     and features.all_changes(before.features, (key, _, _) => stays_open(before, after, key.0))
     and dropped.all_changes(before.dropped, (key, _, _) => stays_open(before, after, key.0))
     and products.all_changes(before.products, (key, _, _) => stays_open(before, after, key.0))
+    and unconfirmed.all_changes(before.unconfirmed, (key, _, _) => stays_open(before, after, key.0))
     and runs.all_changes(before.runs, (key, _, _) => stays_open(before, after, key.0))
     and objections.all_changes(before.objections, (key, _, _) => stays_open(before, after, key.0))
 }

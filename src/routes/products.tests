@@ -124,3 +124,42 @@ test "a renamed feature doesn't count shared code twice" {
     expect refusal(group.request()) == "409 insufficient_evidence"
   })
 }
+
+type Number = Int where 0 <= it < 3
+type Edit = write(Number, has_shared_test: Bool) | remove(Number)
+type Edits = List<Edit> where it.size <= 6
+
+// Only the test "shared" runs the code that both products use, and at first only f0 has it.
+test "wherever a review moves a test of shared code, that code counts once" (edits: Edits) {
+  set_time_limit(120s)
+  with_server(() => {
+    group = new_group("css")
+    _ = (group.map("f0", ["shared"]), group.map("f1", ["own"]))
+    group.register_both()
+    for (client, id) in [(group.maker, "p"), (group.rival, "q")] {
+      _ = group.disclose(client, id, "lib", ["f0"])
+    }
+
+    var holders = Set.of([0])
+    for change in edits {
+      match change {
+        :write(number, true) => {
+          expect group.map("f{number}", ["own", "shared"]).status() == 204
+          holders.add(number)
+        }
+        :write(number, false) => {
+          expect group.map("f{number}", ["own"]).status() == 204
+          holders.swap_remove(number)
+        }
+        :remove(number) => {
+          _ = group.drop_feature("f{number}")
+          holders.swap_remove(number)
+        }
+      }
+    }
+
+    _ = group.call()
+    group.pass_both(["own", "shared"])
+    for number in holders { expect implementations(group, "f{number}") == `[["p","q"]]` }
+  })
+}
