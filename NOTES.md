@@ -2,7 +2,6 @@
 
 ## Open questions
 - **Should results count after their implementer loses their seat?** Here they do, and that person can no longer withdraw them or disclose shared code, though they can object. So a chair can dismiss an implementer who is about to correct the record. The results could lapse with the seat, or their owner could keep the right to withdraw them.
-- **Does a disclosure follow a feature that's renamed or split?** Here it names ids, so it doesn't. If implementers file the same results again without disclosing again, shared code counts twice. The report shows the old disclosure beside the dropped id. It could cover every feature that has one of the same tests.
 - **Who rules on an objection?** The spec has chairs "answer" objections, and wants each to have "a ruling". Here those are two steps: a chair answers before advancement is requested, and a director sustains or overrules before it's approved.
 - **Does an unmarked feature that falls along with an at-risk one send the draft back?** Here it doesn't, since the spec lets at-risk features go "along with whatever relies on them". Reliance is fixed in review, as the marks are, and the list of features shows who could fall this way. Dropping such a feature by itself does send the draft back.
 - **What does a sustained objection do?** Here it sends the draft back for review. It then has its ruling, and doesn't block the next request.
@@ -26,6 +25,7 @@
 8. Only a chair ends a review, and a sustained objection always sends the draft back for one.
 9. The record is true. Results, disclosures and verdicts are stored as they were sent, nobody writes in another's name, and a drop stays on record until its feature is restored.
 10. No product grows too large for a report to hold, and neither reports nor one address's objections pile up quickly.
+11. A feature that was added or given a test in review escapes a product's earlier disclosures only on its implementer's word, or by a director's strike.
 
 ## Other rules
 - A feature with no tests has no implementations, and a draft with no features can't advance.
@@ -38,6 +38,6 @@
 - An objection can't be withdrawn. One that comes after the request still blocks approval, but needs no new report.
 - A report can't be approved while anything in its evidence, even a product's version, differs from what's true now. It lapses on a drop, a return to review or a newer request. Declining it makes the draft a candidate again.
 - A director rules on every draft, and can't sit in a group. Accounts can't be renamed or deleted, since the record names them. Two names may look alike, as with a Cyrillic letter, and only the ids tell them apart.
-- A draft has at most 500 features (2,000 with the dropped ones), 20,000 mappings of a test to a feature, 30 products (10 from one implementer), 1,000 seats, 10 reports in any 24 hours, and 50 objections from each person. A product names at most 20 codebases besides the draft's products, and its disclosures list at most 10,000 features in all, including dropped ones.
+- A draft has at most 500 features (2,000 with the dropped ones), 20,000 mappings of a test to a feature, 30 products (10 from one implementer), 1,000 seats, 10 reports in any 24 hours, and 50 objections from each person. A product names at most 20 codebases besides the draft's products, and its disclosures list at most 10,000 features in all, including dropped ones. Its unconfirmed features don't count toward that.
 - One address may file 200 objections to a draft at once, and then about one every seven minutes. Past that it gets 429. A restart resets the count.
 - An id or a codebase has up to 64 lower-case letters, digits or hyphens. A title, a version or a test's name has up to 200 bytes, and a `text` up to 10,000.

@@ -10,6 +10,8 @@ An HTTP service that lets a draft web standard advance once each feature has two
 
 A product implements a feature if its latest run passes all of that feature's tests. Products count as one implementation of a feature if, for that feature, one names the other as a `codebase`, both name the same one, or a chain of those links them. The service takes results and disclosures on trust, and matches codebases by their exact names, so the report lists every disclosure for the director to read.
 
+Only an implementer knows which code lies behind a changed feature. So when an editor adds or restores a feature in review, or gives one a test that it lacks, it becomes **unconfirmed** for each product that then has a disclosure which doesn't cover it. While it's in the product's `unconfirmed` list, every one of that product's disclosures counts as covering it. **Outside review, gaining a test makes nothing unconfirmed,** so if that test runs shared code, someone has to disclose it.
+
 ## Running it
     stet build
     DIRECTOR_NAME=dana DIRECTOR_PASSWORD='a long password' tmp/main

@@ -24,6 +24,7 @@ pub data ProductSummary {
   implementer: Person,
   version: Text?,
   shared_code: Map<Text, Scope>,
+  unconfirmed: Set<Text> = Set(),
 }
 
 pub data Evidence is Json {
@@ -44,6 +45,7 @@ pub spec fn ProductSummary.tells_of(self, entrant: Entrant) -> Bool {
   @id == entrant.id
     and @implementer == entrant.product.implementer
     and identical(@shared_code, entrant.product.shared_code)
+    and (every id: Text { @unconfirmed.has(id) == entrant.unconfirmed.has(id) })
     and match entrant.run {
       some(run) => @version is some(version) and version == run.version
       none => @version is none
@@ -186,6 +188,7 @@ pub fn assess(features: Outline, entrants: [Entrant], take dropped: List<Dropped
       implementer: entrant.product.implementer,
       version: entrant.run.map(run => Text(run.version)),
       shared_code: entrant.product.shared_code,
+      unconfirmed: entrant.unconfirmed,
     }),
   }
 }

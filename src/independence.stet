@@ -3,11 +3,24 @@ import ./sharing { Product }
 import ./testing { Run }
 
 // A product, with all that's known about it.
-pub data Entrant { id: Text, product: Product, run: Frozen<Run>? }
+pub data Entrant { id: Text, product: Product, unconfirmed: Set<Text>, run: Frozen<Run>? }
 
 // A product's own code goes by its id, so it's enough for either of two products to name the other.
+// Every disclosure counts as covering a feature that's unconfirmed.
 pub spec fn Entrant.has_code(self, codebase: Text, feature: Str) -> Bool {
-  codebase == @id or @product.uses_code(codebase, feature)
+  codebase == @id
+    or @product.uses_code(codebase, feature)
+    or (@unconfirmed.has(feature) and @product.shared_code.has(codebase))
+}
+
+// They differ at most in the order of their unconfirmed features.
+pub spec fn are_same(one: Entrant, other: Entrant) -> Bool {
+  one.id == other.id
+    and identical(one.product, other.product)
+    and identical(one.run, other.run)
+    and every feature: Text {
+      one.unconfirmed.has(feature) == other.unconfirmed.has(feature)
+    }
 }
 
 pub spec fn share_code(one: Entrant, other: Entrant, feature: Str) -> Bool {
@@ -37,13 +50,13 @@ pub spec data Chain { links: List<Entrant> }
 // It runs from `one` to `other`, and each link shares the feature's code with the next.
 pub spec fn Chain.joins(self, feature: Str, one: Entrant, other: Entrant) -> Bool {
   @links.size > 0
-    and identical(@links[0], one)
-    and identical(@links[@links.size - 1], other)
+    and are_same(@links[0], one)
+    and are_same(@links[@links.size - 1], other)
     and every at in 1..@links.size { share_code(@links[at - 1], @links[at], feature) }
 }
 
 pub spec fn is_among(entrant: Entrant, entrants: [Entrant]) -> Bool {
-  any listed in entrants { identical(listed, entrant) }
+  any listed in entrants { are_same(listed, entrant) }
 }
 
 pub proof fn chain_relates(entrants: [Entrant], feature: Str, chain: Chain, i: Int, j: Int) {
@@ -56,7 +69,7 @@ pub proof fn chain_relates(entrants: [Entrant], feature: Str, chain: Chain, i: I
   rest = chain.links[..chain.links.size - 1]
   if rest.size == 0 {
     prove entrants[i].has_code(entrants[i].id, feature)
-  } else if entrants.find_where(it => identical(it, rest[rest.size - 1])) is some(previous) {
+  } else if entrants.find_where(it => are_same(it, rest[rest.size - 1])) is some(previous) {
     chain_relates(entrants, feature, Chain { links: rest }, i, previous)
   }
 }
@@ -64,7 +77,9 @@ pub proof fn chain_relates(entrants: [Entrant], feature: Str, chain: Chain, i: I
 fn Entrant.codebases(self, feature: Str) -> Set<Text> {
   claim every codebase: Text { result.has(codebase) == @has_code(codebase, feature) }
 
-  var found = Set.of(@product.shared_code.keys().filter(code => @product.uses_code(code, feature)))
+  is_unconfirmed = @unconfirmed.has(feature)
+  disclosed = @product.shared_code.keys()
+  var found = Set.of(disclosed.filter(code => is_unconfirmed or @product.uses_code(code, feature)))
   found.add(@id)
   found
 }

@@ -10,7 +10,8 @@ type Extent = grid | flex | everything
 
 fn entrants_with(disclosures: [(ProductNumber, CodeNumber, Extent)]) -> List<Entrant> {
   product = Product { title: "P", implementer: Person { id: "a", name: "a" }, shared_code: Map() }
-  var entrants = List.filled_by(5, number => Entrant { id: "c{number}", product, run: none })
+  var entrants =
+    List.filled_by(5, number => Entrant { id: "c{number}", product, unconfirmed: Set(), run: none })
   for (user, code, extent) in disclosures {
     scope = Scope { all_features: extent is :everything, features: Set.of(["{extent.name}"]) }
     entrants[user].product.disclose("c{code}", scope)
@@ -24,6 +25,14 @@ test "sharing is by feature, needs only one side's word, and passes along a chai
   expect lineages(entrants, "grid") == [0, 0, 2, 0, 4]
   expect lineages(entrants, "flex") == [0, 1, 2, 1, 4]
   expect lineages([], "grid").is_empty()
+}
+
+test "every disclosure covers a feature that's unconfirmed, even in the middle of a chain" {
+  var entrants = entrants_with([(0, 6, :grid), (1, 6, :flex), (1, 2, :flex), (3, 2, :flex)])
+  expect lineages(entrants, "grid") == [0, 1, 2, 3, 4]
+  for number in [1, 4] { entrants[number].unconfirmed.add("grid") }
+  expect lineages(entrants, "grid") == [0, 0, 0, 3, 4]
+  expect lineages(entrants, "gap") == [0, 1, 2, 3, 4]
 }
 
 test "a lineage is whatever a path of disclosures reaches" (

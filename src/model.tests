@@ -43,6 +43,7 @@ data Snapshot {
   test_counts: Map<Number, Int>,
   pass_counts: Map<(Number, Number), Int>,
   disclosures: Set<Disclosure>,
+  unconfirmed: Set<(Number, Number)>,
 }
 
 // Objections are answered, and then ruled on, in the order that they came.
@@ -51,6 +52,7 @@ data Model {
   features: Map<Number, Feature> = Map(),
   passes: Map<Number, Set<(Number, Text)>> = Map(),  // by product, then a feature and a test
   disclosures: Set<Disclosure> = Set(),
+  unconfirmed: Set<(Number, Number)> = Set(),  // a product and a feature
   objections: Int = 0,
   answers: Int = 0,
   rulings: Int = 0,
@@ -73,7 +75,8 @@ fn Model.is_implemented(self, id: Number) -> Bool {
   linked[first] = true
   for _ in 0..4 {
     for shared in @disclosures {
-      if (shared.feature else id) == id and (linked[shared.product] or linked[shared.codebase]) {
+      covers = (shared.feature else id) == id or @unconfirmed.has((shared.product, id))
+      if covers and (linked[shared.product] or linked[shared.codebase]) {
         linked[shared.product] = true
         linked[shared.codebase] = true
       }
@@ -94,7 +97,7 @@ fn Model.snapshot(self) -> Snapshot {
   }
 
   test_counts = Map.of(@features.keys(), id => (id, Int(names(@features[id].tests).size)))
-  Snapshot { test_counts, pass_counts, disclosures: @disclosures }
+  Snapshot { test_counts, pass_counts, disclosures: @disclosures, unconfirmed: @unconfirmed }
 }
 
 fn Model.allows(self, step: Step) -> Bool {
@@ -121,9 +124,24 @@ fn Model.allows(self, step: Step) -> Bool {
   }
 }
 
+// All that a product has disclosed about one codebase is one disclosure.
+fn Model.unconfirm(edit self, id: Number) {
+  for shared in @disclosures {
+    if not @disclosures.has(Disclosure { ..shared, feature: id })
+        and not @disclosures.has(Disclosure { ..shared, feature: none }) {
+      @unconfirmed.add((shared.product, id))
+    }
+  }
+}
+
 fn Model.apply(edit self, step: Step) {
   match step {
-    :map(id, feature) => @features[id] = feature
+    :map(id, feature) => {
+      has_nothing_new = @features.get(id) is some(was)
+        and names(feature.tests).all(name => names(was.tests).has(name))
+      if @stage is :review and not has_nothing_new { @unconfirm(id) }
+      @features[id] = feature
+    }
     :drop(id) => {
       if not @features[id].at_risk { @stage = :review }
       if @stage is :requested { @stage = :candidate }
@@ -210,6 +228,16 @@ fn expect_same(group: Group, model: Model) {
   for at, id in model.features.keys().sorted() {
     expect evidence.text_at("features.{at}.id") == "f{id}"
     expect evidence.json_at("features.{at}.is_implemented") == "{model.is_implemented(id)}"
+  }
+
+  for product in 0..3 {
+    unconfirmed = model.unconfirmed.filter_map(((owner, id)) => if owner == product {
+      some("f{id}")
+    } else {
+      none
+    })
+
+    expect evidence.json_at("products.{product}.unconfirmed") == json.encode(unconfirmed.sorted())
   }
 }
 

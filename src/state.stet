@@ -106,9 +106,21 @@ pub fn State.products_omitting(self, draft: Str, feature: Str) -> List<(Text, Te
   keys.filter(key => @products.read(key, product => product.omits(feature)) == true)
 }
 
+// The features that are unconfirmed for a product, in the order of their ids.
+pub fn State.unconfirmed_for(self, draft: Str, product: Str) -> Set<Text> {
+  claim every id: Text {
+    result.has(id) == (@unconfirmed.row((draft, product, id)) is not none)
+  }
+
+  Set.of(@unconfirmed.all().under((draft, product)).keys().map(key => key.2))
+}
+
 spec fn State.stores(self, draft: Str, entrant: Entrant) -> Bool {
   identical(@products.row((draft, entrant.id)), some(entrant.product))
     and identical(@runs.row((draft, entrant.id)), entrant.run)
+    and every id: Text {
+      entrant.unconfirmed.has(id) == (@unconfirmed.row((draft, entrant.id, id)) is not none)
+    }
 }
 
 spec fn State.stores_just(self, draft: Str, entrants: [Entrant]) -> Bool {
@@ -121,10 +133,9 @@ fn State.entrants_of(self, draft: Str) -> List<Entrant> {
   // None is left out. A product with no results still matters, since it may link two that pass.
   claim @stores_just(draft, result)
 
-  @products.all()
-    .under(draft)
-    .to_list()
-    .map(((key, product)) => { Entrant { id: key.1, product, run: @runs.get(key) } })
+  @products.all().under(draft).to_list().map(((key, product)) => {
+    Entrant { id: key.1, product, unconfirmed: @unconfirmed_for(draft, key.1), run: @runs.get(key) }
+  })
 }
 
 // A chain of stored products, each sharing the feature's code with the next, joins these two.

@@ -85,6 +85,10 @@ fn save(
       fail error.conflict("Outside review, a feature can only gain tests.", code: "needs_review")
     }
 
+    if stage is :review(_) and outline.has_grown(state.features.get((draft, id)), feature) {
+      mark_unconfirmed(edit state, draft, id)
+    }
+
     state.features.put((draft, id), feature)
     state.dropped.remove((draft, id))
     features = state.outline_of(draft)
@@ -92,6 +96,30 @@ fn save(
     check_size(features, state.dropped.count_under(draft))
     http.empty(204)
   })
+}
+
+// Only an implementer knows which code lies behind a changed feature.
+fn mark_unconfirmed(edit state: State, draft: Str, feature: Str) {
+  // It's marked for just the products with a disclosure that omits it, and nothing is unmarked.
+  claim every key: (Text, Text, Text) {
+    (state.unconfirmed.row(key) is not none)
+      == ((old state).unconfirmed.row(key) is not none
+        or (key.0 == draft
+          and key.2 == feature
+          and state.products.row((key.0, key.1)) is some(product)
+          and product.omits(feature)))
+  }
+
+  products = state.products_omitting(draft, feature)
+  for done, (_, product) in products {
+    invariant every key: (Text, Text, Text) {
+      (state.unconfirmed.row(key) is not none)
+        == ((old state).unconfirmed.row(key) is not none
+          or (key.2 == feature and products[..done].has((key.0, key.1))))
+    }
+
+    state.unconfirmed.put((draft, product, feature), ())
+  }
 }
 
 pub fn unknown_feature() -> error.Error {

@@ -27,11 +27,12 @@ data ProductView is Json {
   title: Text,
   implementer: Person,
   shared_code: Map<Text, Scope>,
+  unconfirmed: Set<Text>,
 }
 
-fn view_of(id: Str, product: Product) -> ProductView {
+fn view_of(state: State, draft: Str, id: Str, product: Product) -> ProductView {
   Product { title, implementer, shared_code } = product
-  ProductView { id, title, implementer, shared_code }
+  ProductView { id, title, implementer, shared_code, unconfirmed: state.unconfirmed_for(draft, id) }
 }
 
 data ProductList is Json { products: List<ProductView> }
@@ -40,7 +41,7 @@ fn list(_: Anyone, request: Request, draft: Str) -> ProductList {
   database.read(request, state => {
     _ = error.found(state.drafts.get(draft))
     rows = state.products.all().under(draft)
-    ProductList { products: rows.map(row => view_of(row.key().1, row.value())) }
+    ProductList { products: rows.map(row => view_of(state, draft, row.key().1, row.value())) }
   })
 }
 
@@ -144,7 +145,7 @@ fn register(caller: SignedIn<Text>, request: Request, draft: Str, new: NewProduc
     check_codebases(state, draft, product)
     check_listed(product)
     state.products.insert((draft, new.id), product)
-    Created(view_of(new.id, product)).respond()
+    Created(view_of(state, draft, new.id, product)).respond()
   })
 }
 
@@ -203,7 +204,7 @@ fn disclose(
 
     if disclosure.features is not none { check_listed(product) }
     state.products.put((draft, id), product)
-    http.json_of(200, view_of(id, product))
+    http.json_of(200, view_of(state, draft, id, product))
   })
 }
 

@@ -1,4 +1,4 @@
-import server/scenarios
+import server/scenarios { kill, start }
 import /src/scenes { Group, new_group, refusal, with_server }
 
 with scenarios
@@ -104,6 +104,15 @@ fn implementations(group: Group, feature: Str) -> Text {
   panic("the draft lacks {feature}")
 }
 
+// The lists of p and q, which have to be the same among the products and in the evidence.
+fn lists(group: Group, name: Str) -> List<Text> {
+  (listed, evidence) = (group.get("/products"), group.get("/evidence"))
+  List.filled_by(2, at => {
+    expect listed.json_at("products.{at}.{name}") == evidence.json_at("products.{at}.{name}")
+    listed.json_at("products.{at}.{name}")
+  })
+}
+
 // q shares grid with p. Then grid becomes grid-2, which both pass.
 fn group_after_renaming() -> Group {
   group = new_group("css")
@@ -121,7 +130,38 @@ test "a renamed feature doesn't count shared code twice" {
   with_server(() => {
     group = group_after_renaming()
     expect implementations(group, "grid-2") == `[["p","q"]]`
+    expect lists(group, "unconfirmed") == ["[]", `["grid-2"]`]
     expect refusal(group.request()) == "409 insufficient_evidence"
+  })
+}
+
+test "a feature becomes unconfirmed only if it gains a test in review, and a disclosure omits it" {
+  with_server(() => {
+    group = new_group("css")
+    _ = (group.map("grid", ["a"]), group.map("flex", ["f"]), group.map("gap", ["g"]))
+    group.register_both()
+    _ = group.disclose(group.maker, "p", "lib")
+    _ = group.disclose(group.rival, "q", "lib", ["grid"])
+    retitled = `{"title":"Gutters","tests":["g"],"at_risk":true}`
+    expect group.editor.put("/drafts/css/features/gap", retitled).status() == 204
+    expect group.map("grid", ["a", "b"]).status() == 204
+    expect lists(group, "unconfirmed") == ["[]", "[]"]
+
+    _ = group.map("flex", ["f", "a"])
+    expect lists(group, "unconfirmed") == ["[]", `["flex"]`]
+
+    _ = group.call()
+    extended = `{"title":"Gutters","tests":["g","h"],"at_risk":true}`
+    expect group.editor.put("/drafts/css/features/gap", extended).status() == 204
+    group.pass_both(["a", "b", "f", "g", "h"])
+    for _ in 0..2 {
+      expect lists(group, "unconfirmed") == ["[]", `["flex"]`]
+      expect implementations(group, "grid") == `[["p","q"]]`
+      expect implementations(group, "flex") == `[["p","q"]]`
+      expect implementations(group, "gap") == `[["p"],["q"]]`
+      kill()
+      start([])
+    }
   })
 }
 
