@@ -31,9 +31,10 @@
 - A feature with no tests has no implementations, and a draft with no features can't advance.
 - A run replaces the product's last one. A test that it leaves out hasn't passed.
 - A result counts only for the features that its test was mapped to when it was filed. After a new test or feature is added, implementers file again. Otherwise results outlast a return to review, and count again for a feature that's restored.
-- Products, results, disclosures and objections are taken at every stage until the draft advances.
+- Products, results, disclosures, confirmations and objections are taken at every stage until the draft advances.
 - A product can't be handed over. A chair may withdraw its results, even after its implementer has lost their seat.
 - A disclosure adds to the earlier ones about the same codebase. It may name a dropped feature.
+- A confirmation names at least one feature, and may name a dropped one. One that isn't unconfirmed is ignored, and an unknown one refuses the whole request. Confirming takes back no disclosure.
 - Features may rely on each other in a circle, and then fall together. In review, an editor restores a dropped feature by writing it again.
 - An objection can't be withdrawn. One that comes after the request still blocks approval, but needs no new report.
 - A report can't be approved while anything in its evidence, even a product's version, differs from what's true now. It lapses on a drop, a return to review or a newer request. Declining it makes the draft a candidate again.

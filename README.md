@@ -10,7 +10,7 @@ An HTTP service that lets a draft web standard advance once each feature has two
 
 A product implements a feature if its latest run passes all of that feature's tests. Products count as one implementation of a feature if, for that feature, one names the other as a `codebase`, both name the same one, or a chain of those links them. The service takes results and disclosures on trust, and matches codebases by their exact names, so the report lists every disclosure for the director to read.
 
-Only an implementer knows which code lies behind a changed feature. So when an editor adds or restores a feature in review, or gives one a test that it lacks, it becomes **unconfirmed** for each product that then has a disclosure which doesn't cover it. While it's in the product's `unconfirmed` list, every one of that product's disclosures counts as covering it. **Outside review, gaining a test makes nothing unconfirmed,** so if that test runs shared code, someone has to disclose it.
+Only an implementer knows which code lies behind a changed feature. So when an editor adds or restores a feature in review, or gives one a test that it lacks, it becomes **unconfirmed** for each product that then has a disclosure which doesn't cover it. While it's in the product's `unconfirmed` list, every one of that product's disclosures counts as covering it. Its implementer takes it off the list by confirming that the disclosures are complete for it, and nothing else does. **Outside review, gaining a test makes nothing unconfirmed,** so if that test runs shared code, someone has to disclose it.
 
 ## Running it
     stet build
@@ -52,6 +52,7 @@ Anyone may read everything. A write needs the bearer token from `POST /join` or 
 | `POST /call-for-implementations`, `/reopen` | chair | |
 | `POST /products` | implementer | `id`, `title`, `shared_code` (a list of disclosures) |
 | `POST /products/:id/shared-code` | its implementer, chair | a disclosure: `codebase`, `features?` (all, if left out) |
+| `POST /products/:id/confirm` | its implementer | `features` |
 | `DELETE /products/:id/shared-code/:codebase` | director | |
 | `PUT /products/:id/results` | its implementer | `version`, `outcomes` (`passed`, `failed` or `skipped`, by test) |
 | `DELETE /products/:id/results` | its implementer, chair | |

@@ -31,7 +31,7 @@ pub type Action =
   | map_features
   | drop_features
   | register_product
-  | file_results(owner: Text)
+  | vouch(owner: Text)     // Make a product count for more, by results or a confirmation.
   | discount(owner: Text)  // Make a product count for less, by a disclosure or a withdrawal.
   | object
   | preside
@@ -46,7 +46,7 @@ fn may(state: State, tx: Tx, draft: Str, action: Action) -> Bool {
     :map_features => is_editor
     :drop_features => is_editor or is_chair
     :register_product => is_implementer
-    :file_results(owner) => is_implementer and owner == tx.user_id
+    :vouch(owner) => is_implementer and owner == tx.user_id
     :discount(owner) => is_chair or (is_implementer and owner == tx.user_id)
     :object => not is_director(tx)  // They would rule on their own objection.
     :preside => is_chair

@@ -24,6 +24,8 @@ fn set_up_group(name: Str) -> Customer {
     "{group.path}/products/lynx/shared-code",
     `{"codebase":"lib","features":["grid","masonry"]}`,
   )
+  _ = (group.reopen(), group.map("gaps", ["g"]), group.map("flex", ["g"]), group.call())
+  _ = group.confirm(group.maker, "lynx", ["gaps"])
   _ = group.register(group.rival, "otter")
   _ = group.file(group.maker, "lynx", ["g", "m", "l"])
   _ = group.file(group.rival, "otter", ["g", "m", "l"])

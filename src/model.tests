@@ -28,6 +28,7 @@ type Step =
   | file(product: Number, passed: Tests)
   | withdraw(Number)
   | disclose(Disclosure)
+  | confirm(product: Number, feature: Number)
   | strike(Number, Codebase)
   | object
   | answer
@@ -112,7 +113,8 @@ fn Model.allows(self, step: Step) -> Bool {
     :reopen => @stage is not :review
     :file(_, _) | :object => true
     :withdraw(product) => @passes.has(product)
-    :disclose(_) => true  // Results outlast a drop, and the opening maps every feature.
+    // Results outlast a drop, and the opening maps every feature.
+    :disclose(_) | :confirm(_, _) => true
     :strike(product, codebase) =>
       @disclosures.any(it => (it.product, it.codebase) == (product, codebase))
     :answer => @answers < @objections
@@ -165,6 +167,7 @@ fn Model.apply(edit self, step: Step) {
     }
     :withdraw(product) => _ = @passes.swap_remove(product)
     :disclose(shared) => @disclosures.add(shared)
+    :confirm(product, id) => _ = @unconfirmed.swap_remove((product, id))
     :strike(product, codebase) =>
       @disclosures.retain(it => (it.product, it.codebase) != (product, codebase))
     :object => @objections += 1
@@ -206,6 +209,7 @@ fn send(group: Group, model: Model, ids: Ids, step: Step) -> Reply {
       if shared.feature is some(id) { body = body.put("features", ["f{id}"]) }
       group.chair.post("{products}/p{shared.product}/shared-code", body.finish())
     }
+    :confirm(product, id) => group.confirm(group.maker, "p{product}", ["f{id}"])
     :strike(product, codebase) =>
       group.director.delete("{products}/p{product}/shared-code/p{codebase}")
     :object => group.object(group.rival)

@@ -94,6 +94,10 @@ pub fn Group.disclose(
   client.post("{@path}/products/{id}/shared-code", body.finish())
 }
 
+pub fn Group.confirm(self, client: TestClient, id: Str, features: [Text]) -> Reply {
+  client.post("{@path}/products/{id}/confirm", json.object().put("features", features).finish())
+}
+
 // The maker registers "p", and the rival "q".
 pub fn Group.register_both(self) {
   expect @register(@maker, "p").status() == 201 and @register(@rival, "q").status() == 201

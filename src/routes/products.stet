@@ -16,6 +16,7 @@ pub fn add_routes(edit router: http.Router<Text>) {
   router.read("GET /drafts/:draft/products", list)
   router.with(http.Options { max_body: 1 << 20 }, group => {
     group.write("POST /drafts/:draft/products", register)
+    group.write("POST /drafts/:draft/products/:id/confirm", confirm)
   })
 
   router.write("POST /drafts/:draft/products/:id/shared-code", disclose)
@@ -204,6 +205,36 @@ fn disclose(
 
     if disclosure.features is not none { check_listed(product) }
     state.products.put((draft, id), product)
+    http.json_of(200, view_of(state, draft, id, product))
+  })
+}
+
+// It may name every id that the draft has used, which is more than `FeatureIds` holds.
+data Confirmation is Json { features: List<Text> }
+
+fn confirm(
+  caller: SignedIn<Text>,
+  request: Request,
+  draft: Str,
+  id: Str,
+  sent: Confirmation,
+) -> Response {
+  database.write(request, caller, (state, tx) => {
+    // Just the named features leave the product's list, and no disclosure is taken back.
+    claim if succeeds {
+      identical(state.products, (old state).products) and every key: (Text, Text, Text) {
+        (state.unconfirmed.row(key) is none)
+          == ((old state).unconfirmed.row(key) is none
+            or (key.0 == draft and key.1 == id and sent.features.has(key.2)))
+      }
+    }
+
+    product = error.found(state.products.get((draft, id)))
+    _ = access.permit(state, tx, draft, :vouch(product.implementer.id))
+    error.check(not sent.features.is_empty(), "Name a feature to confirm.")
+    known = known_features(state, draft)
+    if not sent.features.all(feature => known.has(feature)) { fail unknown_feature() }
+    for feature in sent.features { state.unconfirmed.remove((draft, id, feature)) }
     http.json_of(200, view_of(state, draft, id, product))
   })
 }

@@ -1,3 +1,4 @@
+import tasks
 import server/scenarios { kill, start }
 import /src/scenes { Group, new_group, refusal, with_server }
 
@@ -132,6 +133,63 @@ test "a renamed feature doesn't count shared code twice" {
     expect implementations(group, "grid-2") == `[["p","q"]]`
     expect lists(group, "unconfirmed") == ["[]", `["grid-2"]`]
     expect refusal(group.request()) == "409 insufficient_evidence"
+  })
+}
+
+test "a product's own implementer confirms that its disclosures are complete" {
+  with_server(() => {
+    group = group_after_renaming()
+    for other in [group.chair, group.maker, group.director] {
+      expect group.confirm(other, "q", ["grid-2"]).status() == 403
+    }
+
+    expect group.confirm(group.rival, "q", []).status() == 400
+    expect refusal(group.confirm(group.rival, "q", ["grid-2", "nope"])) == "409 unknown_feature"
+    expect lists(group, "unconfirmed") == ["[]", `["grid-2"]`]
+
+    confirmed = group.confirm(group.rival, "q", ["grid-2", "grid"])
+    expect confirmed.status() == 200 and confirmed.json_at("unconfirmed") == "[]"
+    expect confirmed.json_at("shared_code") == `{"p":{"all_features":false,"features":["grid"]}}`
+    expect implementations(group, "grid-2") == `[["p"],["q"]]`
+    expect group.request().status() == 201
+  })
+}
+
+test "a disclosure doesn't confirm a feature, and confirming doesn't take a disclosure back" {
+  with_server(() => {
+    group = group_after_renaming()
+    expect group.disclose(group.rival, "q", "p", ["grid-2"]).json_at("unconfirmed") == `["grid-2"]`
+    expect group.confirm(group.rival, "q", ["grid-2"]).json_at("unconfirmed") == "[]"
+    expect implementations(group, "grid-2") == `[["p","q"]]`
+  })
+}
+
+test "unconfirmed features outlast a drop and a strike, and confirming one makes a report stale" {
+  with_server(() => {
+    group = group_after_renaming()
+    _ = (group.reopen(), group.map("flex", ["f"]), group.drop_feature("flex"), group.call())
+    _ = group.director.delete("/drafts/css/products/q/shared-code/p")
+    report = group.request().text_at("id")
+    expect group.confirm(group.rival, "q", ["flex"]).json_at("unconfirmed") == `["grid-2"]`
+    expect group.get("/reports/{report}").json_at("evidence.products.1.unconfirmed")
+      == `["flex","grid-2"]`
+    expect refusal(group.decide(report, "approved")) == "409 stale_report"
+  })
+}
+
+test "a confirmation that races with an editor takes only its own feature off the list" {
+  set_time_limit(120s)
+  with_server(() => {
+    group = group_after_renaming()
+    _ = group.reopen()
+    statuses = simulate(only: [], () => tasks.map_index(3, at => match at {
+      0 => group.confirm(group.rival, "q", ["grid-2"]).status()
+      1 => group.map("flex", ["a"]).status()
+      else => group.disclose(group.chair, "q", "lib").status()
+    }))
+
+    expect statuses == [200, 204, 200]
+    expect lists(group, "unconfirmed") == ["[]", `["flex"]`]
   })
 }
 

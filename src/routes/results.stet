@@ -45,7 +45,7 @@ fn file(caller: SignedIn<Text>, request: Request, draft: Str, id: Str, new: NewR
     claim if succeeds { state.runs.differs_only_at(old state.runs, (draft, id)) }
 
     product = error.found(state.products.get((draft, id)))
-    _ = access.permit(state, tx, draft, :file_results(product.implementer.id))
+    _ = access.permit(state, tx, draft, :vouch(product.implementer.id))
     filed = Run.new(new.version, tx.now, state.outline_of(draft), new.outcomes)
     recorded = Set.of(filed.outcomes.values().flat_map(tests => tests.keys())).size
     state.runs.put((draft, id), Frozen.of(filed))
