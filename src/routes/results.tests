@@ -1,5 +1,5 @@
 import server/scenarios
-import /src/scenes { new_group, with_server }
+import /src/scenes { Group, new_group, refusal, with_server }
 
 with scenarios
 
@@ -51,5 +51,44 @@ test "only a product's seated implementer files its results, and a chair may wit
     expect group.rival.delete(path).status() == 403
     expect group.chair.delete(path).status() == 204
     expect group.chair.delete(path).status() == 404
+  })
+}
+
+// The chair asks for advancement on the results of p and q, and then dismisses q's implementer.
+fn group_after_dismissal() -> (Group, Text) {
+  group = new_group("css")
+  _ = group.map("grid", ["a"])
+  group.register_both()
+  _ = group.call()
+  group.pass_both(["a"])
+  report = group.request().text_at("id")
+  expect group.chair.delete("/drafts/css/seats/implementer/css-rival").status() == 204
+  (group, report)
+}
+
+test "a dismissed implementer may withdraw their own results, and do nothing else" {
+  with_server(() => {
+    (group, report) = group_after_dismissal()
+    expect group.get("/evidence").json_at("is_sufficient") == "true"
+    for reply in [
+      group.register(group.rival, "r"),
+      group.file(group.rival, "q", ["a"]),
+      group.disclose(group.rival, "q", "p"),
+      group.confirm(group.rival, "q", ["grid"]),
+      group.rival.delete("/drafts/css/products/p/results"),
+    ] {
+      expect reply.status() == 403
+    }
+
+    expect group.rival.delete("/drafts/css/products/q/results").status() == 204
+    expect refusal(group.decide(report, "approved")) == "409 stale_report"
+  })
+}
+
+test "a dismissed implementer's results count, and stay once the draft has advanced" {
+  with_server(() => {
+    (group, report) = group_after_dismissal()
+    expect group.decide(report, "approved").status() == 200
+    expect refusal(group.rival.delete("/drafts/css/products/q/results")) == "409 advanced"
   })
 }
