@@ -25,6 +25,7 @@ type Step =
   | drop(Number)
   | call
   | reopen
+  | seat(is_seated: Bool)
   | file(product: Number, passed: Tests)
   | withdraw(Number)
   | disclose(Disclosure)
@@ -50,6 +51,7 @@ data Snapshot {
 // Objections are answered, and then ruled on, in the order that they came.
 data Model {
   stage: Stage = :review,
+  is_seated: Bool = true,  // One implementer has all of the products.
   features: Map<Number, Feature> = Map(),
   passes: Map<Number, Set<(Number, Text)>> = Map(),  // by product, then a feature and a test
   disclosures: Set<Disclosure> = Set(),
@@ -101,6 +103,10 @@ fn Model.snapshot(self) -> Snapshot {
   Snapshot { test_counts, pass_counts, disclosures: @disclosures, unconfirmed: @unconfirmed }
 }
 
+fn Model.lacks_seat_for(self, step: Step) -> Bool {
+  not @is_seated and step is :file(_, _) | :confirm(_, _)
+}
+
 fn Model.allows(self, step: Step) -> Bool {
   @stage is not :advanced and match step {
     :map(id, now) if @stage is :review =>
@@ -111,6 +117,7 @@ fn Model.allows(self, step: Step) -> Bool {
     :drop(id) => @features.has(id)
     :call => @stage is :review
     :reopen => @stage is not :review
+    :seat(is_seated) => is_seated or @is_seated
     :file(_, _) | :object => true
     :withdraw(product) => @passes.has(product)
     // Results outlast a drop, and the opening maps every feature.
@@ -155,6 +162,7 @@ fn Model.apply(edit self, step: Step) {
     }
     :call => @stage = :candidate
     :reopen => @stage = :review
+    :seat(is_seated) => @is_seated = is_seated
     :file(product, tests) => {
       var passed = Set<(Number, Text)>()
       for id, feature in @features {
@@ -198,6 +206,11 @@ fn send(group: Group, model: Model, ids: Ids, step: Step) -> Reply {
     :drop(id) => group.drop_feature("f{id}")
     :call => group.call()
     :reopen => group.reopen()
+    :seat(is_seated) => group.chair.call(
+      if is_seated { "PUT" } else { "DELETE" },
+      "{group.path}/seats/implementer/css-maker",
+      "",
+    )
     :file(product, passed) => {
       // Unless they pass, "a" fails and "b" is left out.
       failed: List<Text> = if passed is :a | :both { [] } else { ["a"] }
@@ -266,6 +279,9 @@ const closing: List<Step> = [
   :rule(false),
   :decide(true),
   :call,
+  :seat(false),
+  :withdraw(0),
+  :seat(true),
   :file(0, :both),
   :file(2, :both),
   :request,
@@ -281,7 +297,9 @@ test "the server accepts and refuses just what a plain model does" (steps: Steps
     var model = Model {}, ids = Ids {}
     for step in opening + steps + closing {
       reply = send(group, model, ids, step)
-      if model.allows(step) {
+      if model.lacks_seat_for(step) {
+        expect (step, reply.status()) == (step, 403)
+      } else if model.allows(step) {
         expect (step, reply.status() is 200 | 201 | 204) == (step, true)
         model.apply(step)
         if step is :object { ids.objections.push(reply.text_at("id")) }

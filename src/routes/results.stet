@@ -4,7 +4,7 @@ import json { Json }
 import server/http { Anyone, Request, Response, SignedIn }
 import server/verbs { Verbs }
 import /src/access
-import /src/state { database }
+import /src/state { database, State }
 import /src/testing { is_as_filed, Outcomes, Run }
 import /src/words { Title }
 
@@ -53,8 +53,23 @@ fn file(caller: SignedIn<Text>, request: Request, draft: Str, id: Str, new: NewR
   })
 }
 
+// The draft hasn't advanced, and has results for a product that the account registered.
+spec fn has_own_results(state: State, account: Text, draft: Str, id: Str) -> Bool {
+  state.drafts.row(draft) is some(current)
+    and current.stage is not :advanced(_)
+    and state.products.row((draft, id))?.implementer.id == account
+    and state.runs.row((draft, id)) is not none
+}
+
 fn withdraw(caller: SignedIn<Text>, request: Request, draft: Str, id: Str) -> Response {
   database.write(request, caller, (state, tx) => {
+    // Whatever anyone else has done, an implementer can take back their own results.
+    claim if has_own_results(old state, old tx.user_id, draft, id) { succeeds }
+    claim if succeeds {
+      state.runs.row((draft, id)) is none
+        and state.runs.differs_only_at(old state.runs, (draft, id))
+    }
+
     product = error.found(state.products.get((draft, id)))
     _ = access.permit(state, tx, draft, :discount(product.implementer.id))
     if not state.runs.has((draft, id)) { fail error.not_found() }
