@@ -1,7 +1,6 @@
 # Notes
 
 ## Open questions
-- **Should results count after their implementer loses their seat?** Here they do, and that person can no longer withdraw them or disclose shared code, though they can object. So a chair can dismiss an implementer who is about to correct the record. The results could lapse with the seat, or their owner could keep the right to withdraw them.
 - **Who rules on an objection?** The spec has chairs "answer" objections, and wants each to have "a ruling". Here those are two steps: a chair answers before advancement is requested, and a director sustains or overrules before it's approved.
 - **Does an unmarked feature that falls along with an at-risk one send the draft back?** Here it doesn't, since the spec lets at-risk features go "along with whatever relies on them". Reliance is fixed in review, as the marks are, and the list of features shows who could fall this way. Dropping such a feature by itself does send the draft back.
 - **What does a sustained objection do?** Here it sends the draft back for review. It then has its ruling, and doesn't block the next request.
@@ -26,13 +25,14 @@
 9. The record is true. Results, disclosures and verdicts are stored as they were sent, nobody writes in another's name, and a drop stays on record until its feature is restored.
 10. No product grows too large for a report to hold, and neither reports nor one address's objections pile up quickly.
 11. A feature that was added or given a test in review escapes a product's earlier disclosures only on its implementer's word, or by a director's strike.
+12. Until the draft advances, nobody can stop an implementer from withdrawing their own results.
 
 ## Other rules
 - A feature with no tests has no implementations, and a draft with no features can't advance.
 - A run replaces the product's last one. A test that it leaves out hasn't passed.
 - A result counts only for the features that its test was mapped to when it was filed. After a new test or feature is added, implementers file again. Otherwise results outlast a return to review, and count again for a feature that's restored.
 - Products, results, disclosures, confirmations and objections are taken at every stage until the draft advances.
-- A product can't be handed over. A chair may withdraw its results, even after its implementer has lost their seat.
+- A product can't be handed over. If its implementer loses their seat, its results count until they or a chair withdraw them. Registering, filing, disclosing and confirming take a seat.
 - A disclosure adds to the earlier ones about the same codebase. It may name a dropped feature.
 - A confirmation names at least one feature, and may name a dropped one. One that isn't unconfirmed is ignored, and an unknown one refuses the whole request. Confirming takes back no disclosure.
 - Features may rely on each other in a circle, and then fall together. In review, an editor restores a dropped feature by writing it again.

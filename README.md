@@ -55,7 +55,7 @@ Anyone may read everything. A write needs the bearer token from `POST /join` or 
 | `POST /products/:id/confirm` | its implementer | `features` |
 | `DELETE /products/:id/shared-code/:codebase` | director | |
 | `PUT /products/:id/results` | its implementer | `version`, `outcomes` (`passed`, `failed` or `skipped`, by test) |
-| `DELETE /products/:id/results` | its implementer, chair | |
+| `DELETE /products/:id/results` | its implementer (even without a seat), chair | |
 | `POST /objections` | anyone but a director | `text` |
 | `POST /objections/:id/answer` | chair | `text` |
 | `POST /objections/:id/ruling` | director | `verdict` (`sustained` or `overruled`), `text` |

@@ -31,8 +31,9 @@ pub type Action =
   | map_features
   | drop_features
   | register_product
-  | vouch(owner: Text)     // Make a product count for more, by results or a confirmation.
-  | discount(owner: Text)  // Make a product count for less, by a disclosure or a withdrawal.
+  | vouch(owner: Text)  // Make a product count for more, by results or a confirmation.
+  | disclose(owner: Text)
+  | withdraw_results(owner: Text)
   | object
   | preside
   | rule
@@ -47,7 +48,9 @@ fn may(state: State, tx: Tx, draft: Str, action: Action) -> Bool {
     :drop_features => is_editor or is_chair
     :register_product => is_implementer
     :vouch(owner) => is_implementer and owner == tx.user_id
-    :discount(owner) => is_chair or (is_implementer and owner == tx.user_id)
+    :disclose(owner) => is_chair or (is_implementer and owner == tx.user_id)
+    // A dismissal mustn't prevent this.
+    :withdraw_results(owner) => is_chair or owner == tx.user_id
     :object => not is_director(tx)  // They would rule on their own objection.
     :preside => is_chair
     :rule => is_director(tx)

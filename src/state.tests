@@ -339,8 +339,9 @@ test "only a product's implementer files its results" {
   dismissed.seats.remove(("css", "implementer", "implementer"))
   expect broken_by(user, dismissed, state => state.runs.put(("css", "lynx"), run)) != ""
 
-  before.runs.put(("css", "lynx"), run)
-  expect (broken_by(user, before, state => state.runs.remove(("css", "lynx"))) == "")
+  var filed = each(before, dismissed)
+  filed.runs.put(("css", "lynx"), run)
+  expect (broken_by(user, filed, state => state.runs.remove(("css", "lynx"))) == "")
     == (user is "implementer" | "chair")
 }
 

@@ -213,8 +213,8 @@ fn products_are_edited_by_right(before: State, after: State, tx: Tx) -> Bool {
 fn owners_file_results(before: State, after: State, tx: Tx) -> Bool {
   after.runs.all_changes(before.runs, (key, _, now) => {
     is_owner = before.products.get(key) is some(product) and product.implementer.id == tx.user_id
-    (is_owner and before.holds(key.0, tx.user_id, :implementer))
-      or (now is none and before.holds(key.0, tx.user_id, :chair))
+    if now is none { return is_owner or before.holds(key.0, tx.user_id, :chair) }
+    is_owner and before.holds(key.0, tx.user_id, :implementer)
   })
 }
 

@@ -258,6 +258,22 @@ test "when an approval races with an objection and a disclosure, either it or th
   })
 }
 
+test "when an approval races with a dismissal and a withdrawal, only it can stop the withdrawal" {
+  set_time_limit(120s)
+  with_server(() => {
+    group = proven_group()
+    report = group.request().text_at("id")
+    statuses = simulate(only: [], () => tasks.map_index(3, at => match at {
+      0 => group.decide(report, "approved").status()
+      1 => group.rival.delete("/drafts/css/products/otter/results").status()
+      else => group.chair.delete("/drafts/css/seats/implementer/css-rival").status()
+    }))
+
+    expect (statuses[0], statuses[1])
+      == if group.stage() == "advanced" { (200, 409) } else { (409, 204) }
+  })
+}
+
 test "filling up two products' disclosures doesn't stop anyone from linking them" {
   with_server(() => {
     group = proven_group()

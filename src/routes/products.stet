@@ -197,7 +197,7 @@ fn disclose(
     }
 
     var product = error.found(state.products.get((draft, id)))
-    _ = access.permit(state, tx, draft, :discount(product.implementer.id))
+    _ = access.permit(state, tx, draft, :disclose(product.implementer.id))
     add_disclosure(edit product, known_features(state, draft), disclosure)
     if not state.products.has((draft, disclosure.codebase)) {
       check_codebases(state, draft, product)

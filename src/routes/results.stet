@@ -71,7 +71,7 @@ fn withdraw(caller: SignedIn<Text>, request: Request, draft: Str, id: Str) -> Re
     }
 
     product = error.found(state.products.get((draft, id)))
-    _ = access.permit(state, tx, draft, :discount(product.implementer.id))
+    _ = access.permit(state, tx, draft, :withdraw_results(product.implementer.id))
     if not state.runs.has((draft, id)) { fail error.not_found() }
     state.runs.remove((draft, id))
     http.empty(204)
