@@ -1,5 +1,5 @@
 import tasks
-import server/scenarios { kill, start }
+import server/scenarios { kill, start, wait }
 import /src/scenes { Group, new_group, refusal, with_server }
 
 with scenarios
@@ -259,5 +259,40 @@ test "wherever a review moves a test of shared code, that code counts once" (edi
     _ = group.call()
     group.pass_both(["own", "shared"])
     for number in holders { expect implementations(group, "f{number}") == `[["p","q"]]` }
+  })
+}
+
+test "each strike stays on record, and links nothing" {
+  with_server(() => {
+    group = new_group("css")
+    _ = group.map("grid", ["a"])
+    group.register_both()
+    _ = group.call()
+    group.pass_both(["a"])
+    _ = group.disclose(group.rival, "q", "p")
+    expect group.director.delete("/drafts/css/products/q/shared-code/p").status() == 204
+    expect lists(group, "shared_code") == [`{}`, `{}`]
+    listed = group.get("/products")
+    expect listed.json_at("products.0.struck") == "[]"
+    expect listed.int_at("products.1.struck.size") == 1
+    expect listed.text_at("products.1.struck.0.codebase") == "p"
+    expect listed.json_at("products.1.struck.0.struck_by") == group.get("").json_at("chartered_by")
+    expect listed.is_time_near("products.1.struck.0.struck_at", 0s)
+
+    requested = group.request()
+    expect requested.status() == 201
+    report = requested.text_at("id")
+    first = listed.json_at("products.1.struck.0")
+    expect group.get("/reports/{report}").json_at("evidence.products.1.struck") == "[{first}]"
+
+    wait(1h)
+    expect group.disclose(group.rival, "q", "p").json_at("struck") == "[{first}]"
+    expect group.director.delete("/drafts/css/products/q/shared-code/p").status() == 204
+    kill()
+    start([])
+    second = group.get("/products").json_at("products.1.struck.1")
+    expect first != second and lists(group, "struck") == ["[]", "[{first},{second}]"]
+    expect group.get("/reports/{report}").json_at("evidence.products.1.struck") == "[{first}]"
+    expect refusal(group.decide(report, "approved")) == "409 stale_report"
   })
 }
