@@ -12,8 +12,15 @@ pub data Scope is Json { all_features: Bool, features: Set<Text> }
 
 pub fn Scope.covers(self, feature: Str) -> Bool { @all_features or @features.has(feature) }
 
-// `shared_code` is by codebase, which is another product's id or the name of a library.
-pub data Product { title: Title, implementer: Person, shared_code: Map<Text, Scope> }
+// The record that a director removed all that a product had disclosed about a codebase.
+pub data Strike is Json { codebase: Text, struck_by: Person, struck_at: Moment }
+
+pub data Product {
+  title: Title,
+  implementer: Person,
+  shared_code: Map<Text, Scope>,  // by codebase, which is another product's id or a library's name
+  struck: List<Strike> = [],      // oldest first
+}
 
 pub fn Product.uses_code(self, codebase: Str, feature: Str) -> Bool {
   // The code and its claims both call this, so only this claim would notice a mistake in it.
@@ -47,6 +54,7 @@ pub fn Product.disclose(edit self, codebase: Str, added: Scope) {
   }
 
   claim keeps_disclosures(old self, self) and @implementer == old @implementer
+  claim @struck == old @struck
 
   edit scope = @shared_code.get_or_insert(codebase, Scope { all_features: false, features: Set() })
   scope.all_features = scope.all_features or added.all_features
@@ -62,8 +70,10 @@ pub fn keeps_disclosures(was: Product, now: Product) -> Bool {
     }
   }
 
-  was.shared_code.all((codebase, earlier) => {
-    later = now.shared_code.get(codebase) else return false
-    later.all_features or (not earlier.all_features and later.features.has_all(earlier.features))
-  })
+  was.shared_code.all((codebase, earlier) => now.still_discloses(codebase, earlier))
+}
+
+pub fn Product.still_discloses(self, codebase: Str, earlier: Scope) -> Bool {
+  later = @shared_code.get(codebase) else return false
+  later.all_features or (not earlier.all_features and later.features.has_all(earlier.features))
 }

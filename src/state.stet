@@ -10,7 +10,7 @@ import ./independence { are_related, Chain, Entrant, is_among }
 import ./lifecycle { Draft }
 import ./outline { Dropped, Feature, Outline }
 import ./reporting { max_daily_reports, Report }
-import ./sharing { Product }
+import ./sharing { Product, Strike }
 import ./testing { Run }
 import ./words { Person, Statement }
 
@@ -339,6 +339,12 @@ pub State is saved_state.Stored {
     kept_disclosed =
       tx.keeps_rule("only a director takes back a disclosure", disclosures_stand(before, after, tx))
     proved require kept_disclosed
+
+    kept_struck = tx.keeps_rule(
+      "a disclosure only leaves with a true and lasting record of its strike",
+      strikes_are_recorded(before, after, tx),
+    )
+    proved require kept_struck
 
     kept_covered = tx.keeps_rule(
       "a feature that's added or given a test in review doesn't escape a product's disclosures",

@@ -249,7 +249,53 @@ test "only a director takes back a disclosure" {
     == rule
   expect broken_by("chair", before, state => put_product(edit state, [])) == rule
   expect broken_by("chair", before, state => state.products.remove(("css", "lynx"))) == rule
-  expect broken_by("director", before, state => put_product(edit state, [])) == ""
+  expect broken_by("director", before, state => strike_from(edit state, "lib")) == ""
+}
+
+// The record is a true one, for a strike by the director.
+fn strike_from(edit state: State, codebase: Str) {
+  edit_product(edit state, product => {
+    _ = product.shared_code.swap_remove(codebase)
+    product.struck.push(Strike {
+      codebase,
+      struck_by: person("director"),
+      struck_at: Moment.epoch(),
+    })
+  })
+}
+
+fn edit_product(edit state: State, change: fn(edit Product)) {
+  _ = state.products.update(("css", "lynx"), change)
+}
+
+type Tampering = erase | rename | reassign | redate | invent | narrow | reorder
+
+test "a disclosure only leaves with a true and lasting record of its strike" {
+  rule = "a disclosure only leaves with a true and lasting record of its strike"
+  (tampering, is_later) = (each(Tampering.all), each(false, true))
+  whole = sharing.Scope { all_features: true, features: Set() }
+  var before = sample(:candidate)
+  put_product(edit before, [("first", whole), ("second", whole), ("kept", whole)])
+  strike_from(edit before, "first")
+  if is_later { strike_from(edit before, "second") }
+  broken = broken_by("director", before, state => {
+    if not is_later { strike_from(edit state, "second") }
+    edit_product(edit state, product => match tampering {
+      :erase => _ = product.struck.pop()
+      :rename => product.struck[1].codebase = "other"
+      :reassign => product.struck[1].struck_by = person("chair")
+      :redate => product.struck[1].struck_at = Moment.epoch() + 1s
+      :invent => product.struck.push(Strike { ..product.struck[1], codebase: "kept" })
+      :narrow => product.shared_code["kept"].all_features = false
+      :reorder => product.struck.reverse()
+    })
+  })
+
+  expect broken == rule
+  expect broken_by("implementer", sample(:candidate), state => {
+    put_product(edit state, [])
+    strike_from(edit state, "lib")
+  }) == rule
 }
 
 const covered_rule =
@@ -321,10 +367,16 @@ test "a product stays small enough to report" {
   (was, now, is_allowed) =
     each((0, 10_000, true), (0, 10_001, false), (10_002, 10_001, true), (10_001, 10_002, false))
   var before = sample(:candidate)
-  put_listing(edit before, was)
-  user = if now < was { "director" } else { "implementer" }
-  expect broken_by(user, before, state => put_listing(edit state, now))
-    == if is_allowed { "" } else { "a product stays small enough to report" }
+  put_listing(edit before, min(was, now))
+  broken = if now < was {
+    one = sharing.Scope { all_features: false, features: Set.of(["grid"]) }
+    edit_product(edit before, product => product.disclose("other", one))
+    broken_by("director", before, state => strike_from(edit state, "other"))
+  } else {
+    broken_by("implementer", before, state => put_listing(edit state, now))
+  }
+
+  expect broken == if is_allowed { "" } else { "a product stays small enough to report" }
 }
 
 test "only a product's implementer files its results" {

@@ -165,6 +165,26 @@ fn disclosures_stand(before: State, after: State, tx: Tx) -> Bool {
   })
 }
 
+fn strikes_are_recorded(before: State, after: State, tx: Tx) -> Bool {
+  after.products.all_changes(before.products, (_, was, now) => {
+    later = now else return false
+    earlier = was else return later.struck.is_empty()
+    if later.struck.first_items(earlier.struck.size) != earlier.struck { return false }
+    added = later.struck[earlier.struck.size..]
+    added.all(strike => is_true_strike(strike, earlier, later, tx))
+      and earlier.shared_code.all((codebase, scope) => {
+        later.still_discloses(codebase, scope) or added.any(strike => strike.codebase == codebase)
+      })
+  })
+}
+
+fn is_true_strike(strike: Strike, was: Product, now: Product, tx: Tx) -> Bool {
+  was.shared_code.has(strike.codebase)
+    and not now.shared_code.has(strike.codebase)
+    and strike.struck_by.id == tx.user_id
+    and strike.struck_at == tx.now
+}
+
 // A draft in review has gained this feature, or the feature has gained a test.
 fn grows_in_review(before: State, after: State, draft: Str, id: Str) -> Bool {
   now = after.features.get((draft, id)) else return false

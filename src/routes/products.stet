@@ -32,7 +32,7 @@ data ProductView is Json {
 }
 
 fn view_of(state: State, draft: Str, id: Str, product: Product) -> ProductView {
-  Product { title, implementer, shared_code } = product
+  Product { title, implementer, shared_code, struck: _ } = product
   ProductView { id, title, implementer, shared_code, unconfirmed: state.unconfirmed_for(draft, id) }
 }
 
@@ -75,6 +75,7 @@ fn add_disclosure(edit product: Product, known: Set<Text>, disclosure: Disclosur
   claim if succeeds {
     sharing.keeps_disclosures(old product, product)
       and product.implementer == old product.implementer
+      and product.struck == old product.struck
   }
 
   claim if disclosure.features is none { succeeds }
