@@ -8,7 +8,6 @@
 - **Is sharing code transitive?** Here it is. If A shares a feature's code with B, and B with C, all three are one implementation of it, even if B fails its tests.
 - **Who may object?** Here anyone with an account but a director, and anyone may make an account. So someone with many accounts can delay a draft, since each objection needs its own answer and ruling, and someone with many addresses can still fill the server's memory. Accounts could need approval, or a director could dismiss objections in bulk.
 - **May one person's two products be two implementations?** Here they may, since the spec ties independence to code. The report names each product's implementer.
-- **Should a disclosure that a director strikes stay on record?** Here it leaves no trace in the draft, and the products count as independent again.
 - **Should a product ever be removed?** Here it can't be, since it may be the link between two others. So three implementers can take all 30 places for good, and the group then needs a new draft. A director could be allowed to remove one.
 - **Must a lapsed report keep its evidence?** Here it does, in memory. On the largest draft, a chair who asks ten times a day adds 370 MB a day until they're dismissed.
 - **How is a director removed, or a password changed?** Here there's no way to do either.
@@ -26,6 +25,7 @@
 10. No product grows too large for a report to hold, and neither reports nor one address's objections pile up quickly.
 11. A feature that was added or given a test in review escapes a product's earlier disclosures only on its implementer's word, or by a director's strike.
 12. Until the draft advances, nobody can stop an implementer from withdrawing their own results.
+13. A disclosure never leaves without a lasting record of who struck it.
 
 ## Other rules
 - A feature with no tests has no implementations, and a draft with no features can't advance.

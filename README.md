@@ -12,6 +12,8 @@ A product implements a feature if its latest run passes all of that feature's te
 
 Only an implementer knows which code lies behind a changed feature. So when an editor adds or restores a feature in review, or gives one a test that it lacks, it becomes **unconfirmed** for each product that then has a disclosure which doesn't cover it. While it's in the product's `unconfirmed` list, every one of that product's disclosures counts as covering it. Its implementer takes it off the list by confirming that the disclosures are complete for it, and nothing else does. **Outside review, gaining a test makes nothing unconfirmed,** so if that test runs shared code, someone has to disclose it.
 
+A director may strike a disclosure, which then links nothing. Each strike stays in the product's `struck` list for good, oldest first, with its `codebase`, `struck_by` and `struck_at`. Both lists are shown wherever `shared_code` is, and a change to either makes a pending report stale.
+
 ## Running it
     stet build
     DIRECTOR_NAME=dana DIRECTOR_PASSWORD='a long password' tmp/main

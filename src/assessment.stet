@@ -2,7 +2,7 @@
 import json { Json }
 import ./independence { are_related, Entrant, share_code }
 import ./outline { Dropped, Feature, Outline }
-import ./sharing { Scope }
+import ./sharing { Scope, Strike }
 import ./words { Person }
 
 pub data PartialPass { product: Text, tests_passed: Int }
@@ -25,6 +25,7 @@ pub data ProductSummary {
   version: Text?,
   shared_code: Map<Text, Scope>,
   unconfirmed: Set<Text> = Set(),
+  struck: List<Strike> = [],
 }
 
 pub data Evidence is Json {
@@ -46,6 +47,7 @@ pub spec fn ProductSummary.tells_of(self, entrant: Entrant) -> Bool {
     and @implementer == entrant.product.implementer
     and identical(@shared_code, entrant.product.shared_code)
     and (every id: Text { @unconfirmed.has(id) == entrant.unconfirmed.has(id) })
+    and @struck == entrant.product.struck
     and match entrant.run {
       some(run) => @version is some(version) and version == run.version
       none => @version is none
@@ -189,6 +191,7 @@ pub fn assess(features: Outline, entrants: [Entrant], take dropped: List<Dropped
       version: entrant.run.map(run => Text(run.version)),
       shared_code: entrant.product.shared_code,
       unconfirmed: entrant.unconfirmed,
+      struck: entrant.product.struck,
     }),
   }
 }

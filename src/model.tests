@@ -46,6 +46,7 @@ data Snapshot {
   pass_counts: Map<(Number, Number), Int>,
   disclosures: Set<Disclosure>,
   unconfirmed: Set<(Number, Number)>,
+  strikes: List<(Number, Codebase)>,
 }
 
 // Objections are answered, and then ruled on, in the order that they came.
@@ -56,6 +57,7 @@ data Model {
   passes: Map<Number, Set<(Number, Text)>> = Map(),  // by product, then a feature and a test
   disclosures: Set<Disclosure> = Set(),
   unconfirmed: Set<(Number, Number)> = Set(),  // a product and a feature
+  strikes: List<(Number, Codebase)> = [],
   objections: Int = 0,
   answers: Int = 0,
   rulings: Int = 0,
@@ -100,7 +102,13 @@ fn Model.snapshot(self) -> Snapshot {
   }
 
   test_counts = Map.of(@features.keys(), id => (id, Int(names(@features[id].tests).size)))
-  Snapshot { test_counts, pass_counts, disclosures: @disclosures, unconfirmed: @unconfirmed }
+  Snapshot {
+    test_counts,
+    pass_counts,
+    disclosures: @disclosures,
+    unconfirmed: @unconfirmed,
+    strikes: @strikes,
+  }
 }
 
 fn Model.lacks_seat_for(self, step: Step) -> Bool {
@@ -176,8 +184,10 @@ fn Model.apply(edit self, step: Step) {
     :withdraw(product) => _ = @passes.swap_remove(product)
     :disclose(shared) => @disclosures.add(shared)
     :confirm(product, id) => _ = @unconfirmed.swap_remove((product, id))
-    :strike(product, codebase) =>
+    :strike(product, codebase) => {
       @disclosures.retain(it => (it.product, it.codebase) != (product, codebase))
+      @strikes.push((product, codebase))
+    }
     :object => @objections += 1
     :answer => @answers += 1
     :rule(is_sustained) => {
@@ -255,6 +265,12 @@ fn expect_same(group: Group, model: Model) {
     })
 
     expect evidence.json_at("products.{product}.unconfirmed") == json.encode(unconfirmed.sorted())
+
+    strikes = model.strikes.filter(((owner, _)) => owner == product)
+    expect evidence.int_at("products.{product}.struck.size") == strikes.size
+    for at, (_, codebase) in strikes {
+      expect evidence.text_at("products.{product}.struck.{at}.codebase") == "p{codebase}"
+    }
   }
 }
 

@@ -166,7 +166,7 @@ pub spec fn State.is_built(self, draft: Str) -> Bool {
 pub fn State.evidence_for(self, draft: Str) -> Evidence {
   claim result.is_sufficient == @is_built(draft)
 
-  // The director is shown every feature, drop, product and disclosure.
+  // The director is shown every feature, drop, product, disclosure, unconfirmed feature and strike.
   claim every id: Text {
     if @features.row((draft, id)) is some(feature) {
       any finding in result.features { finding.tells_of(id, feature) }

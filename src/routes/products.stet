@@ -6,7 +6,7 @@ import server/verbs { Verbs }
 import /src/access
 import /src/outline { FeatureIds }
 import /src/sharing {
-  max_codebases, max_listed, max_products, max_products_per_implementer, Product, Scope,
+  max_codebases, max_listed, max_products, max_products_per_implementer, Product, Scope, Strike,
 }
 import /src/state { database, State }
 import /src/words { Person, Slug, Title }
@@ -29,11 +29,13 @@ data ProductView is Json {
   implementer: Person,
   shared_code: Map<Text, Scope>,
   unconfirmed: Set<Text>,
+  struck: List<Strike>,
 }
 
 fn view_of(state: State, draft: Str, id: Str, product: Product) -> ProductView {
-  Product { title, implementer, shared_code, struck: _ } = product
-  ProductView { id, title, implementer, shared_code, unconfirmed: state.unconfirmed_for(draft, id) }
+  Product { title, implementer, shared_code, struck } = product
+  unconfirmed = state.unconfirmed_for(draft, id)
+  ProductView { id, title, implementer, shared_code, unconfirmed, struck }
 }
 
 data ProductList is Json { products: List<ProductView> }
@@ -245,6 +247,7 @@ fn strike(caller: Staff<Text>, request: Request, draft: Str, id: Str, codebase: 
     _ = access.permit(state, tx, draft, :rule)
     var product = error.found(state.products.get((draft, id)))
     _ = error.found(product.shared_code.swap_remove(codebase))
+    product.struck.push(Strike { codebase, struck_by: access.author(tx), struck_at: tx.now })
     state.products.put((draft, id), product)
     http.empty(204)
   })
