@@ -2,48 +2,13 @@
 // through the built server, and kills the server before the director rules.
 import exec
 import json
-import settings
 import web
+import ./built { send, signed_in, start }
 
 const feature_count = 500
 const tests_per_feature = 40
 const product_count = 30
 const codebase_count = 20
-const password = "a long password"
-
-// Starts the server, and waits until it says that it's ready.
-fn start() -> exec.Child {
-  program = settings.program("PROGRAM") else panic("PROGRAM isn't set")
-  options = exec.Start {
-    output: :pipe,
-    error: :inherit,
-    env: [
-      exec.Variable { name: "DIRECTOR_NAME", value: "director" },
-      exec.Variable { name: "DIRECTOR_PASSWORD", value: password },
-    ],
-    overrides: exec.any_environment(),
-  }
-
-  :started(server) = exec.start(program, options) else panic("the server didn't start")
-  if Exec.stream(server, :output)?.next() is none { panic("the server didn't start") }
-  server
-}
-
-fn send(client: web.Client, method: Str, path: Url, body: Str = "") -> web.Response {
-  client.request(path, web.Request {
-    method,
-    body: :bytes("application/json", body),
-    max_body: 64 << 20,
-  })
-}
-
-fn signed_in(path: Url, name: Str) -> web.Client {
-  url = settings.url("URL") else panic("URL isn't set")
-  guest = web.Client { site: web.site(url) }
-  login = json.object().put("name", name).put("password", password).finish()
-  token = Text(send(guest, "POST", path, login).json().at("token").text())
-  web.Client { ..guest, auth: web.bearer_from_secret(token, url) }
-}
 
 fn long_id(number: Int) -> Text { number.zero_pad(64) }
 fn test_name(number: Int) -> Text { number.zero_pad(200) }

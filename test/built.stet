@@ -1,0 +1,41 @@
+// Steps that the scripts share, to start the built server and call it.
+import exec
+import json
+import settings
+import web
+
+const password = "director password"
+
+// Starts the server, and waits until it says that it's ready.
+pub fn start() -> exec.Child {
+  program = settings.program("PROGRAM") else panic("PROGRAM isn't set")
+  options = exec.Start {
+    output: :pipe,
+    error: :inherit,
+    env: [
+      exec.Variable { name: "DIRECTOR_NAME", value: "director" },
+      exec.Variable { name: "DIRECTOR_PASSWORD", value: password },
+    ],
+    overrides: exec.any_environment(),
+  }
+
+  :started(server) = exec.start(program, options) else panic("the server didn't start")
+  if Exec.stream(server, :output)?.next() is none { panic("the server didn't start") }
+  server
+}
+
+pub fn send(client: web.Client, method: Str, path: Url, body: Str = "") -> web.Response {
+  client.request(path, web.Request {
+    method,
+    body: :bytes("application/json", body),
+    max_body: 64 << 20,
+  })
+}
+
+pub fn signed_in(path: Url, name: Str) -> web.Client {
+  url = settings.url("URL") else panic("URL isn't set")
+  guest = web.Client { site: web.site(url) }
+  login = json.object().put("name", name).put("password", password).finish()
+  token = Text(send(guest, "POST", path, login).json().at("token").text())
+  web.Client { ..guest, auth: web.bearer_from_secret(token, url) }
+}

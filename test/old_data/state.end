@@ -1,0 +1,2 @@
+
+648870768 10684 23 2 5098
