@@ -1,11 +1,12 @@
-// Takes a draft with the most features, tests, products and disclosures that the limits allow
-// through the built server, and kills the server before the director rules.
+// Takes a draft with the most features, tests, products, disclosures and unconfirmed features that
+// the limits allow through the built server, and kills the server before the director rules.
 import exec
 import json
 import web
 import ./built { send, signed_in, start }
 
 const feature_count = 500
+const id_count = 2_000
 const tests_per_feature = 40
 const product_count = 30
 const codebase_count = 20
@@ -28,17 +29,34 @@ fn map_features(editor: web.Client, draft: Str) {
   }
 }
 
+// Each product discloses a library for the first feature, so every later one is unconfirmed. This
+// also uses up the ids that the draft's features won't need.
+fn register_early(editor: web.Client, implementers: [web.Client]) {
+  untested = `{"title":"Feature","tests":[]}`
+  _ = send(editor, "PUT", "/drafts/big/features/{long_id(0)}", untested)
+  for number in 0..product_count {
+    disclosure =
+      json.object().put("codebase", long_id(number * codebase_count)).put("features", [long_id(0)])
+    product = """
+      \{"id":"p{number}","title":"P","shared_code":[{disclosure.finish()}]}
+      """
+    _ = send(implementers[number % implementers.size], "POST", "/drafts/big/products", product)
+  }
+
+  for number in feature_count..id_count {
+    _ = send(editor, "PUT", "/drafts/big/features/{long_id(number)}", untested)
+    _ = send(editor, "DELETE", "/drafts/big/features/{long_id(number)}")
+  }
+}
+
 // Each product passes everything, and uses libraries that no other does.
-fn add_products(implementers: [web.Client]) {
+fn fill_products(implementers: [web.Client]) {
   all_features = List.filled_by(feature_count, at => long_id(at))
   names = List.filled_by(feature_count * tests_per_feature, at => test_name(at))
   outcomes = Map.of(names, name => (name, Text("passed")))
   run = json.object().put("version", "1").put("outcomes", outcomes).finish()
   for number in 0..product_count {
     implementer = implementers[number % implementers.size]
-    product =
-      json.object().put("id", "p{number}").put("title", "P").put("shared_code", List<Text>())
-    _ = send(implementer, "POST", "/drafts/big/products", product.finish())
     for at in 0..codebase_count {
       codebase = long_id(number * codebase_count + at)
       disclosure = json.object().put("codebase", codebase).put("features", all_features)
@@ -90,7 +108,16 @@ fn main() {
     for role in ["chair", "editor"] {
       _ = send(director, "PUT", "/drafts/{draft}/seats/{role}/ann")
     }
+  }
 
+  var implementers = List<web.Client>()
+  for name in ["bob", "cat", "dan"] {
+    implementers.push(signed_in("/join", name))
+    _ = send(ann, "PUT", "/drafts/big/seats/implementer/{name}")
+  }
+
+  register_early(ann, implementers)
+  for draft in ["big", "doomed"] {
     map_features(ann, draft)
     _ = send(ann, "POST", "/drafts/{draft}/call-for-implementations")
   }
@@ -106,16 +133,18 @@ fn main() {
     }
   }
 
-  var implementers = List<web.Client>()
-  for name in ["bob", "cat", "dan"] {
-    implementers.push(signed_in("/join", name))
-    _ = send(ann, "PUT", "/drafts/big/seats/implementer/{name}")
-  }
-
-  add_products(implementers)
+  fill_products(implementers)
   for part in ["features", "products", "evidence"] { _ = send(ann, "GET", "/drafts/big/{part}") }
   _ = send(ann, "GET", "/drafts/big/products/p0/results")
   _ = send(ann, "DELETE", "/drafts/big/features/{long_id(feature_count - 1)}")
+  _ = send(ann, "POST", "/drafts/big/reopen")
+  _ = send(ann, "PUT", "/drafts/big/features/{long_id(feature_count)}", `{"title":"F","tests":[]}`)
+  _ = send(ann, "DELETE", "/drafts/big/features/{long_id(feature_count)}")
+  _ = send(ann, "POST", "/drafts/big/call-for-implementations")
+  every_id = json.object().put("features", List.filled_by(id_count, long_id)).finish()
+  _ = send(implementers[0], "POST", "/drafts/big/products/p0/confirm", every_id)
+  _ = send(director, "DELETE", "/drafts/big/products/p0/shared-code/{long_id(0)}")
+  _ = send(implementers[0], "DELETE", "/drafts/big/products/p0/results")
   report =
     Text(send(ann, "POST", "/drafts/big/reports", `{"text":"Ready."}`).json().at("id").text())
 
@@ -129,6 +158,11 @@ fn main() {
   )
   saved = send(ann, "GET", "/drafts/big/reports/{report}").json()
   if saved.at("status").text() != "approved" { panic("the report wasn't approved") }
+  counts =
+    saved.at("evidence").at("products").items().map(it => it.at("unconfirmed").items().count())
+  if counts != [0] + List.filled(product_count - 1, id_count - 1) {
+    panic("the wrong features are unconfirmed")
+  }
 
   if exec.stop(server, :term, 30s) is not :exited(0) { panic("the server didn't stop cleanly") }
 }
