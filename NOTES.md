@@ -1,16 +1,7 @@
 # Notes
 
 ## Open questions
-- **Who rules on an objection?** The spec has chairs "answer" objections, and wants each to have "a ruling". Here those are two steps: a chair answers before advancement is requested, and a director sustains or overrules before it's approved.
-- **Does an unmarked feature that falls along with an at-risk one send the draft back?** Here it doesn't, since the spec lets at-risk features go "along with whatever relies on them". Reliance is fixed in review, as the marks are, and the list of features shows who could fall this way. Dropping such a feature by itself does send the draft back.
-- **What does a sustained objection do?** Here it sends the draft back for review. It then has its ruling, and doesn't block the next request.
-- **What ends a review?** Here a chair does, by calling for implementations again, with no waiting period and no director. So a group could reopen its draft, mark a feature and drop it within minutes. Every report lists each dropped feature, with who dropped it and when, but not when it was marked. Nor does it show a feature that was rewritten or restored in review. A review could take a set time, or a director's consent to end.
-- **Is sharing code transitive?** Here it is. If A shares a feature's code with B, and B with C, all three are one implementation of it, even if B fails its tests.
-- **Who may object?** Here anyone with an account but a director, and anyone may make an account. So someone with many accounts can delay a draft, since each objection needs its own answer and ruling, and someone with many addresses can still fill the server's memory. Accounts could need approval, or a director could dismiss objections in bulk.
-- **May one person's two products be two implementations?** Here they may, since the spec ties independence to code. The report names each product's implementer.
-- **Should a product ever be removed?** Here it can't be, since it may be the link between two others. So three implementers can take all 30 places for good, and the group then needs a new draft. A director could be allowed to remove one.
-- **Must a lapsed report keep its evidence?** Here it does, in memory. On the largest draft, a chair who asks ten times a day adds 370 MB a day until they're dismissed.
-- **How is a director removed, or a password changed?** Here there's no way to do either.
+- **Should a product's strikes be limited?** Here they aren't, since each takes a director, and a limit would let a false disclosure outlast them. Every report copies them, so a director who struck hundreds of thousands in one draft could break rule 10.
 
 ## Rules that must always hold
 1. No draft advances unless each of its features has two independent implementations.
@@ -29,16 +20,20 @@
 
 ## Other rules
 - A feature with no tests has no implementations, and a draft with no features can't advance.
+- Sharing code is transitive. If A shares a feature's code with B, and B with C, all three are one implementation of it, even if B fails its tests. One person's two products may be two implementations.
 - A run replaces the product's last one. A test that it leaves out hasn't passed.
 - A result counts only for the features that its test was mapped to when it was filed. After a new test or feature is added, implementers file again. Otherwise results outlast a return to review, and count again for a feature that's restored.
 - Products, results, disclosures, confirmations and objections are taken at every stage until the draft advances.
-- A product can't be handed over. If its implementer loses their seat, its results count until they or a chair withdraw them. Registering, filing, disclosing and confirming take a seat.
+- A product can't be removed or handed over, so it keeps its place in the draft for good. If its implementer loses their seat, its results count until they or a chair withdraw them. Registering, filing, disclosing and confirming take a seat.
 - A disclosure adds to the earlier ones about the same codebase. It may name a dropped feature.
 - A confirmation names at least one feature, and may name a dropped one. One that isn't unconfirmed is ignored, and an unknown one refuses the whole request. Confirming takes back no disclosure.
 - Features may rely on each other in a circle, and then fall together. In review, an editor restores a dropped feature by writing it again.
+- An unmarked feature that falls along with an at-risk one doesn't send the draft back. Dropping it by itself does.
+- A chair ends a review by calling for implementations, with no waiting period and no director. A report lists each dropped feature, with who dropped it and when, but not when it was marked, or what was rewritten in review.
+- Anyone may make an account, and anyone with one but a director may object. Each objection needs a chair's answer before advancement is requested, and a director's ruling before it's approved. A sustained one has its ruling, and doesn't block the next request.
 - An objection can't be withdrawn. One that comes after the request still blocks approval, but needs no new report.
-- A report can't be approved while anything in its evidence, even a product's version, differs from what's true now. It lapses on a drop, a return to review or a newer request. Declining it makes the draft a candidate again.
-- A director rules on every draft, and can't sit in a group. Accounts can't be renamed or deleted, since the record names them. Two names may look alike, as with a Cyrillic letter, and only the ids tell them apart.
+- A report can't be approved while anything in its evidence, even a product's version, differs from what's true now. It lapses on a drop, a return to review or a newer request. Declining it makes the draft a candidate again. Every report keeps its evidence for good, even once it has lapsed.
+- A director rules on every draft, and can't sit in a group or be removed. A password can't be changed. Accounts can't be renamed or deleted, since the record names them. Two names may look alike, as with a Cyrillic letter, and only the ids tell them apart.
 - A draft has at most 500 features (2,000 with the dropped ones), 20,000 mappings of a test to a feature, 30 products (10 from one implementer), 1,000 seats, 10 reports in any 24 hours, and 50 objections from each person. A product names at most 20 codebases besides the draft's products, and its disclosures list at most 10,000 features in all, including dropped ones. Its unconfirmed features don't count toward that.
 - One address may file 200 objections to a draft at once, and then about one every seven minutes. Past that it gets 429. A restart resets the count.
 - An id or a codebase has up to 64 lower-case letters, digits or hyphens. A title, a version or a test's name has up to 200 bytes, and a `text` up to 10,000.
