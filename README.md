@@ -68,7 +68,7 @@ Drafts, objections and reports come in pages: pass `limit`, and the last page's 
 
 ## What's proved, and what's tested
 **Proved for every route,** including any that's added later. These are in `State.rules`, which also checks each on every write, but for the two marked †:
-- When a draft advances, it has a feature, and each has two products whose stored runs each pass all of its tests, and that no chain of stored disclosures links for it. †
+- When a draft advances, it has a feature, and each has two products whose stored runs each pass all of its tests, and that no chain of stored disclosures links for it. While a feature is unconfirmed for a product, all of that product's disclosures count for it. †
 - A draft advances just when a director approves its pending report. Every objection then has a ruling, and the report's evidence equals a fresh assessment. Nothing about the draft changes afterward.
 - A request takes a chair, a new report whose evidence says that it's sufficient, and an answer to every objection. A report that has lapsed is never ruled on, and a drop makes one lapse.
 - A draft starts in review, and only a chair ends a review or reopens one. Only a chair, an editor or a director changes a draft's stage. A sustained objection sends the draft back.
@@ -78,23 +78,28 @@ Drafts, objections and reports come in pages: pass `limit`, and the last page's 
 - No feature relies on one that's gone. A drop's record is true, including what the feature fell with, and stays as it is until the feature is restored.
 - Only an editor writes a feature, and only an editor or a chair drops one. Only a chair or a director changes a group.
 - A product stays with the implementer who registered it. Only they file its results, only they or a chair withdraw them, and only a director takes back a disclosure. Nobody else edits the product.
+- A feature that's added or gains a test in review becomes unconfirmed for each product with a disclosure that doesn't cover it. No other change makes a feature unconfirmed, and only the product's seated implementer takes one off the list.
+- A disclosure only leaves with a record of its strike, which has the codebase, the director's id and the time. That record is never changed or removed, and none is added without a strike.
 - A charter, an objection, an answer, a request, a ruling or a drop has the id of the account that made it.
 
 **Proved of today's routes,** and of the functions that they call:
 - A run is stored with just the outcomes that were sent, for the tests that each feature has then. Only the results route may make a run, by a limit in package.stet.
 - A disclosure, a verdict, and a feature's tests, mark and what it relies on are stored as they were sent.
 - Until the draft advances, a chair or a product's seated implementer can always disclose that it shares all features with another product, whatever limits it has reached.
+- Until the draft advances, whoever registered a product can always withdraw its results, with a seat or without. That removes its run, and no other.
+- A confirmation takes just the named features off that product's list, and changes no disclosure.
 - A chair's request is accepted if the draft is out of review and hasn't advanced, its features are implemented, its count of unanswered objections is zero, and it has had no report for a day. The report has the evidence as it then stands.
 - A drop removes exactly the named feature and whatever relies on it.
-- The assessment finds the evidence sufficient exactly when the stored rows meet the first rule above. It lists every stored feature, drop and product, with each product's version and disclosures.
+- The assessment finds the evidence sufficient exactly when the stored rows meet the first rule above. It lists every stored feature, drop and product, with each product's version, disclosures, unconfirmed features and strikes.
 
 **Checked on every write,** but not proved: a product's disclosures don't grow past 10,000 listed features, and a draft gains at most 10 reports in 24 hours.
 
-**Where the proofs stop.** They start at a request that has been parsed and end at the stored rows, and they take the store and sign-in on trust, including who is a director. They're about each change, so they don't vouch for rows that were edited in some other way. Where they say that a request is accepted, they mean that its route doesn't refuse it, and it can still fail for lack of memory, time or disk. They don't say that a result or a disclosure is honest.
+**Where the proofs stop.** They start at a request that has been parsed and end at the stored rows, and they take the store and sign-in on trust, including who is a director. They're about each change, so they don't vouch for rows that were edited in some other way. Where they say that a request is accepted, they mean that its route doesn't refuse it, and it can still fail for lack of memory, time or disk. They don't say that a result, a disclosure or a confirmation is honest.
 
 **Only tested:**
-- That other valid requests are accepted. src/model.tests runs generated steps on the server and on a plain model, and compares what's refused, the stage, and which features remain and are implemented.
-- What replies show, including how the evidence groups products and counts partial passes, a report's count of objections, and the name beside an account's id.
-- That a director can't be seated, that a strike or a withdrawal removes just what it names, and the other changes of stage.
-- The limits on how many features, tests, products, codebases, seats and objections there can be. test/largest.stet runs a draft with the most features, tests and products, and the largest drops.
+- That other valid requests are accepted. src/model.tests runs generated steps on the server and on a plain model, and compares what's refused, the stage, which features remain and are implemented, and each product's unconfirmed features and strikes.
+- What replies show, including how the evidence groups products and counts partial passes, the order of `unconfirmed`, a report's count of objections, and the name beside an account's id.
+- That a director can't be seated, that a strike removes just what it names, and the other changes of stage.
+- The limits on how many features, tests, products, codebases, seats and objections there can be. test/largest.stet runs a draft with the most features, tests, products and unconfirmed features, and the largest drops.
+- That data which was saved before `unconfirmed` and `struck` opens with both empty, and that its pending report can be approved. test/upgrade.stet runs that. Changes and strikes from before then aren't in either list.
 - What happens in races, crashes and disk failures.
