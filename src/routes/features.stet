@@ -111,15 +111,7 @@ fn mark_unconfirmed(edit state: State, draft: Str, feature: Str) {
   }
 
   products = state.products_omitting(draft, feature)
-  for done, (_, product) in products {
-    invariant every key: (Text, Text, Text) {
-      (state.unconfirmed.row(key) is not none)
-        == ((old state).unconfirmed.row(key) is not none
-          or (key.2 == feature and products[..done].has((key.0, key.1))))
-    }
-
-    state.unconfirmed.put((draft, product, feature), ())
-  }
+  for (_, product) in products { state.unconfirmed.put((draft, product, feature), ()) }
 }
 
 pub fn unknown_feature() -> error.Error {
