@@ -1,7 +1,7 @@
 # Notes
 
 ## Open questions
-- **Should a product's strikes be limited?** Here they aren't, since each takes a director, and a limit would let a false disclosure outlast them. Every report copies them, so a director who struck hundreds of thousands in one draft could break rule 10.
+None.
 
 ## Rules that must always hold
 1. No draft advances unless each of its features has two independent implementations.
@@ -17,6 +17,8 @@
 11. A feature that was added or given a test in review escapes a product's earlier disclosures only on its implementer's word, or by a director's strike.
 12. Until the draft advances, nobody can stop an implementer from withdrawing their own results.
 13. A disclosure never leaves without a lasting record of who struck it.
+14. No draft advances without a feature that it committed to keeping, or with a feature that lacks a committed test, unless a director waived exactly that.
+15. A waiver is never removed or reworded, only a director rules on it, and the ruling is final.
 
 ## Other rules
 - A feature with no tests has no implementations, and a draft with no features can't advance.
@@ -29,11 +31,15 @@
 - A confirmation names at least one feature, and may name a dropped one. One that isn't unconfirmed is ignored, and an unknown one refuses the whole request. Confirming takes back no disclosure.
 - Features may rely on each other in a circle, and then fall together. In review, an editor restores a dropped feature by writing it again.
 - An unmarked feature that falls along with an at-risk one doesn't send the draft back. Dropping it by itself does.
-- A chair ends a review by calling for implementations, with no waiting period and no director. A report lists each dropped feature, with who dropped it and when, but not when it was marked, or what was rewritten in review.
+- A chair ends a review by calling for implementations, with no waiting period and no director. A report lists each dropped feature, with who dropped it and when, and each granted waiver. It doesn't say when a feature was marked, or what else was rewritten in review.
+- A draft with a shortfall isn't ready. Its request gets `unwaived_shortfalls` only if nothing else refuses it.
+- A waiver covers a feature's whole shortfall, and can't be withdrawn. A stale one can be granted if the shortfall comes to match it again. Until it has a ruling, a chair can't ask for another for that feature.
+- Strikes and rulings on waivers have no limit, since each takes a director.
 - Anyone may make an account, and anyone with one but a director may object. Each objection needs a chair's answer before advancement is requested, and a director's ruling before it's approved. A sustained one has its ruling, and doesn't block the next request.
 - An objection can't be withdrawn. One that comes after the request still blocks approval, but needs no new report.
 - A report can't be approved while anything in its evidence, even a product's version, differs from what's true now. It lapses on a drop, a return to review or a newer request. Declining it makes the draft a candidate again. Every report keeps its evidence for good, even once it has lapsed.
 - A director rules on every draft, and can't sit in a group or be removed. A password can't be changed. Accounts can't be renamed or deleted, since the record names them. Two names may look alike, as with a Cyrillic letter, and only the ids tell them apart.
 - A draft has at most 500 features (2,000 with the dropped ones), 20,000 mappings of a test to a feature, 30 products (10 from one implementer), 1,000 seats, 10 reports in any 24 hours, and 50 objections from each person. A product names at most 20 codebases besides the draft's products, and its disclosures list at most 10,000 features in all, including dropped ones. Its unconfirmed features don't count toward that.
+- A draft is committed to at most 40,000 mappings of a test to a feature. An edit in review commits to nothing, so only the next call can be refused for it. A dropped feature's tests count even once its drop is waived. To free them, an editor restores it without them, and a director waives them.
 - One address may file 200 objections to a draft at once, and then about one every seven minutes. Past that it gets 429. A restart resets the count.
 - An id or a codebase has up to 64 lower-case letters, digits or hyphens. A title, a version or a test's name has up to 200 bytes, and a `text` up to 10,000.
