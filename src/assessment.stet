@@ -1,5 +1,6 @@
 // Which features have two independent implementations.
 import json { Json }
+import ./committing { Shortfall }
 import ./independence { are_related, Entrant, share_code }
 import ./outline { Dropped, Feature, Outline }
 import ./sharing { Scope, Strike }
@@ -33,6 +34,7 @@ pub data Evidence is Json {
   features: List<Finding>,
   dropped: List<Dropped>,
   products: List<ProductSummary>,
+  shortfalls: List<Shortfall> = [],
 }
 
 pub spec fn Finding.tells_of(self, id: Str, feature: Feature) -> Bool {

@@ -137,3 +137,17 @@ pub fn Group.request(self) -> Reply { @chair.post("{@path}/reports", `{"text":"I
 pub fn Group.decide(self, report: Str, verdict: Str) -> Reply {
   @director.post("{@path}/reports/{report}/ruling", ruling(verdict))
 }
+
+pub fn Group.shortfalls(self) -> Text { @get("/evidence").json_at("shortfalls") }
+
+// A candidate that has cut the tests b and c from grid, since both products pass only a.
+pub fn group_with_cut_tests() -> Group {
+  group = new_group("css")
+  _ = (group.map("grid", ["a", "b", "x"]), group.map("grid", ["a", "b"]))
+  _ = (group.call(), group.map("grid", ["a", "b", "c"]))
+  expect group.shortfalls() == "[]"
+  group.register_both()
+  group.pass_both(["a"])
+  _ = (group.reopen(), group.map("grid", ["a"]), group.call())
+  group
+}

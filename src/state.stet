@@ -1,14 +1,15 @@
 // The stored data. state_rules.stet says how it may change.
-part state_rules, state_lemmas
+part state_commitments, state_rules, state_lemmas
 
 import json { Json }
 import server/saved_state { Tx }
 import server/store
 import ./assessment { Evidence, is_built_twice, pass_apart }
+import ./committing { Commitment, Shortfall }
 import ./dissent { Objection, Status, Tally }
 import ./independence { are_related, Chain, Entrant, is_among }
 import ./lifecycle { Draft }
-import ./outline { Dropped, Feature, Outline }
+import ./outline { Dropped, Feature, Outline, TestName }
 import ./reporting { max_daily_reports, Report }
 import ./sharing { Product, Strike }
 import ./testing { Run }
@@ -53,6 +54,7 @@ pub type State {
   pub objections: store.Table<(Text, Text), Objection, store.InMemory, ObjectionIndexes> =
     store.Table(),
   pub reports: store.Table<(Text, Text), Report> = store.Table(),
+  pub commitments: store.Table<(Text, Text), Commitment> = store.Table(),  // then a feature
 }
 
 pub State is store.Tables
@@ -165,6 +167,7 @@ pub spec fn State.is_built(self, draft: Str) -> Bool {
 
 pub fn State.evidence_for(self, draft: Str) -> Evidence {
   claim result.is_sufficient == @is_built(draft)
+  claim result.shortfalls.is_empty() == @meets_commitments(draft)
 
   // The director is shown every feature, drop, product, disclosure, unconfirmed feature and strike.
   claim every id: Text {
@@ -190,7 +193,10 @@ pub fn State.evidence_for(self, draft: Str) -> Evidence {
     built_twice_as_stored(self, draft, entrants, id, feature)
   }
 
-  assessment.assess(features, entrants, @dropped.all().under(draft).values())
+  Evidence {
+    ..assessment.assess(features, entrants, @dropped.all().under(draft).values()),
+    shortfalls: @shortfalls_of(draft),
+  }
 }
 
 // With this name for it, a proof needn't show that two walks of the same tables agree.

@@ -352,8 +352,19 @@ fn stays_open(before: State, after: State, draft: Str) -> Bool {
 
 fn records_stay_closed(before: State, after: State) -> Bool {
   // A new table won't compile until it's listed here.
-  State { drafts, seats, features, dropped, products, unconfirmed, runs, objections, reports } =
-    after
+  State {
+    drafts,
+    seats,
+    features,
+    dropped,
+    products,
+    unconfirmed,
+    runs,
+    objections,
+    reports,
+    commitments,
+  } = after
+
   drafts.all_changes(before.drafts, (draft, _, _) => before.is_open(draft))
     and reports.all_changes(before.reports, (key, _, _) => before.is_open(key.0))
     and seats.all_changes(before.seats, (key, _, _) => stays_open(before, after, key.0))
@@ -363,4 +374,5 @@ fn records_stay_closed(before: State, after: State) -> Bool {
     and unconfirmed.all_changes(before.unconfirmed, (key, _, _) => stays_open(before, after, key.0))
     and runs.all_changes(before.runs, (key, _, _) => stays_open(before, after, key.0))
     and objections.all_changes(before.objections, (key, _, _) => stays_open(before, after, key.0))
+    and commitments.all_changes(before.commitments, (key, _, _) => stays_open(before, after, key.0))
 }

@@ -5,6 +5,7 @@ import server/http { Anyone, Request, Response, SignedIn }
 import server/saved_state { Tx }
 import server/verbs { Verbs }
 import /src/access
+import /src/committing { Commitment }
 import /src/lifecycle
 import /src/outline {
   Dropped, Feature, FeatureIds, max_feature_ids, max_features, max_tests, Outline, Tests,
@@ -94,6 +95,7 @@ fn save(
     features = state.outline_of(draft)
     if not relies_on.all(base => features.has(base)) { fail unknown_feature() }
     check_size(features, state.dropped.count_under(draft))
+    if stage is not :review(_) { state.commit_to(draft, id, Commitment { tests }) }
     http.empty(204)
   })
 }

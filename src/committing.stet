@@ -1,0 +1,34 @@
+// What a draft has asked implementers to build, and where it now asks for less.
+import json { Json }
+import ./outline { Feature, TestName }
+
+// What a draft is committed to for one feature's id.
+pub data Commitment { tests: Set<TestName> = Set(), must_stay: Bool = false }
+
+pub data Shortfall is Json { feature: Text, dropped: Bool, missing_tests: List<TestName> }
+
+// A feature that has been dropped is none, and owes no tests until it's restored.
+pub spec fn Commitment.is_met_by(self, feature: Feature?) -> Bool {
+  match feature {
+    some(present) => every name in @tests { present.tests.has(name) }
+    none => not @must_stay
+  }
+}
+
+pub fn Commitment.shortfall(self, id: Str, feature: Feature?) -> Shortfall? {
+  claim (result is none) == @is_met_by(feature)
+  claim if result is some(found) {
+    found.feature == id and found.dropped == (feature is none) and every name: TestName {
+      found.missing_tests.has(name) == (@tests.has(name) and feature?.tests.has(name) == false)
+    }
+  }
+
+  missing_tests: List<TestName> = match feature {
+    some(present) => @tests.difference(present.tests).into_list().sorted()
+    none => []
+  }
+
+  dropped = feature is none
+  if missing_tests.is_empty() and not (dropped and @must_stay) { return none }
+  Shortfall { feature: id, dropped, missing_tests }
+}

@@ -1,0 +1,45 @@
+// How a draft's commitments are made, and compared with its features.
+part of state
+
+pub spec fn State.owes_test(self, key: (Text, Text), name: TestName) -> Bool {
+  @commitments.row(key) is some(commitment) and commitment.tests.has(name)
+}
+
+pub spec fn State.must_keep(self, key: (Text, Text)) -> Bool {
+  @commitments.row(key) is some(commitment) and commitment.must_stay
+}
+
+pub fn State.commit_to(edit self, draft: Str, id: Str, added: Commitment) {
+  var commitment = @commitments.get((draft, id)) else Commitment {}
+  commitment.tests.add_all(added.tests)
+  commitment.must_stay = commitment.must_stay or added.must_stay
+  @commitments.put((draft, id), commitment)
+}
+
+pub fn State.commit_to_features(edit self, draft: Str) {
+  features = @outline_of(draft)
+  exposed = outline.exposed(features)
+  for id, feature in features {
+    @commit_to(draft, id, Commitment { tests: feature.tests, must_stay: not exposed.has(id) })
+  }
+}
+
+pub fn State.shortfall_of(self, draft: Str, id: Str) -> Shortfall? {
+  feature = @features.get((draft, id))
+  try @commitments.read((draft, id), commitment => commitment.shortfall(id, feature))
+}
+
+pub spec fn State.meets_commitments(self, draft: Str) -> Bool {
+  every id: Text {
+    if @commitments.row((draft, id)) is some(commitment) {
+      commitment.is_met_by(@features.row((draft, id)))
+    }
+  }
+}
+
+// They're in the order of their features' ids.
+fn State.shortfalls_of(self, draft: Str) -> List<Shortfall> {
+  claim result.is_empty() == @meets_commitments(draft)
+
+  @commitments.all().under(draft).keys().filter_map(key => @shortfall_of(draft, key.1))
+}
