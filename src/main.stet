@@ -17,6 +17,7 @@ import ./routes/products
 import ./routes/results
 import ./routes/advancement
 import ./routes/objections
+import ./routes/waivers
 import ./state { database, director_role }
 
 fn add_routes(edit router: http.Router<Text>) {
@@ -28,6 +29,7 @@ fn add_routes(edit router: http.Router<Text>) {
   results.add_routes(edit router)
   advancement.add_routes(edit router)
   objections.add_routes(edit router)
+  waivers.add_routes(edit router)
   router.health("/healthz", () => true)
 }
 

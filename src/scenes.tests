@@ -140,6 +140,11 @@ pub fn Group.decide(self, report: Str, verdict: Str) -> Reply {
 
 pub fn Group.shortfalls(self) -> Text { @get("/evidence").json_at("shortfalls") }
 
+pub fn Group.ask_waiver(self, feature: Str) -> Reply {
+  body = json.object().put("feature", feature).put("text", "We asked too much.")
+  @chair.post("{@path}/waivers", body.finish())
+}
+
 // A candidate that has cut the tests b and c from grid, since both products pass only a.
 pub fn group_with_cut_tests() -> Group {
   group = new_group("css")

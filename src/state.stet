@@ -13,6 +13,7 @@ import ./outline { Dropped, Feature, Outline, TestName }
 import ./reporting { max_daily_reports, Report }
 import ./sharing { Product, Strike }
 import ./testing { Run }
+import ./waiving { Waiver }
 import ./words { Person, Statement }
 
 // The role that a director's account has.
@@ -39,6 +40,17 @@ pub ObjectionIndexes is store.Indexes<(Text, Text), Objection> {
   }
 }
 
+// Waivers that have been refused can pile up, so nothing walks them but their list.
+pub data WaiverIndexes {
+  pending: store.Index<(Text, Text)>,  // by draft and feature
+}
+
+pub WaiverIndexes is store.Indexes<(Text, Text), Waiver> {
+  fn add_keys(edit self, key: (Text, Text), waiver: Waiver) {
+    if waiver.status() is :pending { @pending.add((key.0, waiver.shortfall.feature)) }
+  }
+}
+
 // The whole record is public, so no row is `Private`. Every key begins with a draft's id.
 pub type State {
   pub drafts: store.Table<Text, Draft> = store.Table(),
@@ -55,6 +67,7 @@ pub type State {
     store.Table(),
   pub reports: store.Table<(Text, Text), Report> = store.Table(),
   pub commitments: store.Table<(Text, Text), Commitment> = store.Table(),  // then a feature
+  pub waivers: store.Table<(Text, Text), Waiver, store.InMemory, WaiverIndexes> = store.Table(),
 }
 
 pub State is store.Tables

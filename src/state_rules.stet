@@ -363,6 +363,7 @@ fn records_stay_closed(before: State, after: State) -> Bool {
     objections,
     reports,
     commitments,
+    waivers,
   } = after
 
   drafts.all_changes(before.drafts, (draft, _, _) => before.is_open(draft))
@@ -375,4 +376,5 @@ fn records_stay_closed(before: State, after: State) -> Bool {
     and runs.all_changes(before.runs, (key, _, _) => stays_open(before, after, key.0))
     and objections.all_changes(before.objections, (key, _, _) => stays_open(before, after, key.0))
     and commitments.all_changes(before.commitments, (key, _, _) => stays_open(before, after, key.0))
+    and waivers.all_changes(before.waivers, (key, _, _) => stays_open(before, after, key.0))
 }
