@@ -4,6 +4,7 @@ import ./committing { Shortfall }
 import ./independence { are_related, Entrant, share_code }
 import ./outline { Dropped, Feature, Outline }
 import ./sharing { Scope, Strike }
+import ./waiving { Grant }
 import ./words { Person }
 
 pub data PartialPass { product: Text, tests_passed: Int }
@@ -35,6 +36,7 @@ pub data Evidence is Json {
   dropped: List<Dropped>,
   products: List<ProductSummary>,
   shortfalls: List<Shortfall> = [],
+  waivers: List<Grant> = [],
 }
 
 pub spec fn Finding.tells_of(self, id: Str, feature: Feature) -> Bool {

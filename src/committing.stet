@@ -32,3 +32,10 @@ pub fn Commitment.shortfall(self, id: Str, feature: Feature?) -> Shortfall? {
   if missing_tests.is_empty() and not (dropped and @must_stay) { return none }
   Shortfall { feature: id, dropped, missing_tests }
 }
+
+pub fn Commitment.without(self, waived: Shortfall) -> Commitment {
+  Commitment {
+    tests: @tests.difference(Set.of(waived.missing_tests)),
+    must_stay: @must_stay and not waived.dropped,
+  }
+}

@@ -24,7 +24,10 @@ fn set_up_group(name: Str) -> Customer {
     "{group.path}/products/lynx/shared-code",
     `{"codebase":"lib","features":["grid","masonry"]}`,
   )
-  _ = (group.reopen(), group.map("gaps", ["g"]), group.map("flex", ["g"]), group.call())
+  _ = (group.reopen(), group.map("gaps", ["g"]), group.map("flex", ["g", "f"]), group.call())
+  _ = (group.reopen(), group.map("flex", ["g"]), group.call())
+  _ = group.rule_on_waiver(group.ask_waiver("flex").text_at("id"), "refused")
+  _ = group.waive("flex")
   _ = group.confirm(group.maker, "lynx", ["gaps"])
   _ = group.register(group.rival, "otter")
   _ = group.file(group.maker, "lynx", ["g", "m", "l"])
@@ -43,6 +46,7 @@ fn set_up_group(name: Str) -> Customer {
       "/drafts/:draft/products/:id/shared-code/:codebase",
       "/drafts/:draft/objections/:id/ruling",
       "/drafts/:draft/reports/:id/ruling",
+      "/drafts/:draft/waivers/:id/ruling",
     ],
     refused: [
       (group.editor, "POST PUT DELETE /drafts/* except /drafts/:draft/features/* {objecting}"),

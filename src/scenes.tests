@@ -139,10 +139,22 @@ pub fn Group.decide(self, report: Str, verdict: Str) -> Reply {
 }
 
 pub fn Group.shortfalls(self) -> Text { @get("/evidence").json_at("shortfalls") }
+pub fn Group.grants(self) -> Text { @get("/evidence").json_at("waivers") }
 
 pub fn Group.ask_waiver(self, feature: Str) -> Reply {
   body = json.object().put("feature", feature).put("text", "We asked too much.")
   @chair.post("{@path}/waivers", body.finish())
+}
+
+pub fn Group.rule_on_waiver(self, id: Str, verdict: Str) -> Reply {
+  @director.post("{@path}/waivers/{id}/ruling", ruling(verdict))
+}
+
+// The chair asks for a waiver, and the director grants it. Returns its id.
+pub fn Group.waive(self, feature: Str) -> Text {
+  id = @ask_waiver(feature).text_at("id")
+  expect @rule_on_waiver(id, "granted").status() == 200
+  id
 }
 
 // A candidate that has cut the tests b and c from grid, since both products pass only a.
@@ -150,7 +162,7 @@ pub fn group_with_cut_tests() -> Group {
   group = new_group("css")
   _ = (group.map("grid", ["a", "b", "x"]), group.map("grid", ["a", "b"]))
   _ = (group.call(), group.map("grid", ["a", "b", "c"]))
-  expect group.shortfalls() == "[]"
+  expect group.shortfalls() == "[]" and group.grants() == "[]"
   group.register_both()
   group.pass_both(["a"])
   _ = (group.reopen(), group.map("grid", ["a"]), group.call())

@@ -13,7 +13,7 @@ import ./outline { Dropped, Feature, Outline, TestName }
 import ./reporting { max_daily_reports, Report }
 import ./sharing { Product, Strike }
 import ./testing { Run }
-import ./waiving { Waiver }
+import ./waiving { Grant, Waiver }
 import ./words { Person, Statement }
 
 // The role that a director's account has.
@@ -43,11 +43,13 @@ pub ObjectionIndexes is store.Indexes<(Text, Text), Objection> {
 // Waivers that have been refused can pile up, so nothing walks them but their list.
 pub data WaiverIndexes {
   pending: store.Index<(Text, Text)>,  // by draft and feature
+  granted: store.Index<Text>,          // by draft
 }
 
 pub WaiverIndexes is store.Indexes<(Text, Text), Waiver> {
   fn add_keys(edit self, key: (Text, Text), waiver: Waiver) {
     if waiver.status() is :pending { @pending.add((key.0, waiver.shortfall.feature)) }
+    if waiver.status() is :granted { @granted.add(key.0) }
   }
 }
 
@@ -209,6 +211,7 @@ pub fn State.evidence_for(self, draft: Str) -> Evidence {
   Evidence {
     ..assessment.assess(features, entrants, @dropped.all().under(draft).values()),
     shortfalls: @shortfalls_of(draft),
+    waivers: @grants_of(draft),
   }
 }
 

@@ -48,3 +48,9 @@ fn State.shortfalls_of(self, draft: Str) -> List<Shortfall> {
 pub fn State.pending_waivers(self, draft: Str, feature: Str) -> List<(Text, Text)> {
   @waivers.all_with_key(it => it.pending, (draft, feature)).keys()
 }
+
+// They're in the order that they were asked for.
+fn State.grants_of(self, draft: Str) -> List<Grant> {
+  granted = @waivers.all_with_key(it => it.granted, draft).to_list()
+  granted.map((((_, id), waiver)) => waiver.as_grant(id))
+}

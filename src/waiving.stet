@@ -19,3 +19,11 @@ pub fn Waiver.status(self) -> Status {
     none => :pending
   }
 }
+
+// How the evidence shows a waiver that was granted.
+pub data Grant { id: Text, feature: Text, dropped: Bool, test_count: Int }
+
+pub fn Waiver.as_grant(self, id: Str) -> Grant {
+  Shortfall { feature, dropped, missing_tests } = @shortfall.value
+  Grant { id, feature, dropped, test_count: missing_tests.size }
+}

@@ -1,17 +1,19 @@
-// The routes for asking a director to waive a shortfall.
+// The routes for asking to have a shortfall waived, and for ruling on that.
 import error
 import json { Json }
-import server/http { Anyone, Created, Reply, Request, Response, SignedIn }
+import server/http { Anyone, Created, Reply, Request, Response, SignedIn, Staff }
 import server/verbs { Verbs }
 import /src/access
+import /src/committing { Shortfall }
 import /src/outline { TestName }
-import /src/state { database }
-import /src/waiving { Ruling, Status, Waiver }
+import /src/state { database, State }
+import /src/waiving { Ruling, Status, Verdict, Waiver }
 import /src/words { Prose, Slug, Statement }
 import ./paging { Paging }
 
 pub fn add_routes(edit router: http.Router<Text>) {
   router.write("POST /drafts/:draft/waivers", ask)
+  router.write("POST /drafts/:draft/waivers/:id/ruling", rule)
   router.read("GET /drafts/:draft/waivers", list)
   router.read("GET /drafts/:draft/waivers/:id", show)
 }
@@ -73,4 +75,34 @@ fn list(_: Anyone, request: Request, draft: Str, wanted: Paging) -> WaiverPage {
 
 fn show(_: Anyone, request: Request, draft: Str, id: Str) -> WaiverView {
   database.read(request, state => view_of(id, error.found(state.waivers.get((draft, id)))))
+}
+
+data NewRuling is Json { verdict: Verdict, text: Prose }
+
+fn rule(caller: Staff<Text>, request: Request, draft: Str, id: Str, new: NewRuling) -> Response {
+  database.write(request, caller, (state, tx) => {
+    // The stored verdict is the one that the director sent.
+    claim if succeeds {
+      state.waivers.row((draft, id))?.ruling?.verdict == new.verdict
+    }
+
+    _ = access.permit(state, tx, draft, :rule)
+    var waiver = error.found(state.waivers.get((draft, id)))
+    if waiver.ruling is not none {
+      fail error.conflict("It has a ruling.", code: "already_ruled")
+    }
+
+    if new.verdict is :granted { waive(edit state, draft, waiver.shortfall.value) }
+    waiver.ruling = Ruling { verdict: new.verdict, reason: access.sign(tx, new.text) }
+    state.waivers.put((draft, id), waiver)
+    http.json_of(200, view_of(id, waiver))
+  })
+}
+
+fn waive(edit state: State, draft: Str, asked: Shortfall) {
+  if state.shortfall_of(draft, asked.feature) != asked {
+    fail error.conflict("The shortfall has changed since the chair asked.", code: "stale_waiver")
+  }
+
+  _ = state.commitments.update((draft, asked.feature), owed => { owed = owed.without(asked) })
 }

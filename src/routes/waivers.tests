@@ -45,3 +45,106 @@ test "a draft's waivers come in pages, oldest first, without their tests" {
     expect anonymous().get("/drafts/nope/waivers").status() == 404
   })
 }
+
+fn grant_json(id: Str, feature: Str, dropped: Bool, test_count: Int) -> Text {
+  """
+    \{"id":"{id}","feature":"{feature}","dropped":{dropped},"test_count":{test_count}}
+    """
+}
+
+test "a director's ruling is final, but a chair who's refused may ask again" {
+  with_server(() => {
+    group = group_with_cut_tests()
+    evidence = group.get("/evidence").body
+    first = group.ask_waiver("grid").text_at("id")
+    expect Group { ..group, director: group.chair }.rule_on_waiver(first, "granted").status() == 403
+    expect group.rule_on_waiver("nope", "granted").status() == 404
+
+    refused = group.rule_on_waiver(first, "refused")
+    expect refused.status() == 200 and refused.text_at("status") == "refused"
+    expect refused.text_at("ruling.verdict") == "refused"
+    expect refused.text_at("ruling.reason.author.name") == "director"
+    expect group.get("/waivers/{first}").body == refused.body
+    expect refusal(group.rule_on_waiver(first, "granted")) == "409 already_ruled"
+    expect group.stage() == "candidate" and group.get("/evidence").body == evidence
+
+    second = group.waive("grid")
+    expect refusal(group.rule_on_waiver(second, "granted")) == "409 already_ruled"
+    expect group.shortfalls() == "[]"
+    expect group.grants() == "[{grant_json(second, "grid", false, 2)}]"
+    listed = group.get("/waivers")
+    expect listed.int_at("waivers.size") == 2
+    expect listed.text_at("waivers.0.status") == "refused"
+    expect listed.text_at("waivers.1.status") == "granted"
+  })
+}
+
+test "a waiver whose shortfall has shrunk, grown or gone can be refused, but not granted" {
+  with_server(() => {
+    group = group_with_cut_tests()
+    asked = group.ask_waiver("grid")
+    id = asked.text_at("id")
+    _ = group.reopen()
+    _ = match each(0..5) {
+      0 => group.map("grid", ["a", "b"])
+      1 => group.map("grid", [])
+      2 => group.map("grid", ["c"])
+      3 => group.map("grid", ["a", "b", "c"])
+      else => group.drop_feature("grid")
+    }
+
+    evidence = group.get("/evidence").body
+    expect refusal(group.rule_on_waiver(id, "granted")) == "409 stale_waiver"
+    expect group.get("/waivers/{id}").body == asked.body
+    expect group.rule_on_waiver(id, "refused").status() == 200
+    expect group.get("/evidence").body == evidence
+  })
+}
+
+test "waiving a drop leaves the feature's tests owed, and a call commits to keeping it afresh" {
+  with_server(() => {
+    dropped = `[{"feature":"flex","dropped":true,"missing_tests":[]}]`
+    group = new_group("css")
+    _ = (group.map("grid", ["a"]), group.map("flex", ["f", "g"]), group.call())
+    expect group.drop_feature("flex").text_at("stage") == "review" and group.shortfalls() == dropped
+
+    id = group.waive("flex")
+    expect group.shortfalls() == "[]" and group.grants() == "[{grant_json(id, "flex", true, 0)}]"
+    _ = group.map("flex", ["f"])
+    expect group.shortfalls() == `[{"feature":"flex","dropped":false,"missing_tests":["g"]}]`
+    _ = (group.call(), group.drop_feature("flex"))
+    expect group.shortfalls() == dropped
+  })
+}
+
+test "an at-risk feature owes its own tests, and a waived one is only owed again after a call" {
+  with_server(() => {
+    lacks_n = `[{"feature":"masonry","dropped":false,"missing_tests":["n"]}]`
+    group = new_group("css")
+    _ = (group.map("grid", ["a"]), group.map("masonry", ["m", "n"], at_risk: true))
+    _ = (group.call(), group.drop_feature("masonry"), group.reopen())
+    _ = (group.map("masonry", ["m"], at_risk: true), group.map("grid", ["a", "n"]))
+    expect group.shortfalls() == lacks_n
+
+    _ = group.waive("masonry")
+    for is_called in [false, true] {
+      expect group.map("masonry", ["m", "n"], at_risk: true).status() == 204
+      if is_called { _ = (group.call(), group.reopen()) }
+      expect group.map("masonry", ["m"], at_risk: true).status() == 204
+      expect group.shortfalls() == if is_called { lacks_n } else { "[]" }
+    }
+  })
+}
+
+test "the evidence lists grants in the order that they were asked for" {
+  with_server(() => {
+    group = new_group("css")
+    _ = (group.map("grid", ["a"]), group.map("flex", ["a"]), group.call())
+    _ = (group.drop_feature("flex"), group.map("grid", []))
+    (grid, flex) = (group.ask_waiver("grid").text_at("id"), group.ask_waiver("flex").text_at("id"))
+    for id in [flex, grid] { _ = group.rule_on_waiver(id, "granted") }
+    expect group.grants()
+      == "[{grant_json(grid, "grid", false, 1)},{grant_json(flex, "flex", true, 0)}]"
+    expect new_group("cs").grants() == "[]"
+  })
+}
