@@ -1,5 +1,5 @@
 import server/scenarios { kill, start }
-import ./scenes { group_with_cut_tests, new_group, with_server }
+import ./scenes { group_with_cut_tests, new_group, refusal, with_server }
 
 with scenarios
 
@@ -17,6 +17,7 @@ test "a test that's cut after a call is missed, through later reviews and restar
 
     expect group.get("/evidence").json_at("is_sufficient") == "true"
     expect group.shortfalls() == `[{"feature":"grid","dropped":false,"missing_tests":["b","c"]}]`
+    expect refusal(group.request()) == "409 unwaived_shortfalls"
   })
 }
 

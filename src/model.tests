@@ -1,7 +1,7 @@
 // Runs generated steps on the server and on a plain model of SPEC.md and NOTES.md. The rules on the
 // stored data would all hold of a server that refused everything, and this wouldn't. The model
 // mustn't call the server's code, or it would share that code's mistakes.
-import json
+import json { Json }
 import server/scenarios { kill, Reply, start }
 import ./scenes { Group, new_group, with_server }
 
@@ -34,6 +34,8 @@ type Step =
   | object
   | answer
   | rule(is_sustained: Bool)
+  | ask(feature: Number)
+  | judge(feature: Number, is_granted: Bool)  // on the feature's latest waiver
   | request
   | decide(is_approved: Bool)
 
@@ -49,6 +51,10 @@ data Snapshot {
   strikes: List<(Number, Codebase)>,
 }
 
+data Shortfall is Json { feature: Text, dropped: Bool, missing_tests: List<Text> }
+data Grant is Json { id: Text, feature: Text, dropped: Bool, test_count: Int }
+data Waiver { feature: Number, shortfall: Shortfall, is_granted: Bool? = none }
+
 // Objections are answered, and then ruled on, in the order that they came.
 data Model {
   stage: Stage = :review,
@@ -63,6 +69,9 @@ data Model {
   rulings: Int = 0,
   requests: Int = 0,  // A run takes less than a day.
   reported: Snapshot? = none,
+  owed: Set<(Number, Text)> = Set(),  // a feature and a test
+  kept: Set<Number> = Set(),
+  waivers: List<Waiver> = [],
 }
 
 fn Model.pass_count(self, product: Number, id: Number) -> Int {
@@ -93,6 +102,46 @@ fn Model.is_implemented(self, id: Number) -> Bool {
 
 fn Model.is_sufficient(self) -> Bool {
   not @features.is_empty() and @features.all((id, _) => @is_implemented(id))
+}
+
+fn Model.may_leave(self, id: Number) -> Bool {
+  var at = id
+  for _ in 0..3 {
+    if @features[at].at_risk { return true }
+    at = @features[at].base else break
+  }
+
+  false
+}
+
+fn Model.commit(edit self) {
+  for id in @features.keys() {
+    for name in names(@features[id].tests) { @owed.add((id, name)) }
+    if not @may_leave(id) { @kept.add(id) }
+  }
+}
+
+fn Model.shortfall(self, id: Number) -> Shortfall? {
+  if @features.get(id) is some(feature) {
+    missing_tests =
+      names(:both).filter(name => @owed.has((id, name)) and not names(feature.tests).has(name))
+    if not missing_tests.is_empty() {
+      return Shortfall { feature: "f{id}", dropped: false, missing_tests }
+    }
+  } else if @kept.has(id) {
+    return Shortfall { feature: "f{id}", dropped: true, missing_tests: [] }
+  }
+
+  none
+}
+
+fn Model.shortfalls(self) -> List<Shortfall> {
+  ids: List<Number> = [0, 1, 2]
+  ids.filter_map(id => @shortfall(id))
+}
+
+fn Model.latest_waiver(self, id: Number) -> Int? {
+  @waivers.find_last_where(waiver => waiver.feature == id)
 }
 
 fn Model.snapshot(self) -> Snapshot {
@@ -134,8 +183,16 @@ fn Model.allows(self, step: Step) -> Bool {
       @disclosures.any(it => (it.product, it.codebase) == (product, codebase))
     :answer => @answers < @objections
     :rule(_) => @rulings < @answers
-    :request =>
-      @stage is not :review and @is_sufficient() and @answers == @objections and @requests < 10
+    :ask(id) => @shortfall(id) is not none
+      and not @waivers.any(waiver => waiver.feature == id and waiver.is_granted is none)
+    :judge(id, is_granted) => @latest_waiver(id) is some(at)
+      and @waivers[at].is_granted is none
+      and (not is_granted or @shortfall(id) == @waivers[at].shortfall)
+    :request => @stage is not :review
+      and @is_sufficient()
+      and @answers == @objections
+      and @requests < 10
+      and @shortfalls().is_empty()
     :decide(false) => @stage is :requested
     :decide(true) => @stage is :requested and @reported == @snapshot() and @rulings == @objections
   }
@@ -194,6 +251,18 @@ fn Model.apply(edit self, step: Step) {
       @rulings += 1
       if is_sustained { @stage = :review }
     }
+    :ask(id) => {
+      shortfall = @shortfall(id) else panic("the step was allowed")
+      @waivers.push(Waiver { feature: id, shortfall })
+    }
+    :judge(id, is_granted) => {
+      at = @latest_waiver(id) else panic("the step was allowed")
+      @waivers[at].is_granted = is_granted
+      if is_granted {
+        for name in @waivers[at].shortfall.missing_tests { @owed.swap_remove((id, name)) }
+        if @waivers[at].shortfall.dropped { @kept.swap_remove(id) }
+      }
+    }
     :request => {
       @requests += 1
       @reported = @snapshot()
@@ -201,10 +270,12 @@ fn Model.apply(edit self, step: Step) {
     }
     :decide(is_approved) => @stage = if is_approved { :advanced } else { :candidate }
   }
+
+  if @stage is not :review { @commit() }
 }
 
 // The ids that the server has given out.
-data Ids { objections: List<Text> = [], report: Text = "none" }
+data Ids { objections: List<Text> = [], waivers: List<Text> = [], report: Text = "none" }
 
 fn send(group: Group, model: Model, ids: Ids, step: Step) -> Reply {
   products = "{group.path}/products"
@@ -241,13 +312,18 @@ fn send(group: Group, model: Model, ids: Ids, step: Step) -> Reply {
       ids.objections.get(model.rulings) else "none",
       if is_sustained { "sustained" } else { "overruled" },
     )
+    :ask(id) => group.ask_waiver("f{id}")
+    :judge(id, is_granted) => group.rule_on_waiver(
+      if model.latest_waiver(id) is some(at) { ids.waivers[at] } else { "none" },
+      if is_granted { "granted" } else { "refused" },
+    )
     :request => group.request()
     :decide(is_approved) =>
       group.decide(ids.report, if is_approved { "approved" } else { "declined" })
   }
 }
 
-fn expect_same(group: Group, model: Model) {
+fn expect_same(group: Group, model: Model, ids: Ids) {
   expect group.stage() == model.stage.name
   evidence = group.get("/evidence")
   expect evidence.json_at("is_sufficient") == "{model.is_sufficient()}"
@@ -256,6 +332,17 @@ fn expect_same(group: Group, model: Model) {
     expect evidence.text_at("features.{at}.id") == "f{id}"
     expect evidence.json_at("features.{at}.is_implemented") == "{model.is_implemented(id)}"
   }
+
+  expect evidence.json_at("shortfalls") == json.encode(model.shortfalls())
+  var grants = List<Grant>()
+  for at, waiver in model.waivers {
+    Shortfall { feature, dropped, missing_tests } = waiver.shortfall
+    if waiver.is_granted == true {
+      grants.push(Grant { id: ids.waivers[at], feature, dropped, test_count: missing_tests.size })
+    }
+  }
+
+  expect evidence.json_at("waivers") == json.encode(grants)
 
   for product in 0..3 {
     unconfirmed = model.unconfirmed.filter_map(((owner, id)) => if owner == product {
@@ -301,6 +388,13 @@ const closing: List<Step> = [
   :file(0, :both),
   :file(2, :both),
   :request,
+  :ask(0),
+  :judge(0, true),
+  :ask(1),
+  :judge(1, true),
+  :ask(2),
+  :judge(2, true),
+  :request,
   :decide(true),
   :object,
 ]
@@ -319,16 +413,17 @@ test "the server accepts and refuses just what a plain model does" (steps: Steps
         expect (step, reply.status() is 200 | 201 | 204) == (step, true)
         model.apply(step)
         if step is :object { ids.objections.push(reply.text_at("id")) }
+        if step is :ask(_) { ids.waivers.push(reply.text_at("id")) }
         if step is :request { ids.report = reply.text_at("id") }
       } else {
         expect (step, reply.status() is 404 | 409) == (step, true)
       }
 
-      expect_same(group, model)
+      expect_same(group, model, ids)
     }
 
     kill()
     start([])
-    expect_same(group, model)
+    expect_same(group, model, ids)
   })
 }

@@ -65,6 +65,7 @@ data NewRequest is Json { text: Prose }
 spec fn is_ready(state: State, draft: Str) -> Bool {
   state.drafts.row(draft)?.stage is some(:candidate | :requested(_))
     and state.is_built(draft)
+    and state.meets_commitments(draft)
     and state.tally_objections(draft).unanswered == 0
 }
 
@@ -109,6 +110,13 @@ fn request_advancement(
     objections = state.tally_objections(draft)
     if objections.unanswered > 0 {
       fail error.conflict("Every objection needs an answer.", code: "unanswered_objections")
+    }
+
+    if not evidence.shortfalls.is_empty() {
+      fail error.conflict(
+        "Every shortfall has to be undone or waived.",
+        code: "unwaived_shortfalls",
+      )
     }
 
     report = Report {

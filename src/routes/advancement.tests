@@ -1,6 +1,6 @@
 import tasks
 import server/scenarios { power_loss, start, wait }
-import /src/scenes { Group, new_group, refusal, with_server }
+import /src/scenes { Group, group_with_cut_tests, new_group, refusal, with_server }
 
 with scenarios
 
@@ -296,5 +296,53 @@ test "a dropped feature's shared code can be disclosed, since its results come b
     expect admit_sharing(group).status() == 200
     _ = group.map("grid", ["a", "b"])
     expect not is_sufficient(group) and implementations(group) == `[["lynx","otter"]]`
+  })
+}
+
+test "a shortfall holds up a request that nothing else does, until it's waived" {
+  with_server(() => {
+    group = group_with_cut_tests()
+    expect refusal(group.request()) == "409 unwaived_shortfalls"
+    _ = group.file(group.maker, "p", [])
+    expect refusal(group.request()) == "409 insufficient_evidence"
+    group.pass_both(["a"])
+    objection = group.object(group.rival).text_at("id")
+    expect refusal(group.request()) == "409 unanswered_objections"
+    _ = (group.answer(objection), group.rule(objection, "overruled"))
+
+    refused = group.ask_waiver("grid").text_at("id")
+    expect refusal(group.request()) == "409 unwaived_shortfalls"
+    _ = group.rule_on_waiver(refused, "refused")
+    expect refusal(group.request()) == "409 unwaived_shortfalls"
+
+    granted = group.waive("grid")
+    requested = group.request()
+    expect requested.status() == 201
+    report = group.get("/reports/{requested.text_at("id")}")
+    expect report.text_at("evidence.waivers.0.id") == granted
+    expect report.json_at("evidence.waivers") == group.grants()
+    expect report.json_at("evidence.shortfalls") == "[]"
+    expect group.decide(report.text_at("id"), "approved").status() == 200
+    expect refusal(group.ask_waiver("grid")) == "409 advanced"
+  })
+}
+
+test "a draft that puts its tests back advances over a pending waiver" {
+  with_server(() => {
+    group = group_with_cut_tests()
+    waiver = group.ask_waiver("grid").text_at("id")
+    _ = group.map("grid", ["a", "b"])
+    expect group.get("/evidence").json_at("shortfalls.0.missing_tests") == `["c"]`
+    expect refusal(group.rule_on_waiver(waiver, "granted")) == "409 stale_waiver"
+    stale = group.get("/waivers/{waiver}")
+    expect stale.text_at("status") == "pending" and stale.json_at("missing_tests") == `["b","c"]`
+
+    _ = group.map("grid", ["a", "b", "c"])
+    expect group.shortfalls() == "[]"
+    group.pass_both(["a", "b", "c"])
+    requested = group.request()
+    expect requested.status() == 201
+    expect group.decide(requested.text_at("id"), "approved").status() == 200
+    expect refusal(group.rule_on_waiver(waiver, "refused")) == "409 advanced"
   })
 }
