@@ -2,6 +2,9 @@
 import json { Json }
 import ./outline { Feature, TestName }
 
+// The limit on a draft's mappings of a test to a feature, including its dropped features'.
+pub const max_commitments = 40_000
+
 // What a draft is committed to for one feature's id.
 pub data Commitment { tests: Set<TestName> = Set(), must_stay: Bool = false }
 

@@ -54,3 +54,31 @@ test "a late mark lets a feature leave without review, but not without a shortfa
         + `{"feature":"gap","dropped":true,"missing_tests":[]}]`
   })
 }
+
+fn numbered(count: Size) -> List<Text> { List.filled_by(count, number => Text("{number}")) }
+
+test "a draft is committed to at most 40,000 mappings, including its dropped features'" {
+  set_time_limit(120s)
+  with_server(() => {
+    group = new_group("css")
+    for (id, count) in [("masonry", 20_000), ("lanes", 19_998)] {
+      _ = (group.map(id, numbered(count), at_risk: true), group.call())
+      _ = (group.drop_feature(id), group.reopen())
+    }
+
+    _ = (group.map("grid", numbered(1)), group.call())
+    expect group.map("grid", numbered(2)).status() == 204
+    features = group.get("/features").body
+    expect refusal(group.map("grid", numbered(3))) == "409 too_many_commitments"
+    expect group.get("/features").body == features and group.shortfalls() == "[]"
+
+    _ = group.reopen()
+    expect group.map("grid", numbered(3)).status() == 204
+    expect refusal(group.call()) == "409 too_many_commitments" and group.stage() == "review"
+    _ = group.map("grid", numbered(2))
+    expect group.shortfalls() == "[]" and group.call().status() == 200
+
+    other = new_group("cs")
+    expect (other.map("grid", ["a"]).status(), other.call().status()) == (204, 200)
+  })
+}

@@ -1,11 +1,12 @@
 // The stored data. state_rules.stet says how it may change.
 part state_commitments, state_rules, state_lemmas
 
+import error
 import json { Json }
 import server/saved_state { Tx }
 import server/store
 import ./assessment { Evidence, is_built_twice, pass_apart }
-import ./committing { Commitment, Shortfall }
+import ./committing { Commitment, max_commitments, Shortfall }
 import ./dissent { Objection, Status, Tally }
 import ./independence { are_related, Chain, Entrant, is_among }
 import ./lifecycle { Draft }

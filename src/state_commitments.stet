@@ -24,6 +24,17 @@ pub fn State.commit_to_features(edit self, draft: Str) {
   }
 }
 
+pub fn State.check_commitment_count(self, draft: Str) {
+  var count = 0
+  for row in @commitments.all().under(draft) { count += row.read(it => it.tests.size) }
+  if count > max_commitments {
+    fail error.conflict(
+      "A draft is committed to at most {max_commitments} tests.",
+      code: "too_many_commitments",
+    )
+  }
+}
+
 pub fn State.shortfall_of(self, draft: Str, id: Str) -> Shortfall? {
   feature = @features.get((draft, id))
   try @commitments.read((draft, id), commitment => commitment.shortfall(id, feature))

@@ -75,7 +75,11 @@ fn change_stage(caller: SignedIn<Text>, request: Request, id: Str, event: Event)
 
   database.write(request, caller, (state, tx) => {
     draft = access.permit(state, tx, id, :preside).after(event)
-    if event is :call_for_implementations { state.commit_to_features(id) }
+    if event is :call_for_implementations {
+      state.commit_to_features(id)
+      state.check_commitment_count(id)
+    }
+
     state.drafts.put(id, draft)
     http.json_of(200, view_of(id, draft))
   })

@@ -95,7 +95,11 @@ fn save(
     features = state.outline_of(draft)
     if not relies_on.all(base => features.has(base)) { fail unknown_feature() }
     check_size(features, state.dropped.count_under(draft))
-    if stage is not :review(_) { state.commit_to(draft, id, Commitment { tests }) }
+    if stage is not :review(_) {
+      state.commit_to(draft, id, Commitment { tests })
+      state.check_commitment_count(draft)
+    }
+
     http.empty(204)
   })
 }
