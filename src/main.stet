@@ -8,6 +8,7 @@ import server/auth
 import server/config
 import server/http
 import server/members
+import server/rules
 import server/saved_state
 import ./routes/accounts
 import ./routes/drafts
@@ -37,6 +38,17 @@ fn sign_in(request: http.SignInRequest) -> auth.SignIn<Text> {
   members.identify_caller(request, database.members())
 }
 
+// Each draft gets a change of its own, so a start that's cut short leaves the rest for the next.
+fn commit_old_drafts() {
+  for draft in database.state().drafts.all().keys() {
+    if not database.state().predates_commitments(draft) { continue }
+    database.change(rules.no_caller(), (state, tx) => {
+      tx.allow_when_full()  // Otherwise a store that was nearly full would no longer open.
+      if state.predates_commitments(draft) { state.commit_to_features(draft) }
+    })
+  }
+}
+
 pub fn main() {
   system.private_file_modes()  // so that this machine's other users can't read what it saves
   host = settings.host("HOST") else "127.0.0.1"
@@ -51,6 +63,7 @@ pub fn main() {
   http_config.validate(host)
   with saved_state.Store = database.open() {
     members.add_admin_from_env("DIRECTOR_NAME", "DIRECTOR_PASSWORD", database, director_role)
+    commit_old_drafts()
     cores.each(config.core_count(port), _ => {
       http.serve(
         host,

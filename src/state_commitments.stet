@@ -24,6 +24,14 @@ pub fn State.commit_to_features(edit self, draft: Str) {
   }
 }
 
+// The draft was saved out of review by a build that kept no commitments. One that has advanced
+// can't fall short, and its record stays closed.
+pub fn State.predates_commitments(self, draft: Str) -> Bool {
+  @drafts.get(draft)?.stage is some(:candidate | :requested(_))
+    and @features.count_under(draft) > 0
+    and @commitments.count_under(draft) == 0
+}
+
 pub fn State.check_commitment_count(self, draft: Str) {
   var count = 0
   for row in @commitments.all().under(draft) { count += row.read(it => it.tests.size) }

@@ -1,0 +1,2 @@
+
+3649749701 10146 33 2 5388
