@@ -36,6 +36,10 @@ pub fn Commitment.shortfall(self, id: Str, feature: Feature?) -> Shortfall? {
   Shortfall { feature: id, dropped, missing_tests }
 }
 
+pub fn Commitment.includes(self, other: Commitment) -> Bool {
+  @tests.has_all(other.tests) and (@must_stay or not other.must_stay)
+}
+
 pub fn Commitment.without(self, waived: Shortfall) -> Commitment {
   Commitment {
     tests: @tests.difference(Set.of(waived.missing_tests)),

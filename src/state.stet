@@ -470,5 +470,33 @@ pub State is saved_state.Stored {
       stages_change_by_right(before, after, tx),
     )
     proved require kept_steered
+
+    kept_committed = tx.keeps_rule(
+      "out of review, a draft is committed to its features",
+      features_are_committed(before, after),
+    )
+    proved require kept_committed
+
+    kept_owed =
+      tx.keeps_rule("only a granted waiver ends a commitment", commitments_stand(before, after))
+    proved require kept_owed
+
+    kept_asked = tx.keeps_rule(
+      "a chair's waiver only gains a director's ruling",
+      waivers_stand(before, after, tx),
+    )
+    proved require kept_asked
+
+    kept_exact = tx.keeps_rule(
+      "a waiver is asked for and granted on a current shortfall, and ends just that",
+      waivers_are_exact(before, after),
+    )
+    proved require kept_exact
+
+    kept_met = tx.keeps_rule(
+      "a draft with a shortfall is neither put to a director nor advanced",
+      shortfalls_hold_drafts_up(before, after),
+    )
+    proved require kept_met
   }
 }

@@ -46,8 +46,12 @@ const review_rule = "a draft starts in review, which only a chair ends"
 test "only a chair ends a review, and only by calling for implementations" {
   user = each("director", "chair", "editor", "implementer", "")
   stage: lifecycle.Stage = each(:candidate, :requested("1"), :advanced("1"))
-  expect broken_by(user, sample(:review(:reopened)), state => set_stage(edit state, stage))
-    == if user == "chair" and stage is :candidate { "" } else { review_rule }
+  broken = broken_by(user, sample(:review(:reopened)), state => {
+    set_stage(edit state, stage)
+    state.commit_to_features("css")
+  })
+
+  expect broken == if user == "chair" and stage is :candidate { "" } else { review_rule }
 }
 
 test "only a chair reopens a draft, and an editor changes its stage only as a drop does" {
@@ -317,6 +321,7 @@ test "a feature becomes unconfirmed when it's added or given a test in review" {
   put_listing(edit before, 1)
   broken = broken_by("editor", before, state => {
     state.features.put(("css", id), feature(tests))
+    if stage is :candidate { state.commit_to_features("css") }
     if is_marked { state.unconfirmed.put(("css", "lynx", id), ()) }
   })
 
@@ -711,4 +716,143 @@ test "nobody writes in another's name" {
   })
 
   expect broken == if is_forged { "nobody writes in another's name" } else { "" }
+}
+
+test "out of review, a draft is committed to its features" {
+  rule = "out of review, a draft is committed to its features"
+  (id, has_tests, must_stay) =
+    (each("grid", "masonry", "gaps"), each(false, true), each(false, true))
+  var before = sample_with_reliance()
+  set_stage(edit before, :review(:new_draft))
+  broken = broken_by("chair", before, state => {
+    set_stage(edit state, :candidate)
+    state.commit_to_features("css")
+    _ = state.commitments.update(("css", id), commitment => {
+      if not has_tests { commitment.tests.clear() }
+      commitment.must_stay = must_stay
+    })
+  })
+
+  expect broken == if has_tests and (must_stay or id != "grid") { "" } else { rule }
+  expect broken_by("chair", before, state => set_stage(edit state, :candidate)) == rule
+  expect broken_by("editor", sample(:candidate), state => {
+    state.features.put(("css", "grid"), feature(["a", "b"]))
+    if has_tests { owe(edit state, ["a", "b"]) } else { owe(edit state, ["a"]) }
+  }) == if has_tests { "" } else { rule }
+}
+
+fn owe(edit state: State, tests: [TestName], must_stay: Bool = true) {
+  state.commitments.put(("css", "grid"), Commitment { tests: Set.of(tests), must_stay })
+}
+
+fn waiver_of(missing_tests: List<TestName>, id: Str = "grid") -> Waiver {
+  shortfall = Shortfall { feature: id, dropped: false, missing_tests }
+  Waiver { shortfall: Frozen.of(shortfall), request: statement("Too hard.") }
+}
+
+// Grid lacks b, and waiver "1" asks for that.
+fn sample_with_waiver() -> State {
+  var state = sample(:candidate)
+  owe(edit state, ["a", "b"])
+  state.waivers.put(("css", "1"), waiver_of(["b"]))
+  state
+}
+
+fn rule_on_waiver(edit state: State, verdict: waiving.Verdict, author: Str = "director") {
+  _ = state.waivers.update(("css", "1"), waiver => {
+    waiver.ruling = waiving.Ruling { verdict, reason: statement("So.", author) }
+  })
+}
+
+test "only a granted waiver ends a commitment" {
+  rule = "only a granted waiver ends a commitment"
+  verdict: waiving.Verdict? = each(none, some(:granted), some(:refused))
+  var before = sample_with_waiver()
+  expect broken_by("director", before, state => {
+    if verdict is some(given) { rule_on_waiver(edit state, given) }
+    owe(edit state, ["a"])
+  }) == if verdict is some(:granted) { "" } else { rule }
+
+  expect broken_by("director", before, state => owe(edit state, ["a", "b"], false)) == rule
+  expect broken_by("director", before, state => state.commitments.remove(("css", "grid"))) == rule
+
+  before.waivers.put(("css", "1"), waiver_of(["b"], "flex"))
+  expect broken_by("director", before, state => {
+    rule_on_waiver(edit state, :granted)
+    owe(edit state, ["a"])
+  }) == rule
+}
+
+test "a chair's waiver only gains a director's ruling" {
+  rule = "a chair's waiver only gains a director's ruling"
+  user = each("director", "chair", "editor", "")
+  var before = sample_with_waiver()
+  waiver = waiver_of(["b"])
+  own = Waiver { ..waiver, request: statement("Too hard.", user) }
+  expect broken_by(user, before, state => state.waivers.put(("css", "2"), own))
+    == if user == "chair" { "" } else { rule }
+  expect broken_by(user, before, state => rule_on_waiver(edit state, :refused, user))
+    == if user == "director" { "" } else { rule }
+  expect broken_by(user, before, state => state.waivers.remove(("css", "1"))) == rule
+  for reworded in [waiver_of(["a"]), Waiver { ..waiver, request: statement("Too easy.", user) }] {
+    expect broken_by(user, before, state => state.waivers.put(("css", "1"), reworded)) == rule
+  }
+
+  rule_on_waiver(edit before, :refused)
+  expect broken_by(user, before, state => rule_on_waiver(edit state, :granted, user)) == rule
+  expect broken_by(user, before, state => state.waivers.put(("css", "1"), waiver)) == rule
+}
+
+test "nobody asks for a waiver or rules on one in another's name" {
+  rule = "nobody writes in another's name"
+  before = sample_with_waiver()
+  forged = Waiver { ..waiver_of(["b"]), request: statement("Too hard.", "editor") }
+  expect broken_by("chair", before, state => state.waivers.put(("css", "2"), forged)) == rule
+  expect broken_by("director", before, state => rule_on_waiver(edit state, :refused, "chair"))
+    == rule
+}
+
+test "a waiver is asked for and granted on a current shortfall, and ends just that" {
+  rule = "a waiver is asked for and granted on a current shortfall, and ends just that"
+  (was, now, must_stay, is_exact): (List<TestName>, List<TestName>, Bool, Bool) = each(
+    (["a", "b"], ["a"], true, true),
+    (["a", "b"], ["a"], false, false),
+    (["a", "b"], [], true, false),
+    (["a", "b"], ["a", "b"], true, false),
+    (["a", "b", "c"], ["a", "c"], true, false),
+    (["a"], ["a"], true, false),
+  )
+  var before = sample_with_waiver()
+  owe(edit before, was)
+  expect broken_by("director", before, state => {
+    rule_on_waiver(edit state, :granted)
+    owe(edit state, now, must_stay)
+  }) == if is_exact { "" } else { rule }
+
+  expect broken_by("chair", before, state => state.waivers.put(("css", "2"), waiver_of(["a"])))
+    == rule
+}
+
+test "a draft with a shortfall is neither put to a director nor advanced" {
+  rule = "a draft with a shortfall is neither put to a director nor advanced"
+  var before = with_two_passes(sample(:candidate))
+  if each(false, true) {
+    owe(edit before, ["a", "b"])
+  } else {
+    before.commitments.put(("css", "flex"), Commitment { must_stay: true })
+  }
+
+  var requested = copy before
+  requested.reports.put(("css", "1"), report_on(before))
+  set_stage(edit requested, :requested("1"))
+  expect broken_by("chair", before, state => { state = copy requested }) == rule
+  expect broken_by("director", requested, state => advance(edit state)) == rule
+}
+
+test "an advanced draft's commitments and waivers don't change" {
+  rule = "nothing about an advanced draft changes"
+  var before = sample_with_waiver()
+  set_stage(edit before, :advanced("1"))
+  expect broken_by("director", before, state => rule_on_waiver(edit state, :refused)) == rule
+  expect broken_by("", before, state => owe(edit state, ["a", "b", "c"])) == rule
 }

@@ -324,6 +324,61 @@ fn approved_reports_are_current(before: State, after: State) -> Bool {
   })
 }
 
+fn features_are_committed(before: State, after: State) -> Bool {
+  after.drafts.all_changes(before.drafts, (draft, _, _) => {
+    not before.is_in_review(draft) or after.is_in_review(draft) or after.is_committed(draft)
+  })
+    and after.features.all_changes(before.features, (key, _, now) => {
+      feature = now else return true
+      after.is_in_review(key.0)
+        or after.commitments.read(key, it => it.tests.has_all(feature.tests)) == true
+    })
+}
+
+fn State.is_committed(self, draft: Str) -> Bool {
+  features = @outline_of(draft)
+  exposed = outline.exposed(features)
+  features.all((id, feature) => {
+    commitment = @commitments.get((draft, id)) else return false
+    commitment.tests.has_all(feature.tests) and (commitment.must_stay or exposed.has(id))
+  })
+}
+
+fn commitments_stand(before: State, after: State) -> Bool {
+  after.commitments.all_changes(before.commitments, ((draft, id), was, now) => {
+    later = now else return false
+    earlier = was else return true
+    later.includes(earlier)
+      or before.pending_waivers(draft, id).any(key => is_granted(after.waivers.get(key)))
+  })
+}
+
+fn is_granted(waiver: Waiver?) -> Bool { waiver?.ruling?.verdict is some(:granted) }
+
+fn waivers_stand(before: State, after: State, tx: Tx) -> Bool {
+  after.waivers.all_changes(before.waivers, ((draft, _), was, now) => {
+    later = now else return false
+    earlier = was else return later.ruling is none and before.holds(draft, tx.user_id, :chair)
+    is_director(tx) and earlier.ruling is none and Waiver { ..later, ruling: none } == earlier
+  })
+}
+
+fn waivers_are_exact(before: State, after: State) -> Bool {
+  after.waivers.all_changes(before.waivers, ((draft, _), was, now) => {
+    shown = (now else return true).shortfall.value
+    key = (draft, shown.feature)
+    is_current = before.shortfall_of(draft, shown.feature) == shown
+    if not is_granted(now) { return was is not none or is_current }
+    is_current and after.commitments.get(key) == before.commitments.get(key)?.without(shown)
+  })
+}
+
+fn shortfalls_hold_drafts_up(before: State, after: State) -> Bool {
+  after.drafts.all_changes(before.drafts, (draft, _, now) => {
+    now?.stage is not some(:requested(_) | :advanced(_)) or before.shortfalls_of(draft).is_empty()
+  })
+}
+
 fn is_old_or_signed(was: Statement?, now: Statement?, tx: Tx) -> Bool {
   statement = now else return true
   was == now or (statement.author.id == tx.user_id and statement.made_at == tx.now)
@@ -339,6 +394,10 @@ fn authors_are_true(before: State, after: State, tx: Tx) -> Bool {
         and is_old_or_signed(was?.ruling?.reason, now?.ruling?.reason, tx)
     })
     and after.reports.all_changes(before.reports, (_, was, now) => {
+      is_old_or_signed(was?.request, now?.request, tx)
+        and is_old_or_signed(was?.ruling?.reason, now?.ruling?.reason, tx)
+    })
+    and after.waivers.all_changes(before.waivers, (_, was, now) => {
       is_old_or_signed(was?.request, now?.request, tx)
         and is_old_or_signed(was?.ruling?.reason, now?.ruling?.reason, tx)
     })
