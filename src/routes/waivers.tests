@@ -1,4 +1,5 @@
-import server/scenarios { anonymous }
+import tasks
+import server/scenarios { anonymous, power_loss, start }
 import /src/scenes { Group, group_with_cut_tests, new_group, refusal, with_server }
 
 with scenarios
@@ -146,5 +147,43 @@ test "the evidence lists grants in the order that they were asked for" {
     expect group.grants()
       == "[{grant_json(grid, "grid", false, 1)},{grant_json(flex, "flex", true, 0)}]"
     expect new_group("cs").grants() == "[]"
+  })
+}
+
+test "of two requests or two rulings that race, one is taken, and it outlasts a power loss" {
+  set_time_limit(120s)
+  with_server(() => {
+    group = group_with_cut_tests()
+    (asked, ruled) = simulate(only: [], () => {
+      statuses = tasks.map_index(2, _ => group.ask_waiver("grid").status())
+      id = group.get("/waivers").text_at("waivers.0.id")
+      verdicts = ["granted", "refused"]
+      (statuses, tasks.map_index(2, at => group.rule_on_waiver(id, verdicts[at]).status()))
+    })
+
+    power_loss()
+    start([])
+    expect asked.sorted() == [201, 409]
+    expect ruled == if group.shortfalls() == "[]" { [200, 409] } else { [409, 200] }
+  })
+}
+
+test "a test that's cut as a director grants a waiver isn't waived" {
+  set_time_limit(120s)
+  with_server(() => {
+    group = group_with_cut_tests()
+    id = group.ask_waiver("grid").text_at("id")
+    _ = group.reopen()
+    statuses = simulate(only: [], () => tasks.map_index(2, at => match at {
+      0 => group.rule_on_waiver(id, "granted").status()
+      else => group.map("grid", []).status()
+    }))
+
+    missing = group.get("/evidence").json_at("shortfalls.0.missing_tests")
+    if group.grants() == "[]" {
+      expect statuses == [409, 204] and missing == `["a","b","c"]`
+    } else {
+      expect statuses == [200, 204] and missing == `["a"]`
+    }
   })
 }
