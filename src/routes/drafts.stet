@@ -13,8 +13,12 @@ pub fn add_routes(edit router: http.Router<Text>) {
   router.write("POST /drafts", charter)
   router.read("GET /drafts", list)
   router.read("GET /drafts/:draft", show)
-  router.write("POST /drafts/:draft/call-for-implementations", call_for_implementations)
   router.write("POST /drafts/:draft/reopen", reopen)
+
+  // Committing the largest draft to its features takes about as long as the default allows.
+  router.with(http.Options { cpu: 5s }, group => {
+    group.write("POST /drafts/:draft/call-for-implementations", call_for_implementations)
+  })
 }
 
 data DraftView is Json {

@@ -21,7 +21,7 @@ pub fn add_routes(edit router: http.Router<Text>) {
     group.write("DELETE /drafts/:draft/features/:id", drop_feature)
   })
 
-  router.with(http.Options { max_body: 5 << 20 }, group => {
+  router.with(http.Options { max_body: 5 << 20, cpu: 5s }, group => {
     group.write("PUT /drafts/:draft/features/:id", save)
   })
 }

@@ -12,10 +12,14 @@ import /src/words { Prose, Slug, Statement }
 import ./paging { Paging }
 
 pub fn add_routes(edit router: http.Router<Text>) {
-  router.write("POST /drafts/:draft/waivers", ask)
-  router.write("POST /drafts/:draft/waivers/:id/ruling", rule)
   router.read("GET /drafts/:draft/waivers", list)
-  router.read("GET /drafts/:draft/waivers/:id", show)
+
+  // The largest waiver takes about as long as the default allows.
+  router.with(http.Options { cpu: 5s }, group => {
+    group.write("POST /drafts/:draft/waivers", ask)
+    group.read("GET /drafts/:draft/waivers/:id", show)
+    group.write("POST /drafts/:draft/waivers/:id/ruling", rule)
+  })
 }
 
 // The tests can be many, so they're left out of a list of waivers.

@@ -1,0 +1,57 @@
+// Commits a draft to the most tests that the limits allow, and has them all waived at once.
+import exec
+import json
+import web
+import ./built { send, signed_in, start }
+
+const call: Url = "/drafts/css/call-for-implementations"
+
+fn test_names(first: Int, count: Size) -> List<Text> {
+  List.filled_by(count, at => (first + at).zero_pad(200))
+}
+
+fn map_grid(editor: web.Client, tests: [Text]) {
+  feature = json.object().put("title", "Grid").put("tests", tests)
+  _ = send(editor, "PUT", "/drafts/css/features/grid", feature.finish())
+}
+
+fn main() {
+  var server = start()
+  (director, ann) = (signed_in("/login", "director"), signed_in("/join", "ann"))
+  _ = send(director, "POST", "/drafts", `{"id":"css","title":"Layout"}`)
+  for role in ["chair", "editor"] { _ = send(director, "PUT", "/drafts/css/seats/{role}/ann") }
+  for first in [20_000, 0] {
+    map_grid(ann, test_names(first, 20_000))
+    _ = send(ann, "POST", call)
+    _ = send(ann, "POST", "/drafts/css/reopen")
+  }
+
+  map_grid(ann, test_names(40_000, 1))
+  :response(refused) = ann.send(call, web.Request { method: "POST" }) else panic("no reply came")
+  if refused.status != 409 or refused.json().at("error").text() != "too_many_commitments" {
+    panic("the call wasn't refused")
+  }
+
+  if send(ann, "GET", "/drafts/css").json().at("stage").text() != "review" {
+    panic("the draft left review")
+  }
+
+  _ = send(ann, "GET", "/drafts/css/evidence")
+  asked = send(ann, "POST", "/drafts/css/waivers", `{"feature":"grid","text":"Too many."}`).json()
+  if asked.at("missing_tests").json() != json.encode(test_names(0, 40_000)) {
+    panic("the waiver has the wrong tests")
+  }
+
+  _ = exec.stop(server, :kill, 0s)
+  server = start()
+  id = Text(asked.at("id").text())
+  _ = send(ann, "GET", "/drafts/css/waivers/{id}")
+  _ = send(
+    director,
+    "POST",
+    "/drafts/css/waivers/{id}/ruling",
+    `{"verdict":"granted","text":"Yes."}`,
+  )
+  if send(ann, "POST", call).status != 200 { panic("the call wasn't taken") }
+  if exec.stop(server, :term, 30s) is not :exited(0) { panic("the server didn't stop cleanly") }
+}
