@@ -41,6 +41,12 @@ pub fn Commitment.includes(self, other: Commitment) -> Bool {
 }
 
 pub fn Commitment.without(self, waived: Shortfall) -> Commitment {
+  // The routes and the rules both call this, so only these claims would notice a mistake in it.
+  claim result.must_stay == (@must_stay and not waived.dropped)
+  claim every name: TestName {
+    result.tests.has(name) == (@tests.has(name) and not waived.missing_tests.has(name))
+  }
+
   Commitment {
     tests: @tests.difference(Set.of(waived.missing_tests)),
     must_stay: @must_stay and not waived.dropped,

@@ -225,6 +225,7 @@ pub spec fn State.is_current(self, draft: Str, evidence: Evidence) -> Bool {
 pub fn State.bears_out(self, draft: Str, report: Report) -> Bool {
   claim result == @is_current(draft, report.evidence.value)
   claim if result and report.evidence.is_sufficient { @is_built(draft) }
+  claim if result and report.evidence.shortfalls.is_empty() { @meets_commitments(draft) }
 
   report.evidence.value == @evidence_for(draft)
 }
@@ -498,5 +499,12 @@ pub State is saved_state.Stored {
       shortfalls_hold_drafts_up(before, after),
     )
     proved require kept_met
+
+    if not tx.skips_proof {
+      proved require every key: (Text, Text) { loses_only_what_is_waived(before, after, tx, key) }
+      proved require every draft: Text {
+        if before.is_open(draft) and not after.is_open(draft) { after.meets_commitments(draft) }
+      }
+    }
   }
 }

@@ -1,12 +1,31 @@
 // How a draft's commitments are made, and compared with its features.
 part of state
 
-pub spec fn State.owes_test(self, key: (Text, Text), name: TestName) -> Bool {
+spec fn State.owes_test(self, key: (Text, Text), name: TestName) -> Bool {
   @commitments.row(key) is some(commitment) and commitment.tests.has(name)
 }
 
-pub spec fn State.must_keep(self, key: (Text, Text)) -> Bool {
+spec fn State.must_keep(self, key: (Text, Text)) -> Bool {
   @commitments.row(key) is some(commitment) and commitment.must_stay
+}
+
+// The feature is at risk, or relies on one that is, however indirectly.
+spec fn State.may_leave(self, draft: Str, id: Text) -> Bool {
+  opaque
+  every ids: Set<Text> {
+    if @has_dependents_of(draft, ids)
+        and (every base: Text {
+          if @features.row((draft, base))?.at_risk == true { ids.has(base) }
+        }) {
+      ids.has(id)
+    }
+  }
+}
+
+fn State.exposed_in(self, draft: Str) -> Set<Text> {
+  claim every id: Text { result.has(id) == @may_leave(draft, id) }
+
+  outline.exposed(@outline_of(draft))
 }
 
 pub fn State.commit_to(edit self, draft: Str, id: Str, added: Commitment) {
@@ -16,10 +35,37 @@ pub fn State.commit_to(edit self, draft: Str, id: Str, added: Commitment) {
   @commitments.put((draft, id), commitment)
 }
 
+// Since `was`, the commitment at `key` has gained just what its feature asks for, and lost nothing.
+spec fn has_committed(was: State, now: State, key: (Text, Text)) -> Bool {
+  was.features.row(key) is some(feature)
+    and now.commitments.row(key) is some(commitment)
+    and commitment.must_stay == (was.must_keep(key) or not was.may_leave(key.0, key.1))
+    and every name: TestName {
+      commitment.tests.has(name) == (was.owes_test(key, name) or feature.tests.has(name))
+    }
+}
+
 pub fn State.commit_to_features(edit self, draft: Str) {
-  features = @outline_of(draft)
-  exposed = outline.exposed(features)
+  claim identical(self, State { ..old self, commitments: @commitments })
+  claim every key: (Text, Text) {
+    if key.0 == draft and @features.row(key) is not none {
+      has_committed(old self, self, key)
+    } else {
+      identical(@commitments.row(key), (old self).commitments.row(key))
+    }
+  }
+
+  (features, exposed) = (@outline_of(draft), @exposed_in(draft))
   for id, feature in features {
+    invariant identical(self, State { ..old self, commitments: @commitments })
+    invariant every key: (Text, Text) {
+      if key.0 == draft and features.has(key.1) and not _rest.has(key.1) {
+        has_committed(old self, self, key)
+      } else {
+        identical(@commitments.row(key), (old self).commitments.row(key))
+      }
+    }
+
     @commit_to(draft, id, Commitment { tests: feature.tests, must_stay: not exposed.has(id) })
   }
 }
@@ -44,6 +90,9 @@ pub fn State.check_commitment_count(self, draft: Str) {
 }
 
 pub fn State.shortfall_of(self, draft: Str, id: Str) -> Shortfall? {
+  // The routes and the rules both call this, so only this claim would notice a mistake in it.
+  claim result == @commitments.row((draft, id))?.shortfall(id, @features.row((draft, id)))
+
   feature = @features.get((draft, id))
   try @commitments.read((draft, id), commitment => commitment.shortfall(id, feature))
 }

@@ -336,9 +336,16 @@ fn features_are_committed(before: State, after: State) -> Bool {
 }
 
 fn State.is_committed(self, draft: Str) -> Bool {
-  features = @outline_of(draft)
-  exposed = outline.exposed(features)
-  features.all((id, feature) => {
+  claim result == every id: Text {
+    if @features.row((draft, id)) is some(feature) {
+      @commitments.row((draft, id)) is not none
+        and (@must_keep((draft, id)) or @may_leave(draft, id))
+        and every name in feature.tests { @owes_test((draft, id), name) }
+    }
+  }
+
+  exposed = @exposed_in(draft)
+  @outline_of(draft).all((id, feature) => {
     commitment = @commitments.get((draft, id)) else return false
     commitment.tests.has_all(feature.tests) and (commitment.must_stay or exposed.has(id))
   })
@@ -351,6 +358,34 @@ fn commitments_stand(before: State, after: State) -> Bool {
     later.includes(earlier)
       or before.pending_waivers(draft, id).any(key => is_granted(after.waivers.get(key)))
   })
+}
+
+// This change is a director's grant of a waiver that shows the shortfall.
+spec fn grants(before: State, after: State, tx: Tx, draft: Text, shown: Shortfall) -> Bool {
+  is_director(tx) and any id: Text {
+    before.waivers.row((draft, id)) is some(asked)
+      and asked.ruling is none
+      and asked.shortfall.value == shown
+      and after.waivers.row((draft, id))?.ruling?.verdict is some(:granted)
+  }
+}
+
+// This doesn't call the functions that the routes and the other rules share.
+spec fn loses_only_what_is_waived(before: State, after: State, tx: Tx, key: (Text, Text)) -> Bool {
+  (if before.must_keep(key) and not after.must_keep(key) {
+    any shown: Shortfall {
+      grants(before, after, tx, key.0, shown) and shown.feature == key.1 and shown.dropped
+    }
+  })
+    and every name: TestName {
+      if before.owes_test(key, name) and not after.owes_test(key, name) {
+        any shown: Shortfall {
+          grants(before, after, tx, key.0, shown)
+            and shown.feature == key.1
+            and shown.missing_tests.has(name)
+        }
+      }
+    }
 }
 
 fn is_granted(waiver: Waiver?) -> Bool { waiver?.ruling?.verdict is some(:granted) }

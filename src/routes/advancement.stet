@@ -177,6 +177,7 @@ fn rule(caller: Staff<Text>, request: Request, draft: Str, id: Str, new: NewRuli
 // Results, disclosures and objections keep coming while a report waits.
 fn check_approval(state: State, draft: Str, report: Report) {
   if not report.evidence.is_sufficient { panic("a report is only made from sufficient evidence") }
+  if not report.evidence.shortfalls.is_empty() { panic("a report is never made with a shortfall") }
   if not state.bears_out(draft, report) {
     fail error.conflict(
       "The evidence has changed, so a chair has to ask again.",

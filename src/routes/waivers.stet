@@ -90,6 +90,12 @@ fn rule(caller: Staff<Text>, request: Request, draft: Str, id: Str, new: NewRuli
       state.waivers.row((draft, id))?.ruling?.verdict == new.verdict
     }
 
+    // A refusal changes nothing else.
+    claim if succeeds and new.verdict is :refused {
+      identical(state, State { ..old state, waivers: state.waivers })
+        and state.waivers.differs_only_at(old state.waivers, (draft, id))
+    }
+
     _ = access.permit(state, tx, draft, :rule)
     var waiver = error.found(state.waivers.get((draft, id)))
     if waiver.ruling is not none {
@@ -108,5 +114,6 @@ fn waive(edit state: State, draft: Str, asked: Shortfall) {
     fail error.conflict("The shortfall has changed since the chair asked.", code: "stale_waiver")
   }
 
-  _ = state.commitments.update((draft, asked.feature), owed => { owed = owed.without(asked) })
+  owed = state.commitments.get((draft, asked.feature)) else panic("a shortfall has a commitment")
+  state.commitments.put((draft, asked.feature), owed.without(asked))
 }
