@@ -5,7 +5,7 @@ An HTTP service that lets a draft web standard advance once each feature has two
 ## How a draft advances
 1. **review.** A director starts the draft and appoints a chair, who appoints the rest of the group. Editors map features to tests, say which rely on which, and mark some as at risk.
 2. **candidate.** A chair calls for implementations. From then on a feature can only gain tests or be dropped, and a drop takes whatever relies on it too. Dropping a feature that wasn't marked sends the draft back for review. Implementers file results and disclose shared code.
-3. **requested.** Once the evidence is sufficient and each objection has a chair's answer, a chair requests advancement. That saves an evidence report.
+3. **requested.** Once the evidence is sufficient, the draft has no shortfall and each objection has a chair's answer, a chair requests advancement. That saves an evidence report.
 4. **advanced.** A director rules on each objection, and then approves the report, provided that its evidence hasn't changed. The draft's record is then closed.
 
 A product implements a feature if its latest run passes all of that feature's tests. Products count as one implementation of a feature if, for that feature, one names the other as a `codebase`, both name the same one, or a chain of those links them. The service takes results and disclosures on trust, and matches codebases by their exact names, so the report lists every disclosure for the director to read.
@@ -14,11 +14,20 @@ Only an implementer knows which code lies behind a changed feature. So when an e
 
 A director may strike a disclosure, which then links nothing. Each strike stays in the product's `struck` list for good, oldest first, with its `codebase`, `struck_by` and `struck_at`. Both lists are shown wherever `shared_code` is, and a change to either makes a pending report stale.
 
+## Commitments and waivers
+Lowering the bar takes a director's consent. Whenever a draft is out of review, it becomes **committed** to each test of each feature, and to keeping each feature whose `may_leave_without_review` is false. Commitments outlast later reviews, marks, drops and calls. **They go by a feature's id, so a new id starts with none.** A director who waives the drop of a feature that was only renamed should therefore compare the tests, and a feature that was free to leave can be renamed and lose tests with no waiver.
+
+The evidence lists the `shortfalls`: each feature that lacks committed tests, with their names in `missing_tests`, and each that's `dropped` though the draft is committed to keeping it. A dropped feature owes its tests again if it's restored. A shortfall holds up a request for advancement until the change is undone or waived.
+
+A chair asks for a **waiver** of one feature's shortfall, and a director grants or refuses it. A grant ends just the commitments that the waiver shows, and is only taken while the shortfall is exactly that. They can then be made afresh. The evidence lists the granted `waivers`, each with its `id`, `feature`, `dropped` and `test_count`.
+
 ## Running it
     stet build
     DIRECTOR_NAME=dana DIRECTOR_PASSWORD='a long password' tmp/main
 
 It listens on `HOST` and `PORT` (127.0.0.1:8080), and keeps its data in the folder `DATA` (data). Starting it with a new `DIRECTOR_NAME` adds another director. Behind a proxy, set `STET_BEHIND_PROXY=https` (or `http`), or every caller shares one address's limits on sign-ups and objections.
+
+The first start on data from before commitments commits each candidate or requested draft to its features as they stand. A draft in review has none until its next call. Take a backup first, since the earlier build can't open the data afterward.
 
 This takes a draft all the way, with Ann in each of the group's roles to keep it short:
 
@@ -47,7 +56,7 @@ Anyone may read everything. A write needs the bearer token from `POST /join` or 
 
 | Route | Who | Body |
 |-|-|-|
-| `GET` the draft, `/seats`, `/features`, `/products`, `/products/:id/results`, `/evidence`, `/objections`, `/reports`, `/reports/:id` | anyone | |
+| `GET` the draft, `/seats`, `/features`, `/products`, `/products/:id/results`, `/evidence`, `/objections`, `/reports`, `/reports/:id`, `/waivers`, `/waivers/:id` | anyone | |
 | `PUT`, `DELETE /seats/:role/:name` | chair, director | |
 | `PUT /features/:id` | editor | `title`, `tests`, `relies_on?`, `at_risk?` |
 | `DELETE /features/:id` | editor, chair | |
@@ -61,13 +70,15 @@ Anyone may read everything. A write needs the bearer token from `POST /join` or 
 | `POST /objections` | anyone but a director | `text` |
 | `POST /objections/:id/answer` | chair | `text` |
 | `POST /objections/:id/ruling` | director | `verdict` (`sustained` or `overruled`), `text` |
+| `POST /waivers` | chair | `feature`, `text` |
+| `POST /waivers/:id/ruling` | director | `verdict` (`granted` or `refused`), `text` |
 | `POST /reports` | chair | `text` |
 | `POST /reports/:id/ruling` | director | `verdict` (`approved` or `declined`), `text` |
 
-Drafts, objections and reports come in pages: pass `limit`, and the last page's `next` as `from`. Objections can be filtered by `status` (`unanswered`, `answered`, `sustained` or `overruled`). A refusal looks like `{"error":"stale_report","message":"…"}`. NOTES.md has the limits and the finer rules.
+Drafts, objections, waivers and reports come in pages: pass `limit`, and the last page's `next` as `from`. A page of waivers leaves out their `missing_tests`. Objections can be filtered by `status` (`unanswered`, `answered`, `sustained` or `overruled`). A refusal looks like `{"error":"stale_report","message":"…"}`. NOTES.md has the limits and the finer rules.
 
 ## What's proved, and what's tested
-**Proved for every route,** including any that's added later. These are in `State.rules`, which also checks each on every write, but for the two marked †:
+**Proved for every route,** including any that's added later. These are in `State.rules`, which also checks each on every write, but for those marked †:
 - When a draft advances, it has a feature, and each has two products whose stored runs each pass all of its tests, and that no chain of stored disclosures links for it. While a feature is unconfirmed for a product, all of that product's disclosures count for it. †
 - A draft advances just when a director approves its pending report. Every objection then has a ruling, and the report's evidence equals a fresh assessment. Nothing about the draft changes afterward.
 - A request takes a chair, a new report whose evidence says that it's sufficient, and an answer to every objection. A report that has lapsed is never ruled on, and a drop makes one lapse.
@@ -80,7 +91,12 @@ Drafts, objections and reports come in pages: pass `limit`, and the last page's 
 - A product stays with the implementer who registered it. Only they file its results, only they or a chair withdraw them, and only a director takes back a disclosure. Nobody else edits the product.
 - A feature that's added or gains a test in review becomes unconfirmed for each product with a disclosure that doesn't cover it. No other change makes a feature unconfirmed, and only the product's seated implementer takes one off the list.
 - A disclosure only leaves with a record of its strike, which has the codebase, the director's id and the time. That record is never changed or removed, and none is added without a strike.
-- A charter, an objection, an answer, a request, a ruling or a drop has the id of the account that made it.
+- A draft that leaves review is committed to each test of each feature, and to keeping each feature that neither is at risk nor relies on one that is. A test that's added outside review is committed too.
+- A commitment only ends as a director grants a pending waiver that shows that test of that feature, or that drop. †
+- When a draft advances, it has each feature that it's committed to keeping, and none of its features lacks a committed test. †
+- A draft with a shortfall is neither put to a director nor advanced.
+- A waiver is never removed or reworded. Only a chair asks for one, only a director rules on it, and the ruling is final. It shows the feature's current shortfall when it's asked for and when it's granted, and a grant ends just that.
+- A charter, an objection, an answer, a request, a waiver, a ruling or a drop has the id of the account that made it.
 
 **Proved of today's routes,** and of the functions that they call:
 - A run is stored with just the outcomes that were sent, for the tests that each feature has then. Only the results route may make a run, by a limit in package.stet.
@@ -88,18 +104,20 @@ Drafts, objections and reports come in pages: pass `limit`, and the last page's 
 - Until the draft advances, a chair or a product's seated implementer can always disclose that it shares all features with another product, whatever limits it has reached.
 - Until the draft advances, whoever registered a product can always withdraw its results, with a seat or without. That removes its run, and no other.
 - A confirmation takes just the named features off that product's list, and changes no disclosure.
-- A chair's request is accepted if the draft is out of review and hasn't advanced, its features are implemented, its count of unanswered objections is zero, and it has had no report for a day. The report has the evidence as it then stands.
+- A chair's request is accepted if the draft is out of review and hasn't advanced, its features are implemented, it has no shortfall, its count of unanswered objections is zero, and it has had no report for a day. The report has the evidence as it then stands.
+- The function that commits a draft at its call adds no more than the commitments above. Refusing a waiver changes nothing else.
 - A drop removes exactly the named feature and whatever relies on it.
-- The assessment finds the evidence sufficient exactly when the stored rows meet the first rule above. It lists every stored feature, drop and product, with each product's version, disclosures, unconfirmed features and strikes.
+- The assessment finds the evidence sufficient exactly when the stored rows meet the first rule above. It lists every stored feature, drop and product, with each product's version, disclosures, unconfirmed features and strikes. Its `shortfalls` are empty exactly when every commitment is met.
 
 **Checked on every write,** but not proved: a product's disclosures don't grow past 10,000 listed features, and a draft gains at most 10 reports in 24 hours.
 
 **Where the proofs stop.** They start at a request that has been parsed and end at the stored rows, and they take the store and sign-in on trust, including who is a director. They're about each change, so they don't vouch for rows that were edited in some other way. Where they say that a request is accepted, they mean that its route doesn't refuse it, and it can still fail for lack of memory, time or disk. They don't say that a result, a disclosure or a confirmation is honest.
 
 **Only tested:**
-- That other valid requests are accepted. src/model.tests runs generated steps on the server and on a plain model, and compares what's refused, the stage, which features remain and are implemented, and each product's unconfirmed features and strikes.
-- What replies show, including how the evidence groups products and counts partial passes, the order of `unconfirmed`, a report's count of objections, and the name beside an account's id.
-- That a director can't be seated, that a strike removes just what it names, and the other changes of stage.
-- The limits on how many features, tests, products, codebases, seats and objections there can be. test/largest.stet runs a draft with the most features, tests, products and unconfirmed features, and the largest drops.
+- That other valid requests are accepted. src/model.tests runs generated steps on the server and on a plain model, and compares what's refused, the stage, which features remain and are implemented, the shortfalls and granted waivers, and each product's unconfirmed features and strikes.
+- What replies show, including how the evidence groups products and counts partial passes, the order of `unconfirmed`, which shortfalls and waivers are listed and in what order, a report's count of objections, and the name beside an account's id.
+- That a director can't be seated, that a strike removes just what it names, that a feature has one pending waiver at most, that no other commitments are made, and the other changes of stage.
+- The limits on how many features, tests, commitments, products, codebases, seats and objections there can be. test/largest.stet runs a draft with the most features, tests, products and unconfirmed features, and the largest drops. test/largest_waiver.stet runs the largest waiver.
 - That data which was saved before `unconfirmed` and `struck` opens with both empty, and that its pending report can be approved. test/upgrade.stet runs that. Changes and strikes from before then aren't in either list.
+- That a draft which was saved out of review before commitments opens with them, and that its pending report can be approved. test/upgrade_commitments.stet runs that.
 - What happens in races, crashes and disk failures.

@@ -112,7 +112,7 @@ fn State.shortfalls_of(self, draft: Str) -> List<Shortfall> {
   @commitments.all().under(draft).keys().filter_map(key => @shortfall_of(draft, key.1))
 }
 
-// The keys of the waivers for a feature that have no ruling.
+// The keys of a feature's waivers that have no ruling.
 pub fn State.pending_waivers(self, draft: Str, feature: Str) -> List<(Text, Text)> {
   @waivers.all_with_key(it => it.pending, (draft, feature)).keys()
 }

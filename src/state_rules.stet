@@ -351,6 +351,7 @@ fn State.is_committed(self, draft: Str) -> Bool {
   })
 }
 
+// `waivers_are_exact` says how much the grant may end.
 fn commitments_stand(before: State, after: State) -> Bool {
   after.commitments.all_changes(before.commitments, ((draft, id), was, now) => {
     later = now else return false
