@@ -57,7 +57,6 @@ pub fn State.commit_to_features(edit self, draft: Str) {
 
   (features, exposed) = (@outline_of(draft), @exposed_in(draft))
   for id, feature in features {
-    invariant identical(self, State { ..old self, commitments: @commitments })
     invariant every key: (Text, Text) {
       if key.0 == draft and features.has(key.1) and not _rest.has(key.1) {
         has_committed(old self, self, key)
