@@ -34,6 +34,7 @@ pub type Action =
   | vouch(owner: Text)  // Make a product count for more, by results or a confirmation.
   | disclose(owner: Text)
   | withdraw_results(owner: Text)
+  | remove_product(owner: Text)
   | object
   | preside
   | rule
@@ -49,8 +50,8 @@ fn may(state: State, tx: Tx, draft: Str, action: Action) -> Bool {
     :register_product => is_implementer
     :vouch(owner) => is_implementer and owner == tx.user_id
     :disclose(owner) => is_chair or (is_implementer and owner == tx.user_id)
-    // A dismissal mustn't prevent this.
-    :withdraw_results(owner) => is_chair or owner == tx.user_id
+    // A dismissal mustn't prevent these.
+    :withdraw_results(owner) | :remove_product(owner) => is_chair or owner == tx.user_id
     :object => not is_director(tx)  // They would rule on their own objection.
     :preside => is_chair
     :rule => is_director(tx)

@@ -29,7 +29,8 @@ fn set_up_group(name: Str) -> Customer {
   _ = group.rule_on_waiver(group.ask_waiver("flex").text_at("id"), "refused")
   _ = group.waive("flex")
   _ = group.confirm(group.maker, "lynx", ["gaps"])
-  _ = group.register(group.rival, "otter")
+  _ = (group.register(group.rival, "stoat"), group.remove(group.rival, "stoat"))
+  _ = (group.register(group.rival, "stoat"), group.register(group.rival, "otter"))
   _ = group.file(group.maker, "lynx", ["g", "m", "l"])
   _ = group.file(group.rival, "otter", ["g", "m", "l"])
   objection = group.object(group.rival).text_at("id")

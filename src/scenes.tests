@@ -81,6 +81,10 @@ pub fn Group.register(self, client: TestClient, id: Str, shared_code: Str = "[]"
   )
 }
 
+pub fn Group.remove(self, client: TestClient, id: Str) -> Reply {
+  client.delete("{@path}/products/{id}")
+}
+
 // With no features, the disclosure is for all of them.
 pub fn Group.disclose(
   self,

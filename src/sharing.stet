@@ -39,6 +39,13 @@ pub fn Product.omits(self, feature: Str) -> Bool {
   @shared_code.any((_, scope) => not scope.covers(feature))
 }
 
+pub fn Product.has_never_disclosed(self) -> Bool {
+  // The routes and the rules both call this, so only this claim would notice a mistake in it.
+  claim result == (@struck.size == 0 and every codebase: Text { not @shared_code.has(codebase) })
+
+  @shared_code.is_empty() and @struck.is_empty()
+}
+
 // How many features its disclosures list in all, including those that have since been dropped.
 pub fn Product.listed_count(self) -> Int {
   @shared_code.map((_, scope) => scope.features.size).sum()

@@ -396,6 +396,16 @@ pub State is saved_state.Stored {
     )
     proved require kept_filed
 
+    kept_registered = tx.keeps_rule(
+      "only its implementer or a chair removes a product",
+      products_are_removed_by_right(before, after, tx),
+    )
+    proved require kept_registered
+
+    kept_cleared =
+      tx.keeps_rule("a product's results leave with it", results_leave_with_products(before, after))
+    proved require kept_cleared
+
     kept_heard = tx.keeps_rule(
       "an objection only gains a chair's answer and a director's ruling",
       objections_stand(before, after, tx),

@@ -415,6 +415,50 @@ test "an implementer registers their own product, and it stays theirs" {
     == if owner == "implementer" { "" } else { rule }
 }
 
+test "only its implementer or a chair removes a product" {
+  rule = "only its implementer or a chair removes a product"
+  (user, is_seated) =
+    (each("director", "chair", "editor", "implementer", "rival", ""), each(false, true))
+  var before = sample(:candidate)
+  before.seats.put(("css", "rival", "implementer"), Seat {
+    person: person("rival"),
+    role: :implementer,
+  })
+
+  put_product(edit before, [])
+  if not is_seated { before.seats.remove(("css", "implementer", "implementer")) }
+  expect broken_by(user, before, state => state.products.remove(("css", "lynx")))
+    == if user is "implementer" | "chair" { "" } else { rule }
+
+  set_stage(edit before, :advanced("1"))
+  expect broken_by(user, before, state => state.products.remove(("css", "lynx"))) != ""
+}
+
+test "a product's results leave with it, and can't be put back under its id" {
+  is_cleared = each(false, true)
+  var before = with_two_passes(sample(:candidate))
+  broken = broken_by("chair", before, state => {
+    state.products.remove(("css", "lynx"))
+    if is_cleared { state.runs.remove(("css", "lynx")) }
+  })
+
+  expect broken == if is_cleared { "" } else { "a product's results leave with it" }
+
+  run = before.runs.get(("css", "lynx")) else panic("lynx has passed")
+  expect broken_by("implementer", sample(:candidate), state => {
+    if is_cleared { put_product(edit state, []) }
+    state.runs.put(("css", "lynx"), run)
+  }) == "only a product's implementer files its results, though a chair may withdraw them"
+}
+
+test "a product's strikes don't leave with it" {
+  var before = sample(:candidate)
+  put_listing(edit before, 1)
+  strike_from(edit before, "lib")
+  expect broken_by("chair", before, state => state.products.remove(("css", "lynx")))
+    == "a disclosure only leaves with a true and lasting record of its strike"
+}
+
 test "an objection only gains a chair's answer and a director's ruling" {
   filed = Objection { complaint: statement("Slow."), answer: none, ruling: none }
   answered = Objection { ..filed, answer: statement("Fast.") }

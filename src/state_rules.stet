@@ -159,15 +159,15 @@ fn State.is_relied_on(self, draft: Str, id: Str) -> Bool {
 
 fn disclosures_stand(before: State, after: State, tx: Tx) -> Bool {
   after.products.all_changes(before.products, (_, was, now) => match (was, now) {
-    (_, none) => false
     (none, _) => true
+    (some(earlier), none) => earlier.shared_code.is_empty()
     (some(earlier), some(later)) => is_director(tx) or sharing.keeps_disclosures(earlier, later)
   })
 }
 
 fn strikes_are_recorded(before: State, after: State, tx: Tx) -> Bool {
   after.products.all_changes(before.products, (_, was, now) => {
-    later = now else return false
+    later = now else return was is some(gone) and gone.has_never_disclosed()
     earlier = was else return later.struck.is_empty()
     if later.struck.first_items(earlier.struck.size) != earlier.struck { return false }
     added = later.struck[earlier.struck.size..]
@@ -216,7 +216,7 @@ fn products_stay_small(before: State, after: State) -> Bool {
 
 fn products_keep_owners(before: State, after: State, tx: Tx) -> Bool {
   after.products.all_changes(before.products, ((draft, _), was, now) => match was {
-    some(earlier) => now?.implementer.id == earlier.implementer.id
+    some(earlier) => now is none or now?.implementer.id == earlier.implementer.id
     none => now?.implementer.id == tx.user_id and before.holds(draft, tx.user_id, :implementer)
   })
 }
@@ -224,9 +224,23 @@ fn products_keep_owners(before: State, after: State, tx: Tx) -> Bool {
 // One false disclosure is enough to hold a draft up.
 fn products_are_edited_by_right(before: State, after: State, tx: Tx) -> Bool {
   after.products.all_changes(before.products, ((draft, _), _, now) => {
-    (now?.implementer.id == tx.user_id and before.holds(draft, tx.user_id, :implementer))
+    later = now else return true
+    (later.implementer.id == tx.user_id and before.holds(draft, tx.user_id, :implementer))
       or before.holds(draft, tx.user_id, :chair)
       or is_director(tx)
+  })
+}
+
+fn products_are_removed_by_right(before: State, after: State, tx: Tx) -> Bool {
+  after.products.all_changes(before.products, ((draft, _), was, now) => {
+    now is not none or was?.implementer.id == tx.user_id or before.holds(draft, tx.user_id, :chair)
+  })
+}
+
+// `owners_file_results` lets nobody file for a product that isn't there, so a new one has no run.
+fn results_leave_with_products(before: State, after: State) -> Bool {
+  after.products.all_changes(before.products, (key, _, now) => {
+    now is not none or not after.runs.has(key)
   })
 }
 

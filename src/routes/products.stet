@@ -19,6 +19,7 @@ pub fn add_routes(edit router: http.Router<Text>) {
     group.write("POST /drafts/:draft/products/:id/confirm", confirm)
   })
 
+  router.write("DELETE /drafts/:draft/products/:id", remove)
   router.write("POST /drafts/:draft/products/:id/shared-code", disclose)
   router.write("DELETE /drafts/:draft/products/:id/shared-code/:codebase", strike)
 }
@@ -161,6 +162,26 @@ fn check_room(registered: [Product], account: Str) {
       code: "too_many_products",
     )
   }
+}
+
+fn remove(caller: SignedIn<Text>, request: Request, draft: Str, id: Str) -> Response {
+  database.write(request, caller, (state, tx) => {
+    product = error.found(state.products.get((draft, id)))
+    _ = access.permit(state, tx, draft, :remove_product(product.implementer.id))
+
+    // Its disclosures may be all that links two products, and its strikes are recorded for good.
+    // One that has never had either has no unconfirmed features to remove.
+    if not product.has_never_disclosed() {
+      fail error.conflict(
+        "A product with a disclosure, even a struck one, stays on record. Its results can be withdrawn.",
+        code: "has_disclosures",
+      )
+    }
+
+    state.products.remove((draft, id))
+    state.runs.remove((draft, id))
+    http.empty(204)
+  })
 }
 
 // The draft hasn't advanced, and the account is a chair or the product's own seated implementer.

@@ -1,6 +1,6 @@
 import tasks
-import server/scenarios { kill, start, wait }
-import /src/scenes { Group, new_group, refusal, with_server }
+import server/scenarios { anonymous, kill, start, TestClient, wait }
+import /src/scenes { Group, new_group, refusal, sign_up, with_server }
 
 with scenarios
 
@@ -294,5 +294,167 @@ test "each strike stays on record, and links nothing" {
     expect first != second and lists(group, "struck") == ["[]", "[{first},{second}]"]
     expect group.get("/reports/{report}").json_at("evidence.products.1.struck") == "[{first}]"
     expect refusal(group.decide(report, "approved")) == "409 stale_report"
+  })
+}
+
+// A candidate whose one feature, grid, has the test a.
+fn candidate_group() -> Group {
+  group = new_group("css")
+  _ = (group.map("grid", ["a"]), group.call())
+  group
+}
+
+fn ids_at(reply: scenarios.Reply, list: Str) -> List<Text> {
+  List.filled_by(reply.int_at("{list}.size"), at => reply.text_at("{list}.{at}.id"))
+}
+
+// The products' ids, which have to be the same in their list and in the evidence.
+fn product_ids(group: Group) -> List<Text> {
+  ids = ids_at(group.get("/products"), "products")
+  expect ids == ids_at(group.get("/evidence"), "products")
+  ids
+}
+
+test "a removed product leaves the list and the evidence, along with its results" {
+  with_server(() => {
+    group = candidate_group()
+    group.register_both()
+    group.pass_both(["a"])
+    expect group.get("/evidence").json_at("is_sufficient") == "true"
+    expect group.remove(group.maker, "p").status() == 204
+    for _ in 0..2 {
+      expect product_ids(group) == ["q"]
+      expect group.get("/products/p/results").status() == 404
+      expect implementations(group, "grid") == `[["q"]]`
+      expect group.get("/evidence").json_at("is_sufficient") == "false"
+      expect group.stage() == "candidate"
+      kill()
+      start([])
+    }
+
+    expect group.remove(group.maker, "p").status() == 404
+  })
+}
+
+test "a product is removed by its implementer, even without a seat, or by a chair" {
+  with_server(() => {
+    group = candidate_group()
+    _ = group.register(group.maker, "p")
+    for other in [group.rival, group.editor, group.director] {
+      expect group.remove(other, "p").status() == 403
+    }
+
+    expect group.remove(anonymous(), "p").status() == 401
+    expect group.remove(group.chair, "nope").status() == 404
+    expect group.chair.delete("/drafts/css/seats/implementer/css-maker").status() == 204
+    expect group.remove(group.maker, "p").status() == 204
+
+    expect group.register(group.rival, "q").status() == 201 and group.reopen().status() == 200
+    expect group.remove(group.chair, "q").status() == 204
+    expect group.stage() == "review" and product_ids(group).is_empty()
+  })
+}
+
+test "a removed product's id can be registered again, as a new product" {
+  with_server(() => {
+    group = candidate_group()
+    _ = group.register(group.maker, "p")
+    expect group.file(group.maker, "p", ["a"]).status() == 200
+    expect group.remove(group.chair, "p").status() == 204
+    registered = group.register(group.rival, "p")
+    expect registered.status() == 201 and registered.text_at("implementer.name") == "css-rival"
+    expect group.get("/products/p/results").status() == 404
+    expect implementations(group, "grid") == "[]"
+    expect group.file(group.maker, "p", ["a"]).status() == 403
+    expect group.remove(group.maker, "p").status() == 403
+  })
+}
+
+fn new_implementer(group: Group, name: Str) -> TestClient {
+  client = sign_up(name)
+  expect group.chair.put("{group.path}/seats/implementer/{name}", "").status() == 200
+  client
+}
+
+test "a removal frees a place in the draft, and one of its implementer's" {
+  with_server(() => {
+    group = candidate_group()
+    (kim, lee) = (new_implementer(group, "kim"), new_implementer(group, "lee"))
+    for (client, name) in [(group.maker, "imp"), (group.rival, "jon"), (kim, "kim")] {
+      for number in 0..10 {
+        expect group.register(client, "{name}-{number}").status() == 201
+      }
+    }
+
+    expect refusal(group.register(lee, "lee-0")) == "409 too_many_products"
+    expect group.remove(group.chair, "imp-0").status() == 204
+    expect group.register(lee, "lee-0").status() == 201
+    expect refusal(group.register(group.maker, "imp-10")) == "409 too_many_products"
+    expect group.remove(group.chair, "jon-0").status() == 204
+    expect group.register(group.maker, "imp-10").status() == 201
+  })
+}
+
+fn reported_ids(group: Group, report: Str) -> List<Text> {
+  ids_at(group.get("/reports/{report}"), "evidence.products")
+}
+
+test "a report keeps a removed product, and is stale" {
+  with_server(() => {
+    group = candidate_group()
+    group.register_both()
+    group.pass_both(["a"])
+    _ = (group.register(group.maker, "r"), group.file(group.maker, "r", ["a"]))
+    first = group.request().text_at("id")
+    expect group.remove(group.maker, "r").status() == 204
+    expect group.stage() == "requested" and reported_ids(group, first) == ["p", "q", "r"]
+    expect refusal(group.decide(first, "approved")) == "409 stale_report"
+
+    second = group.request().text_at("id")
+    expect reported_ids(group, second) == ["p", "q"]
+    expect group.decide(second, "approved").status() == 200
+    expect refusal(group.remove(group.chair, "p")) == "409 advanced"
+    expect reported_ids(group, first) == ["p", "q", "r"]
+  })
+}
+
+test "a removal can't take away a disclosure, or the record of its strike" {
+  with_server(() => {
+    group = candidate_group()
+    group.register_both()
+    group.pass_both(["a"])
+    _ = group.register(group.rival, "r", `[{"codebase":"p"},{"codebase":"q"}]`)
+    for codebase in ["p", "q"] {
+      for client in [group.rival, group.chair] {
+        expect refusal(group.remove(client, "r")) == "409 has_disclosures"
+      }
+
+      expect implementations(group, "grid")
+        == if codebase == "p" { `[["p","q"]]` } else { `[["p"],["q"]]` }
+      expect group.director.delete("/drafts/css/products/r/shared-code/{codebase}").status() == 204
+    }
+
+    expect refusal(group.remove(group.chair, "r")) == "409 has_disclosures"
+    expect group.remove(group.maker, "r").status() == 403
+    expect group.get("/evidence").int_at("products.2.struck.size") == 2
+    expect group.decide(group.request().text_at("id"), "approved").status() == 200
+    expect refusal(group.remove(group.chair, "r")) == "409 advanced"
+  })
+}
+
+test "products that name a removed one stay linked, to each other and to a new one with its id" {
+  with_server(() => {
+    group = candidate_group()
+    group.register_both()
+    group.pass_both(["a"])
+    _ = group.register(group.rival, "r")
+    _ = (group.disclose(group.maker, "p", "r"), group.disclose(group.rival, "q", "r", ["grid"]))
+    disclosed = lists(group, "shared_code")
+    expect group.remove(group.rival, "r").status() == 204
+    expect lists(group, "shared_code") == disclosed
+    expect implementations(group, "grid") == `[["p","q"]]`
+
+    _ = (group.register(group.maker, "r"), group.file(group.maker, "r", ["a"]))
+    expect implementations(group, "grid") == `[["p","q","r"]]`
   })
 }
