@@ -180,6 +180,12 @@ fn remove(caller: SignedIn<Text>, request: Request, draft: Str, id: Str) -> Resp
 
     state.products.remove((draft, id))
     state.runs.remove((draft, id))
+
+    // Its id now takes room in the products that name it. Otherwise they could grow without end.
+    for row in state.products.all().under(draft) {
+      if row.read(other => other.shared_code.has(id)) { check_codebases(state, draft, row.value()) }
+    }
+
     http.empty(204)
   })
 }

@@ -458,3 +458,29 @@ test "products that name a removed one stay linked, to each other and to a new o
     expect implementations(group, "grid") == `[["p","q","r"]]`
   })
 }
+
+test "naming products and then removing them doesn't take a product past 20 codebases" {
+  with_server(() => {
+    group = candidate_group()
+    group.register_both()
+    for number in 0..=20 {
+      _ = group.register(group.maker, "x{number}")
+      expect group.disclose(group.maker, "p", "x{number}").status() == 200
+      if number < 20 {
+        expect group.remove(group.maker, "x{number}").status() == 204
+      }
+    }
+
+    _ = group.file(group.maker, "x20", ["a"])
+    expect refusal(group.remove(group.chair, "x20")) == "409 too_many_codebases"
+    expect implementations(group, "grid") == `[["x20"]]`
+
+    // A full product holds up only those that it names, and can still be linked to another.
+    expect group.remove(group.rival, "q").status() == 204
+    _ = group.register(group.rival, "r")
+    expect group.disclose(group.chair, "p", "r").status() == 200
+
+    expect group.director.delete("/drafts/css/products/p/shared-code/x0").status() == 204
+    expect group.remove(group.chair, "x20").status() == 204
+  })
+}
