@@ -26,6 +26,8 @@ type Step =
   | call
   | reopen
   | seat(is_seated: Bool)
+  | register(Number)
+  | remove(Number)
   | file(product: Number, passed: Tests)
   | withdraw(Number)
   | disclose(Disclosure)
@@ -44,6 +46,7 @@ type Stage = review | candidate | requested | advanced
 
 // What a report says that can change while it waits.
 data Snapshot {
+  products: Set<Number>,
   test_counts: Map<Number, Int>,
   pass_counts: Map<(Number, Number), Int>,
   disclosures: Set<Disclosure>,
@@ -60,6 +63,7 @@ data Model {
   stage: Stage = :review,
   is_seated: Bool = true,  // One implementer has all of the products.
   features: Map<Number, Feature> = Map(),
+  products: Set<Number> = Set(),
   passes: Map<Number, Set<(Number, Text)>> = Map(),  // by product, then a feature and a test
   disclosures: Set<Disclosure> = Set(),
   unconfirmed: Set<(Number, Number)> = Set(),  // a product and a feature
@@ -152,6 +156,7 @@ fn Model.snapshot(self) -> Snapshot {
 
   test_counts = Map.of(@features.keys(), id => (id, Int(names(@features[id].tests).size)))
   Snapshot {
+    products: @products,
     test_counts,
     pass_counts,
     disclosures: @disclosures,
@@ -161,7 +166,11 @@ fn Model.snapshot(self) -> Snapshot {
 }
 
 fn Model.lacks_seat_for(self, step: Step) -> Bool {
-  not @is_seated and step is :file(_, _) | :confirm(_, _)
+  not @is_seated and match step {
+    :register(_) => true
+    :file(product, _) | :confirm(product, _) => @products.has(product)
+    else => false
+  }
 }
 
 fn Model.allows(self, step: Step) -> Bool {
@@ -175,10 +184,16 @@ fn Model.allows(self, step: Step) -> Bool {
     :call => @stage is :review
     :reopen => @stage is not :review
     :seat(is_seated) => is_seated or @is_seated
-    :file(_, _) | :object => true
+    :register(product) => not @products.has(product)
+    :remove(product) => @products.has(product)
+      and not @disclosures.any(it => it.product == product)
+      and not @strikes.any(((owner, _)) => owner == product)
+    :file(product, _) => @products.has(product)
+    :object => true
     :withdraw(product) => @passes.has(product)
     // Results outlast a drop, and the opening maps every feature.
-    :disclose(_) | :confirm(_, _) => true
+    :disclose(shared) => @products.has(shared.product)
+    :confirm(product, _) => @products.has(product)
     :strike(product, codebase) =>
       @disclosures.any(it => (it.product, it.codebase) == (product, codebase))
     :answer => @answers < @objections
@@ -228,6 +243,11 @@ fn Model.apply(edit self, step: Step) {
     :call => @stage = :candidate
     :reopen => @stage = :review
     :seat(is_seated) => @is_seated = is_seated
+    :register(product) => @products.add(product)
+    :remove(product) => {
+      @products.swap_remove(product)
+      _ = @passes.swap_remove(product)
+    }
     :file(product, tests) => {
       var passed = Set<(Number, Text)>()
       for id, feature in @features {
@@ -292,6 +312,8 @@ fn send(group: Group, model: Model, ids: Ids, step: Step) -> Reply {
       "{group.path}/seats/implementer/css-maker",
       "",
     )
+    :register(product) => group.register(group.maker, "p{product}")
+    :remove(product) => group.remove(group.maker, "p{product}")
     :file(product, passed) => {
       // Unless they pass, "a" fails and "b" is left out.
       failed: List<Text> = if passed is :a | :both { [] } else { ["a"] }
@@ -344,19 +366,22 @@ fn expect_same(group: Group, model: Model, ids: Ids) {
 
   expect evidence.json_at("waivers") == json.encode(grants)
 
-  for product in 0..3 {
+  expect evidence.int_at("products.size") == model.products.size
+  for place, product in model.products.keys().sorted() {
+    expect evidence.text_at("products.{place}.id") == "p{product}"
+    expect evidence.json_at("products.{place}").contains(`"version"`) == model.passes.has(product)
     unconfirmed = model.unconfirmed.filter_map(((owner, id)) => if owner == product {
       some("f{id}")
     } else {
       none
     })
 
-    expect evidence.json_at("products.{product}.unconfirmed") == json.encode(unconfirmed.sorted())
+    expect evidence.json_at("products.{place}.unconfirmed") == json.encode(unconfirmed.sorted())
 
     strikes = model.strikes.filter(((owner, _)) => owner == product)
-    expect evidence.int_at("products.{product}.struck.size") == strikes.size
+    expect evidence.int_at("products.{place}.struck.size") == strikes.size
     for at, (_, codebase) in strikes {
-      expect evidence.text_at("products.{product}.struck.{at}.codebase") == "p{codebase}"
+      expect evidence.text_at("products.{place}.struck.{at}.codebase") == "p{codebase}"
     }
   }
 }
@@ -364,6 +389,9 @@ fn expect_same(group: Group, model: Model, ids: Ids) {
 // Random steps would seldom get this far, so each run begins with a report that only lacks a ruling
 // on one objection.
 const opening: List<Step> = [
+  :register(0),
+  :register(1),
+  :register(2),
   :map(0, Feature { tests: :both, base: none, at_risk: false }),
   :map(1, Feature { tests: :a, base: none, at_risk: true }),
   :map(2, Feature { tests: :b, base: 1, at_risk: false }),
@@ -385,6 +413,8 @@ const closing: List<Step> = [
   :seat(false),
   :withdraw(0),
   :seat(true),
+  :register(0),
+  :register(2),
   :file(0, :both),
   :file(2, :both),
   :request,
@@ -397,13 +427,13 @@ const closing: List<Step> = [
   :request,
   :decide(true),
   :object,
+  :remove(1),
 ]
 
 test "the server accepts and refuses just what a plain model does" (steps: Steps) with scenarios {
   set_time_limit(5m)
   with_server(() => {
     group = new_group("css")
-    for product in 0..3 { _ = group.register(group.maker, "p{product}") }
     var model = Model {}, ids = Ids {}
     for step in opening + steps + closing {
       reply = send(group, model, ids, step)

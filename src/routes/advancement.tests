@@ -274,6 +274,20 @@ test "when an approval races with a dismissal and a withdrawal, only it can stop
   })
 }
 
+test "when an approval races with a removal, one of them is refused" {
+  set_time_limit(120s)
+  with_server(() => {
+    group = proven_group()
+    report = group.request().text_at("id")
+    statuses = simulate(only: [], () => tasks.map_index(2, at => match at {
+      0 => group.decide(report, "approved").status()
+      else => group.remove(group.rival, "otter").status()
+    }))
+
+    expect statuses == if group.stage() == "advanced" { [200, 409] } else { [409, 204] }
+  })
+}
+
 test "filling up two products' disclosures doesn't stop anyone from linking them" {
   with_server(() => {
     group = proven_group()

@@ -484,3 +484,35 @@ test "naming products and then removing them doesn't take a product past 20 code
     expect group.remove(group.chair, "x20").status() == 204
   })
 }
+
+test "results that race with a removal never pass to a new product with the id" {
+  set_time_limit(120s)
+  with_server(() => {
+    group = candidate_group()
+    _ = group.register(group.maker, "p")
+    statuses = simulate(only: [], () => tasks.map_index(3, at => match at {
+      0 => group.remove(group.chair, "p").status()
+      1 => group.file(group.maker, "p", ["a"]).status()
+      else => group.register(group.rival, "p").status()
+    }))
+
+    expect statuses is [204, 200 | 404, 201 | 409] | [204, 403, 201]
+    expect group.register(group.rival, "p").status() == if statuses[2] == 201 { 409 } else { 201 }
+    expect group.get("/products/p/results").status() == 404
+    expect implementations(group, "grid") == "[]"
+  })
+}
+
+test "when a removal races with the product's disclosure, one of them is refused" {
+  set_time_limit(120s)
+  with_server(() => {
+    group = candidate_group()
+    group.register_both()
+    statuses = simulate(only: [], () => tasks.map_index(2, at => match at {
+      0 => group.remove(group.maker, "p").status()
+      else => group.disclose(group.chair, "p", "q").status()
+    }))
+
+    expect statuses == if product_ids(group).has("p") { [409, 200] } else { [204, 404] }
+  })
+}
