@@ -8,7 +8,7 @@ import /src/outline { FeatureIds }
 import /src/sharing {
   max_codebases, max_listed, max_products, max_products_per_implementer, Product, Scope, Strike,
 }
-import /src/state { database, State }
+import /src/state { database, removal_builds_nothing, State }
 import /src/words { Person, Slug, Title }
 import ./features { unknown_feature }
 
@@ -164,8 +164,35 @@ fn check_room(registered: [Product], account: Str) {
   }
 }
 
+// The draft hasn't advanced, and the account is a chair or registered the product. The product has
+// no disclosure or strike, and none of the draft's products names it.
+spec fn may_remove(state: State, account: Text, draft: Str, id: Str) -> Bool {
+  state.drafts.row(draft) is some(current)
+    and current.stage is not :advanced(_)
+    and state.products.row((draft, id)) is some(product)
+    and (state.holds(draft, account, :chair) or product.implementer.id == account)
+    and product.has_never_disclosed()
+    and every other: Text {
+      state.products.row((draft, other))?.shared_code.has(id) != true
+    }
+}
+
 fn remove(caller: SignedIn<Text>, request: Request, draft: Str, id: Str) -> Response {
   database.write(request, caller, (state, tx) => {
+    claim if may_remove(old state, old tx.user_id, draft, id) { succeeds }
+
+    // The product and its run leave, and nothing else changes.
+    claim if succeeds {
+      state.products.row((draft, id)) is none
+        and state.runs.row((draft, id)) is none
+        and state.products.differs_only_at(old state.products, (draft, id))
+        and state.runs.differs_only_at(old state.runs, (draft, id))
+        and identical(state, State { ..old state, products: state.products, runs: state.runs })
+    }
+
+    // Nobody gets a draft through by removing what shows that two products are one.
+    claim if succeeds and state.is_built(draft) { (old state).is_built(draft) }
+
     product = error.found(state.products.get((draft, id)))
     _ = access.permit(state, tx, draft, :remove_product(product.implementer.id))
 
@@ -180,9 +207,11 @@ fn remove(caller: SignedIn<Text>, request: Request, draft: Str, id: Str) -> Resp
 
     state.products.remove((draft, id))
     state.runs.remove((draft, id))
+    proof removal_builds_nothing(old state, state, draft, id)
 
     // Its id now takes room in the products that name it. Otherwise they could grow without end.
     for row in state.products.all().under(draft) {
+      prove identical(state.products.row((draft, row.key().1)), some(row.value()))
       if row.read(other => other.shared_code.has(id)) { check_codebases(state, draft, row.value()) }
     }
 
