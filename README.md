@@ -14,6 +14,8 @@ Only an implementer knows which code lies behind a changed feature. So when an e
 
 A director may strike a disclosure, which then links nothing. Each strike stays in the product's `struck` list for good, oldest first, with its `codebase`, `struck_by` and `struck_at`. Both lists are shown wherever `shared_code` is, and a change to either makes a pending report stale.
 
+Until the draft advances, a product's implementer or a chair may **remove** it, along with its results. That frees its place and its id, and saved reports still show it. **A product that has a disclosure or a strike can't be removed,** since those have to stay on record, though its results can be withdrawn. Other products' disclosures that name a removed product stay, and go by its id, so if its code comes back under another id, someone has to disclose that. The id then counts among their 20 codebases, and a removal that would take one past 20 is refused.
+
 ## Commitments and waivers
 Lowering the bar takes a director's consent. Whenever a draft is out of review, it becomes **committed** to each test of each feature, and to keeping each feature whose `may_leave_without_review` is false. Commitments outlast later reviews, marks, drops and calls. **They go by a feature's id, so a new id starts with none.** A director who waives the drop of a feature that was only renamed should therefore compare the tests, and a feature that was free to leave can be renamed and lose tests with no waiver.
 
@@ -62,6 +64,7 @@ Anyone may read everything. A write needs the bearer token from `POST /join` or 
 | `DELETE /features/:id` | editor, chair | |
 | `POST /call-for-implementations`, `/reopen` | chair | |
 | `POST /products` | implementer | `id`, `title`, `shared_code` (a list of disclosures) |
+| `DELETE /products/:id` | its implementer (even without a seat), chair | |
 | `POST /products/:id/shared-code` | its implementer, chair | a disclosure: `codebase`, `features?` (all, if left out) |
 | `POST /products/:id/confirm` | its implementer | `features` |
 | `DELETE /products/:id/shared-code/:codebase` | director | |
@@ -89,6 +92,7 @@ Drafts, objections, waivers and reports come in pages: pass `limit`, and the las
 - No feature relies on one that's gone. A drop's record is true, including what the feature fell with, and stays as it is until the feature is restored.
 - Only an editor writes a feature, and only an editor or a chair drops one. Only a chair or a director changes a group.
 - A product stays with the implementer who registered it. Only they file its results, only they or a chair withdraw them, and only a director takes back a disclosure. Nobody else edits the product.
+- Only its implementer or a chair removes a product, and never one that has a disclosure or a strike. Its results leave with it, and none are stored under its id until a new product's implementer files them.
 - A feature that's added or gains a test in review becomes unconfirmed for each product with a disclosure that doesn't cover it. No other change makes a feature unconfirmed, and only the product's seated implementer takes one off the list.
 - A disclosure only leaves with a record of its strike, which has the codebase, the director's id and the time. That record is never changed or removed, and none is added without a strike.
 - A draft that leaves review is committed to each test of each feature, and to keeping each feature that neither is at risk nor relies on one that is. A test that's added outside review is committed too.
@@ -103,6 +107,7 @@ Drafts, objections, waivers and reports come in pages: pass `limit`, and the las
 - A disclosure, a verdict, and a feature's tests, mark and what it relies on are stored as they were sent.
 - Until the draft advances, a chair or a product's seated implementer can always disclose that it shares all features with another product, whatever limits it has reached.
 - Until the draft advances, whoever registered a product can always withdraw its results, with a seat or without. That removes its run, and no other.
+- Until the draft advances, a chair or whoever registered a product can always remove it, if it has no disclosure or strike and no product names it. A removal takes that product and its run, and changes nothing else. It never makes insufficient evidence sufficient.
 - A confirmation takes just the named features off that product's list, and changes no disclosure.
 - A chair's request is accepted if the draft is out of review and hasn't advanced, its features are implemented, it has no shortfall, its count of unanswered objections is zero, and it has had no report for a day. The report has the evidence as it then stands.
 - The function that commits a draft at its call adds no more than the commitments above. Refusing a waiver changes nothing else.
@@ -114,10 +119,11 @@ Drafts, objections, waivers and reports come in pages: pass `limit`, and the las
 **Where the proofs stop.** They start at a request that has been parsed and end at the stored rows, and they take the store and sign-in on trust, including who is a director. They're about each change, so they don't vouch for rows that were edited in some other way. Where they say that a request is accepted, they mean that its route doesn't refuse it, and it can still fail for lack of memory, time or disk. They don't say that a result, a disclosure or a confirmation is honest.
 
 **Only tested:**
-- That other valid requests are accepted. src/model.tests runs generated steps on the server and on a plain model, and compares what's refused, the stage, which features remain and are implemented, the shortfalls and granted waivers, and each product's unconfirmed features and strikes.
+- That other valid requests are accepted. src/model.tests runs generated steps on the server and on a plain model, and compares what's refused, the stage, which features remain and are implemented, the shortfalls and granted waivers, which products remain and have results, and each one's unconfirmed features and strikes.
 - What replies show, including how the evidence groups products and counts partial passes, the order of `unconfirmed`, which shortfalls and waivers are listed and in what order, a report's count of objections, and the name beside an account's id.
 - That a director can't be seated, that a strike removes just what it names, that a feature has one pending waiver at most, that no other commitments are made, and the other changes of stage.
-- The limits on how many features, tests, commitments, products, codebases, seats and objections there can be. test/largest.stet runs a draft with the most features, tests, products and unconfirmed features, and the largest drops. test/largest_waiver.stet runs the largest waiver.
+- The limits on how many features, tests, commitments, products, codebases, seats and objections there can be. test/largest.stet runs a draft with the most features, tests, products and unconfirmed features, and the largest drops. test/largest_waiver.stet runs the largest waiver, and test/largest_removal.stet the largest removal.
+- That a product which another names can be removed unless that one has no room for it, that a removal frees a place, and that a new product with a removed one's id has no unconfirmed features.
 - That data which was saved before `unconfirmed` and `struck` opens with both empty, and that its pending report can be approved. test/upgrade.stet runs that. Changes and strikes from before then aren't in either list.
 - That a draft which was saved out of review before commitments opens with them, and that its pending report can be approved. test/upgrade_commitments.stet runs that.
 - What happens in races, crashes and disk failures.
