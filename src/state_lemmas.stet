@@ -130,10 +130,7 @@ proof fn chain_outlasts_removal(
   decreases chain.links.size
 
   rest = chain.links[..chain.links.size - 1]
-  if rest.size == 0 {
-    prove chain.joins(id, first, first) and every link in chain.links { now.stores(draft, link) }
-    prove now.links(draft, id, first, first)
-  } else {
+  if rest.size > 0 {
     (previous, end) = (rest[rest.size - 1], chain.links[rest.size])
     chain_outlasts_removal(was, now, draft, gone, id, first, previous, Chain { links: rest })
     if end.id != gone {
