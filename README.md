@@ -81,47 +81,64 @@ Anyone may read everything. A write needs the bearer token from `POST /join` or 
 Drafts, objections, waivers and reports come in pages: pass `limit`, and the last page's `next` as `from`. A page of waivers leaves out their `missing_tests`. Objections can be filtered by `status` (`unanswered`, `answered`, `sustained` or `overruled`). A refusal looks like `{"error":"stale_report","message":"…"}`. NOTES.md has the limits and the finer rules.
 
 ## What's proved, and what's tested
-**Proved for every route,** including any that's added later. These are in `State.rules`, which also checks each on every write, but for those marked †:
-- When a draft advances, it has a feature, and each has two products whose stored runs each pass all of its tests, and that no chain of stored disclosures links for it. While a feature is unconfirmed for a product, all of that product's disclosures count for it. †
-- A draft advances just when a director approves its pending report. Every objection then has a ruling, and the report's evidence equals a fresh assessment. Nothing about the draft changes afterward.
-- A request takes a chair, a new report whose evidence says that it's sufficient, and an answer to every objection. A report that has lapsed is never ruled on, and a drop makes one lapse.
-- A draft starts in review, and only a chair ends a review or reopens one. Only a chair, an editor or a director changes a draft's stage. A sustained objection sends the draft back.
-- An objection or a report is never removed or reworded. Only a chair answers, only a director rules, a director doesn't object, and an answer or a ruling is final.
-- Outside review, no feature is added, a feature's mark and what it relies on can't change, and it loses no tests.
-- A drop leaves the draft in review, unless the feature was at risk, or relied (however indirectly) on an at-risk one that left in the same change. †
+**Proved for every route,** including any that's added later. These are in `State.rules`. All but those marked † are also checked on every write.
+
+*Advancing*
+- A draft only advances if it has a feature, and each feature has two products that each pass all of its tests and that no chain of disclosures links for it. While a feature is unconfirmed for a product, all of that product's disclosures count for it. †
+- A draft advances just when a director approves its pending report. Every saved objection then has a ruling, and the report's evidence equals a fresh assessment. Nothing about the draft changes afterward.
+- Requesting advancement takes a chair, a new report whose evidence says that it's sufficient, and an answer to every saved objection. A report that has lapsed is never ruled on, and a drop makes a pending one lapse.
+- A draft starts in review, and only a chair ends a review or reopens one. Only a chair, an editor or a director changes a draft's stage. A sustained objection sends the draft back for review.
+
+*Features*
+- Only an editor writes a feature, and only an editor or a chair drops one.
+- Outside review, no feature is added or loses a test, and neither its at-risk mark nor what it relies on can change.
+- After a drop the draft is in review, unless the feature was at risk, or relied (however indirectly) on an at-risk one that was dropped with it. †
 - No feature relies on one that's gone. A drop's record is true, including what the feature fell with, and stays as it is until the feature is restored.
-- Only an editor writes a feature, and only an editor or a chair drops one. Only a chair or a director changes a group.
+
+*Products*
 - A product stays with the implementer who registered it. Only they file its results, only they or a chair withdraw them, and only a director takes back a disclosure. Nobody else edits the product.
 - Only its implementer or a chair removes a product, and never one that has a disclosure or a strike. Its results leave with it, and none are stored under its id until a new product's implementer files them.
-- A feature that's added or gains a test in review becomes unconfirmed for each product with a disclosure that doesn't cover it. No other change makes a feature unconfirmed, and only the product's seated implementer takes one off the list.
+- A feature that's added or gains a test in review becomes unconfirmed for each product with a disclosure that doesn't cover it. No other change makes a feature unconfirmed. Only the product's implementer takes one off the list, and only while they have a seat.
 - A disclosure only leaves with a record of its strike, which has the codebase, the director's id and the time. That record is never changed or removed, and none is added without a strike.
+
+*Commitments and waivers*
 - A draft that leaves review is committed to each test of each feature, and to keeping each feature that neither is at risk nor relies on one that is. A test that's added outside review is committed too.
-- A commitment only ends as a director grants a pending waiver that shows that test of that feature, or that drop. †
+- A commitment only ends when a director grants a pending waiver for that test of that feature, or for that drop. †
 - When a draft advances, it has each feature that it's committed to keeping, and none of its features lacks a committed test. †
 - A draft with a shortfall is neither put to a director nor advanced.
-- A waiver is never removed or reworded. Only a chair asks for one, only a director rules on it, and the ruling is final. It shows the feature's current shortfall when it's asked for and when it's granted, and a grant ends just that.
-- A charter, an objection, an answer, a request, a waiver, a ruling or a drop has the id of the account that made it.
+- A waiver is never removed or reworded. Only a chair asks for one, only a director rules on it, and the ruling is final. It matches the feature's shortfall both when it's asked for and when it's granted, and a grant ends just those commitments.
 
-**Proved of today's routes,** and of the functions that they call:
-- A run is stored with just the outcomes that were sent, for the tests that each feature has then. Only the results route may make a run, by a limit in package.stet.
-- A disclosure, a verdict, and a feature's tests, mark and what it relies on are stored as they were sent.
-- Until the draft advances, a chair or a product's seated implementer can always disclose that it shares all features with another product, whatever limits it has reached.
-- Until the draft advances, whoever registered a product can always withdraw its results, with a seat or without. That removes its run, and no other.
-- Until the draft advances, a chair or whoever registered a product can always remove it, if it has no disclosure or strike and no product names it. A removal takes that product and its run, and changes nothing else. It never makes insufficient evidence sufficient.
+*The record*
+- An objection or a report is never removed or reworded. Only a chair answers, only a director rules, a director doesn't object, and an answer or a ruling is final.
+- Only a chair or a director gives or takes away a seat.
+- A draft, an objection, an answer, a request, a waiver, a ruling or a drop has the id of the account that made it. A disclosure doesn't record whether the implementer or a chair made it.
+
+**Proved of today's routes,** or of the functions that they call:
+- A run is stored with just the outcomes that were sent, for the tests that each feature has then. No other route can make a run, since package.stet forbids it.
+- Disclosures and verdicts are stored as they were sent. So are a feature's tests, its at-risk mark and what it relies on.
 - A confirmation takes just the named features off that product's list, and changes no disclosure.
-- A chair's request is accepted if the draft is out of review and hasn't advanced, its features are implemented, it has no shortfall, its count of unanswered objections is zero, and it has had no report for a day. The report has the evidence as it then stands.
-- The function that commits a draft at its call adds no more than the commitments above. Refusing a waiver changes nothing else.
 - A drop removes exactly the named feature and whatever relies on it.
-- The assessment finds the evidence sufficient exactly when the stored rows meet the first rule above. It lists every stored feature, drop and product, with each product's version, disclosures, unconfirmed features and strikes. Its `shortfalls` are empty exactly when every commitment is met.
+- Removing a product takes it and its results, and changes nothing else. The removal itself never makes insufficient evidence sufficient, but registering the same code again under a new id can, since other products' disclosures still name the old one.
+- Refusing a waiver changes nothing else.
+- The evidence says that it's sufficient exactly when the draft has the features and products that the first rule above asks for, and it lists no shortfall exactly when every commitment is met. It lists every feature, drop and product, with each product's version, disclosures, unconfirmed features and strikes.
+- Until the draft advances, these are never refused, though they can still fail for lack of memory, time or disk:
+  - A disclosure that one of the draft's products shares all features with another, by a chair or by its implementer with a seat, whatever limits the product has reached.
+  - Withdrawing a product's results, by whoever registered it, with a seat or without. That removes no other product's results.
+  - Removing a product that has no disclosure or strike and that no product names, by a chair or by whoever registered it.
+  - A chair's request for advancement, if the draft is out of review, its evidence is sufficient, it has no shortfall, its count of unanswered objections is zero, and it has had no report for a day. The report has the evidence as it then stands.
 
 **Checked on every write,** but not proved: a product's disclosures don't grow past 10,000 listed features, and a draft gains at most 10 reports in 24 hours.
 
-**Where the proofs stop.** They start at a request that has been parsed and end at the stored rows, and they take the store and sign-in on trust, including who is a director. They're about each change, so they don't vouch for rows that were edited in some other way. Where they say that a request is accepted, they mean that its route doesn't refuse it, and it can still fail for lack of memory, time or disk. They don't say that a result, a disclosure or a confirmation is honest.
+**Where the proofs stop.**
+- They don't say that a result, a disclosure or a confirmation is honest. Two products count as independent unless disclosures link them, even if one person registered both.
+- They start at a request that has been parsed and end at the stored rows. They take the store and sign-in on trust, including who is a director.
+- They're about each change that the service makes, so they don't vouch for data that was edited in some other way.
 
 **Only tested:**
+- That an objection which was accepted is saved. The proofs above cover it from then on.
 - That other valid requests are accepted. src/model.tests runs generated steps on the server and on a plain model, and compares what's refused, the stage, which features remain and are implemented, the shortfalls and granted waivers, which products remain and have results, and each one's unconfirmed features and strikes.
 - What replies show, including how the evidence groups products and counts partial passes, the order of `unconfirmed`, which shortfalls and waivers are listed and in what order, a report's count of objections, and the name beside an account's id.
-- That a director can't be seated, that a strike removes just what it names, that a feature has one pending waiver at most, that no other commitments are made, and the other changes of stage.
+- That a director can't be seated, that a strike removes just what it names, that a feature has one pending waiver at most, that a draft is committed to no more than is listed above, and the other changes of stage.
 - The limits on how many features, tests, commitments, products, codebases, seats and objections there can be. test/largest.stet runs a draft with the most features, tests, products and unconfirmed features, and the largest drops. test/largest_waiver.stet runs the largest waiver, and test/largest_removal.stet the largest removal.
 - That a product which another names can be removed unless that one has no room for it, that a removal frees a place, and that a new product with a removed one's id has no unconfirmed features.
 - That data which was saved before `unconfirmed` and `struck` opens with both empty, and that its pending report can be approved. test/upgrade.stet runs that. Changes and strikes from before then aren't in either list.
