@@ -442,6 +442,32 @@ test "a removal can't take away a disclosure, or the record of its strike" {
   })
 }
 
+test "correcting a mistyped id doesn't count shared code twice" {
+  with_server(() => {
+    group = candidate_group()
+    _ = group.register(group.maker, "lnyx")
+    _ = group.register(group.rival, "otter", `[{"codebase":"lnyx"}]`)
+    _ = (group.file(group.maker, "lnyx", ["a"]), group.file(group.rival, "otter", ["a"]))
+    evidence = group.get("/evidence").body
+    expect group.remove(new_implementer(group, "kim"), "lnyx").status() == 403
+    for client in [group.maker, group.chair] {
+      refused = group.remove(client, "lnyx")
+      expect refused.status() == 409 and refused.text_at("error") == "is_named"
+      expect refused.text_at("message").contains("otter")
+      expect refused.text_at("message").contains("replacement should disclose it")
+    }
+
+    expect group.get("/evidence").body == evidence
+    expect group.get("/products/lnyx/results").status() == 200
+
+    expect group.maker.delete("/drafts/css/products/lnyx/results").status() == 204
+    _ = group.register(group.maker, "lynx", `[{"codebase":"lnyx"}]`)
+    _ = group.file(group.maker, "lynx", ["a"])
+    expect implementations(group, "grid") == `[["lynx","otter"]]`
+    expect refusal(group.request()) == "409 insufficient_evidence"
+  })
+}
+
 test "products that name a removed one stay linked, to each other and to a new one with its id" {
   with_server(() => {
     group = candidate_group()
