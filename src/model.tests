@@ -186,7 +186,7 @@ fn Model.allows(self, step: Step) -> Bool {
     :seat(is_seated) => is_seated or @is_seated
     :register(product) => not @products.has(product)
     :remove(product) => @products.has(product)
-      and not @disclosures.any(it => it.product == product)
+      and not @disclosures.any(it => it.product == product or it.codebase == product)
       and not @strikes.any(((owner, _)) => owner == product)
     :file(product, _) => @products.has(product)
     :object => true

@@ -124,6 +124,19 @@ pub fn State.products_omitting(self, draft: Str, feature: Str) -> List<(Text, Te
   keys.filter(key => @products.read(key, product => product.omits(feature)) == true)
 }
 
+// The keys of the products that have disclosed the codebase, for any feature.
+pub fn State.products_naming(self, draft: Str, codebase: Str) -> List<(Text, Text)> {
+  claim every key: (Text, Text) {
+    result.has(key)
+      == (key.0 == draft
+        and @products.row(key) is some(product)
+        and product.shared_code.has(codebase))
+  }
+
+  keys = @products.all().under(draft).keys()
+  keys.filter(key => @products.read(key, product => product.shared_code.has(codebase)) == true)
+}
+
 // The features that are unconfirmed for a product, in the order of their ids.
 pub fn State.unconfirmed_for(self, draft: Str, product: Str) -> Set<Text> {
   claim every id: Text {
@@ -401,6 +414,12 @@ pub State is saved_state.Stored {
       products_are_removed_by_right(before, after, tx),
     )
     proved require kept_registered
+
+    kept_named = tx.keeps_rule(
+      "a product never leaves while another names it",
+      named_products_stay(before, after),
+    )
+    proved require kept_named
 
     kept_cleared =
       tx.keeps_rule("a product's results leave with it", results_leave_with_products(before, after))

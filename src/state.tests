@@ -451,6 +451,19 @@ test "a product's results leave with it, and can't be put back under its id" {
   }) == "only a product's implementer files its results, though a chair may withdraw them"
 }
 
+test "a product never leaves while another names it" {
+  (codebase, all_features) = (each("otter", "lib"), each(false, true))
+  var before = with_two_passes(sample(:candidate))
+  put_product(edit before, [(codebase, sharing.Scope { all_features, features: Set.of(["gone"]) })])
+  broken = broken_by("chair", before, state => {
+    state.products.remove(("css", "otter"))
+    state.runs.remove(("css", "otter"))
+  })
+
+  expect broken
+    == if codebase == "otter" { "a product never leaves while another names it" } else { "" }
+}
+
 test "a product's strikes don't leave with it" {
   var before = sample(:candidate)
   put_listing(edit before, 1)

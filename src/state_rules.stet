@@ -237,6 +237,12 @@ fn products_are_removed_by_right(before: State, after: State, tx: Tx) -> Bool {
   })
 }
 
+fn named_products_stay(before: State, after: State) -> Bool {
+  after.products.all_changes(before.products, ((draft, id), _, now) => {
+    now is not none or after.products_naming(draft, id).is_empty()
+  })
+}
+
 // `owners_file_results` lets nobody file for a product that isn't there, so a new one has no run.
 fn results_leave_with_products(before: State, after: State) -> Bool {
   after.products.all_changes(before.products, (key, _, now) => {
