@@ -1,7 +1,7 @@
 # Notes
 
 ## Open questions
-- **Should there be a way to remove a product that has disclosed shared code?** The ticket on removals makes no exception, but rules 2 and 13 outrank it. The product's disclosures and strikes would leave with it, so two products that it links would count as two, or it could come back under its id with nothing disclosed. So it's refused, and keeps its place for good, even once a director has struck everything. To allow it after the strikes, the owner would have to say where their record is shown once the product is gone.
+There are none.
 
 ## Rules that must always hold
 1. No draft advances unless each of its features has two independent implementations.
@@ -21,6 +21,7 @@
 15. A waiver is never removed or reworded, only a director rules on it, and the ruling is final.
 16. Only its implementer or a chair removes a product.
 17. A removed product's results never count again, even for a new product with its id.
+18. A product never leaves while another product's disclosure names it.
 
 ## Other rules
 - A feature with no tests has no implementations, and a draft with no features can't advance.
@@ -30,8 +31,8 @@
 - Products, results, disclosures, confirmations and objections are taken at every stage until the draft advances.
 - A product can't be handed over. If its implementer loses their seat, its results count until they or a chair withdraw them or remove it. Registering, filing, disclosing and confirming take a seat.
 - A product can be removed at every stage until the draft advances. That frees its id and its place, among the draft's and its implementer's, and doesn't change the stage.
-- Removing a product that has a disclosure or a strike gets 409 `has_disclosures` (rules 2 and 13), after any 404, 403 or `advanced`.
-- Other products' disclosures that name a removed product stay. They still link those products to each other, and to a new product with that id. Until there is one, the id counts among their 20 codebases, and a removal that would take one of them past 20 gets 409 `too_many_codebases` (rule 10). A director's strike makes room.
+- A product with a disclosure or a strike is never removed, since its record matters more than its place. That gets 409 `has_disclosures`, after any 404, 403 or `advanced`.
+- Removing a product that another names gets 409 `is_named`, after `has_disclosures`, even if the disclosure is older than the product or is for a dropped feature. The message lists the products that name it.
 - A report that shows a removed product is stale, unless the same implementer registers the id again and files results that make the evidence just what it was.
 - A disclosure adds to the earlier ones about the same codebase. It may name a dropped feature.
 - A confirmation names at least one feature, and may name a dropped one. One that isn't unconfirmed is ignored, and an unknown one refuses the whole request. Confirming takes back no disclosure.

@@ -14,7 +14,7 @@ Only an implementer knows which code lies behind a changed feature. So when an e
 
 A director may strike a disclosure, which then links nothing. Each strike stays in the product's `struck` list for good, oldest first, with its `codebase`, `struck_by` and `struck_at`. Both lists are shown wherever `shared_code` is, and a change to either makes a pending report stale.
 
-Until the draft advances, a product's implementer or a chair may **remove** it, along with its results. That frees its place and its id, and saved reports still show it. **A product that has a disclosure or a strike can't be removed,** since those have to stay on record, though its results can be withdrawn. Other products' disclosures that name a removed product stay, and go by its id, so if its code comes back under another id, someone has to disclose that. The id then counts among their 20 codebases, and a removal that would take one past 20 is refused.
+Until the draft advances, a product's implementer or a chair may **remove** it, along with its results. That frees its place and its id, and saved reports still show it. **A product that has a disclosure or a strike can't be removed,** since those have to stay on record, though its results can be withdrawn. Nor can one that another product names as a codebase, until a director has struck those disclosures. To replace it, as when its id is mistyped, withdraw its results and register a product that discloses it. **A replacement that discloses nothing still counts as independent.**
 
 ## Commitments and waivers
 Lowering the bar takes a director's consent. Whenever a draft is out of review, it becomes **committed** to each test of each feature, and to keeping each feature whose `may_leave_without_review` is false. Commitments outlast later reviews, marks, drops and calls. **They go by a feature's id, so a new id starts with none.** A director who waives the drop of a feature that was only renamed should therefore compare the tests, and a feature that was free to leave can be renamed and lose tests with no waiver.
@@ -97,7 +97,7 @@ Drafts, objections, waivers and reports come in pages: pass `limit`, and the las
 
 *Products*
 - A product stays with the implementer who registered it. Only they file its results, only they or a chair withdraw them, and only a director takes back a disclosure. Nobody else edits the product.
-- Only its implementer or a chair removes a product, and never one that has a disclosure or a strike. Its results leave with it, and none are stored under its id until a new product's implementer files them.
+- Only its implementer or a chair removes a product, and never one that has a disclosure or a strike, or while another product's disclosure names it. Its results leave with it, and none are stored under its id until a new product's implementer files them.
 - A feature that's added or gains a test in review becomes unconfirmed for each product with a disclosure that doesn't cover it. No other change makes a feature unconfirmed. Only the product's implementer takes one off the list, and only while they have a seat.
 - A disclosure only leaves with a record of its strike, which has the codebase, the director's id and the time. That record is never changed or removed, and none is added without a strike.
 
@@ -118,7 +118,7 @@ Drafts, objections, waivers and reports come in pages: pass `limit`, and the las
 - Disclosures and verdicts are stored as they were sent. So are a feature's tests, its at-risk mark and what it relies on.
 - A confirmation takes just the named features off that product's list, and changes no disclosure.
 - A drop removes exactly the named feature and whatever relies on it.
-- Removing a product takes it and its results, and changes nothing else. The removal itself never makes insufficient evidence sufficient, but registering the same code again under a new id can, since other products' disclosures still name the old one.
+- Removing a product takes it and its results, and changes nothing else. The removal itself never makes insufficient evidence sufficient, but registering the same code again under a new id can, if nobody discloses that.
 - Refusing a waiver changes nothing else.
 - The evidence says that it's sufficient exactly when the draft has the features and products that the first rule above asks for, and it lists no shortfall exactly when every commitment is met. It lists every feature, drop and product, with each product's version, disclosures, unconfirmed features and strikes.
 - Until the draft advances, these are never refused, though they can still fail for lack of memory, time or disk:
@@ -140,7 +140,7 @@ Drafts, objections, waivers and reports come in pages: pass `limit`, and the las
 - What replies show, including how the evidence groups products and counts partial passes, the order of `unconfirmed`, which shortfalls and waivers are listed and in what order, a report's count of objections, and the name beside an account's id.
 - That a director can't be seated, that a strike removes just what it names, that a feature has one pending waiver at most, that a draft is committed to no more than is listed above, and the other changes of stage.
 - The limits on how many features, tests, commitments, products, codebases, seats and objections there can be. test/largest.stet runs a draft with the most features, tests, products and unconfirmed features, and the largest drops. test/largest_waiver.stet runs the largest waiver, and test/largest_removal.stet the largest removal.
-- That a product which another names can be removed unless that one has no room for it, that a removal frees a place, and that a new product with a removed one's id has no unconfirmed features.
+- What a refused removal says, that a removal frees a place, and that a new product with a removed one's id has no unconfirmed features.
 - That data which was saved before `unconfirmed` and `struck` opens with both empty, and that its pending report can be approved. test/upgrade.stet runs that. Changes and strikes from before then aren't in either list.
 - That a draft which was saved out of review before commitments opens with them, and that its pending report can be approved. test/upgrade_commitments.stet runs that.
 - What happens in races, crashes and disk failures.

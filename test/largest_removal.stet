@@ -1,5 +1,5 @@
-// Removes a product that has the largest run, and that each of 29 others names among the most
-// disclosures that the limits allow.
+// Removes a product that has the largest run. Each of 29 others names it among the most disclosures
+// that the limits allow, so a director has to strike those first.
 import exec
 import json
 import web
@@ -60,8 +60,18 @@ fn main() {
   run = json.object().put("version", "1").put("outcomes", outcomes).finish()
   _ = send(implementers[0], "PUT", "/drafts/big/products/{long_id(0)}/results", run)
 
+  path: Url = "/drafts/big/products/{long_id(0)}"
+  :response(refused) = ann.send(path, web.Request { method: "DELETE" }) else panic("no reply came")
+  if refused.status != 409 or refused.json().at("error").text() != "is_named" {
+    panic("the removal wasn't refused")
+  }
+
+  for number in 1..product_count {
+    _ = send(director, "DELETE", "/drafts/big/products/p{number}/shared-code/{long_id(0)}")
+  }
+
   started = Clock.monotonic()
-  _ = send(ann, "DELETE", "/drafts/big/products/{long_id(0)}")
+  _ = send(ann, "DELETE", path)
   Console.print("The removal took {Clock.monotonic() - started}.")
   left = send(ann, "GET", "/drafts/big/products").json().at("products").items().count()
   if left != product_count - 1 { panic("{left} products are left") }

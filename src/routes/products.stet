@@ -19,7 +19,10 @@ pub fn add_routes(edit router: http.Router<Text>) {
     group.write("POST /drafts/:draft/products/:id/confirm", confirm)
   })
 
-  router.write("DELETE /drafts/:draft/products/:id", remove)
+  router.with_errors(with_ids_in_message, group => {
+    group.write("DELETE /drafts/:draft/products/:id", remove)
+  })
+
   router.write("POST /drafts/:draft/products/:id/shared-code", disclose)
   router.write("DELETE /drafts/:draft/products/:id/shared-code/:codebase", strike)
 }
@@ -205,18 +208,30 @@ fn remove(caller: SignedIn<Text>, request: Request, draft: Str, id: Str) -> Resp
       )
     }
 
+    namers = state.products_naming(draft, id)
+    if not namers.is_empty() { fail is_named(namers.map(key => key.1)) }
     state.products.remove((draft, id))
     state.runs.remove((draft, id))
     proof removal_builds_nothing(old state, state, draft, id)
-
-    // Its id now takes room in the products that name it. Otherwise they could grow without end.
-    for row in state.products.all().under(draft) {
-      prove identical(state.products.row((draft, row.key().1)), some(row.value()))
-      if row.read(other => other.shared_code.has(id)) { check_codebases(state, draft, row.value()) }
-    }
-
     http.empty(204)
   })
+}
+
+fn is_named(namers: [Text]) -> error.Error {
+  error.with_sentence(
+    error.conflict(code: "is_named"),
+    `It's named as a codebase by {products}, so it stays. Its results can be withdrawn, and a replacement should disclose it.`,
+    [("products", namers.join(", "))],
+  )
+}
+
+// `http.coded_errors` only sends an error's own message, which can't hold an id.
+fn with_ids_in_message(_: Request, failure: error.Error) -> Response {
+  (sentence, values) = failure.sentence() else fail failure
+  var message = sentence
+  for (name, value) in values { message = message.replace("\{{name}}", value) }
+  body = json.object().put("error", failure.client_code()).put("message", message)
+  http.json(failure.status, body.finish())
 }
 
 // The draft hasn't advanced, and the account is a chair or the product's own seated implementer.

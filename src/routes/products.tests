@@ -468,46 +468,59 @@ test "correcting a mistyped id doesn't count shared code twice" {
   })
 }
 
-test "products that name a removed one stay linked, to each other and to a new one with its id" {
+test "products that name an unused id are linked to each other, and to a product that takes it" {
   with_server(() => {
     group = candidate_group()
     group.register_both()
     group.pass_both(["a"])
-    _ = group.register(group.rival, "r")
     _ = (group.disclose(group.maker, "p", "r"), group.disclose(group.rival, "q", "r", ["grid"]))
-    disclosed = lists(group, "shared_code")
-    expect group.remove(group.rival, "r").status() == 204
-    expect lists(group, "shared_code") == disclosed
     expect implementations(group, "grid") == `[["p","q"]]`
 
     _ = (group.register(group.maker, "r"), group.file(group.maker, "r", ["a"]))
+    expect refusal(group.remove(group.maker, "r")) == "409 is_named"
     expect implementations(group, "grid") == `[["p","q","r"]]`
   })
 }
 
-test "naming products and then removing them doesn't take a product past 20 codebases" {
+fn disclosures_of(codebases: [Text]) -> Text {
+  codebases.map(codebase => json.object().put("codebase", codebase).finish()).join(",")
+}
+
+test "a product that's named for any feature stays, until a director strikes that" {
   with_server(() => {
     group = candidate_group()
-    group.register_both()
-    for number in 0..=20 {
-      _ = group.register(group.maker, "x{number}")
-      expect group.disclose(group.maker, "p", "x{number}").status() == 200
-      if number < 20 {
-        expect group.remove(group.maker, "x{number}").status() == 204
-      }
+    _ = group.register(group.maker, "p")
+    libraries = disclosures_of(List.filled_by(20, number => Text("c{number}")))
+    for_grid = `{"codebase":"p","features":["grid"]}`
+    expect group.register(group.rival, "otter", "[{libraries},{for_grid}]").status() == 201
+    expect refusal(group.remove(group.maker, "p")) == "409 is_named"
+    expect group.director.delete("/drafts/css/products/otter/shared-code/p").status() == 204
+
+    other = new_group("cs")
+    expect other.register(other.maker, "q", `[{"codebase":"p"}]`).status() == 201
+    expect group.remove(group.maker, "p").status() == 204
+    expect group.get("/products").text_at("products.0.struck.0.codebase") == "p"
+
+    kim = new_implementer(group, "kim")
+    _ = group.register(kim, "r", `[{"codebase":"lib"}]`)
+    expect group.disclose(group.rival, "otter", "r").status() == 200
+    expect refusal(group.remove(kim, "r")) == "409 has_disclosures"
+  })
+}
+
+test "a refused removal lists just the products in its way, however many and long their ids are" {
+  with_server(() => {
+    group = candidate_group()
+    clients = [group.maker, group.rival, new_implementer(group, "kim")]
+    ids = List.filled_by(30, number => number.zero_pad(64))
+    for at, id in ids {
+      shared_code = if at < 2 { "[]" } else { "[{disclosures_of(ids[..1])}]" }
+      expect group.register(clients[at % 3], id, shared_code).status() == 201
     }
 
-    _ = group.file(group.maker, "x20", ["a"])
-    expect refusal(group.remove(group.chair, "x20")) == "409 too_many_codebases"
-    expect implementations(group, "grid") == `[["x20"]]`
-
-    // A full product holds up only those that it names, and can still be linked to another.
-    expect group.remove(group.rival, "q").status() == 204
-    _ = group.register(group.rival, "r")
-    expect group.disclose(group.chair, "p", "r").status() == 200
-
-    expect group.director.delete("/drafts/css/products/p/shared-code/x0").status() == 204
-    expect group.remove(group.chair, "x20").status() == 204
+    expect group.remove(group.chair, ids[0])
+      .text_at("message")
+      .contains("by {ids[2..].join(", ")}, so")
   })
 }
 
@@ -540,5 +553,20 @@ test "when a removal races with the product's disclosure, one of them is refused
     }))
 
     expect statuses == if product_ids(group).has("p") { [409, 200] } else { [204, 404] }
+  })
+}
+
+test "when a removal races with a disclosure that names the product, a full product doesn't grow" {
+  set_time_limit(120s)
+  with_server(() => {
+    group = candidate_group()
+    libraries = disclosures_of(List.filled_by(20, number => Text("c{number}")))
+    _ = (group.register(group.maker, "p"), group.register(group.rival, "q", "[{libraries}]"))
+    statuses = simulate(only: [], () => tasks.map_index(2, at => match at {
+      0 => group.remove(group.maker, "p").status()
+      else => group.disclose(group.rival, "q", "p").status()
+    }))
+
+    expect statuses == if product_ids(group).has("p") { [409, 200] } else { [204, 409] }
   })
 }
