@@ -118,6 +118,33 @@ test "waiving a drop leaves the feature's tests owed, and a call commits to keep
   })
 }
 
+test "anyone can see which tests a dropped feature takes with it, even once its drop is waived" {
+  with_server(() => {
+    group = new_group("css")
+    _ = (group.map("grid", ["b", "a"]), group.call())
+    expect group.get("/commitments/grid").body
+      == `{"feature":"grid","must_stay":true,"tests":["a","b"],"unmapped_tests":[]}`
+
+    _ = (group.drop_feature("grid"), group.map("grid-2", ["a"]))
+    expect group.get("/commitments/grid").body
+      == `{"feature":"grid","must_stay":true,"tests":["a","b"],"unmapped_tests":["b"]}`
+    expect group.get("/commitments/grid-2").body
+      == `{"feature":"grid-2","must_stay":false,"tests":[],"unmapped_tests":[]}`
+
+    expect group.get("/waivers/{group.waive("grid")}").json_at("missing_tests") == "[]"
+    other = new_group("cs")
+    _ = (group.call(), other.map("flex", ["b"]))
+    expect group.get("/commitments/grid").body
+      == `{"feature":"grid","must_stay":false,"tests":["a","b"],"unmapped_tests":["b"]}`
+    expect group.get("/commitments/grid-2").body
+      == `{"feature":"grid-2","must_stay":true,"tests":["a"],"unmapped_tests":[]}`
+
+    expect group.get("/commitments/nope").status() == 404
+    expect other.get("/commitments/grid").status() == 404
+    expect anonymous().get("/drafts/nope/commitments/grid").status() == 404
+  })
+}
+
 test "an at-risk feature owes its own tests, and a waived one is only owed again after a call" {
   with_server(() => {
     lacks_n = `[{"feature":"masonry","dropped":false,"missing_tests":["n"]}]`
