@@ -54,6 +54,13 @@ data Snapshot {
   strikes: List<(Number, Codebase)>,
 }
 
+data Commitment is Json {
+  feature: Text,
+  must_stay: Bool,
+  tests: List<Text>,
+  unmapped_tests: List<Text>,
+}
+
 data Shortfall is Json { feature: Text, dropped: Bool, missing_tests: List<Text> }
 data Grant is Json { id: Text, feature: Text, dropped: Bool, test_count: Int }
 data Waiver { feature: Number, shortfall: Shortfall, is_granted: Bool? = none }
@@ -63,6 +70,7 @@ data Model {
   stage: Stage = :review,
   is_seated: Bool = true,  // One implementer has all of the products.
   features: Map<Number, Feature> = Map(),
+  ever_mapped: Set<Number> = Set(),
   products: Set<Number> = Set(),
   passes: Map<Number, Set<(Number, Text)>> = Map(),  // by product, then a feature and a test
   disclosures: Set<Disclosure> = Set(),
@@ -123,6 +131,12 @@ fn Model.commit(edit self) {
     for name in names(@features[id].tests) { @owed.add((id, name)) }
     if not @may_leave(id) { @kept.add(id) }
   }
+}
+
+fn Model.commitment(self, id: Number) -> Commitment {
+  tests = names(:both).filter(name => @owed.has((id, name)))
+  unmapped_tests = tests.filter(name => not @features.any((_, it) => names(it.tests).has(name)))
+  Commitment { feature: "f{id}", must_stay: @kept.has(id), tests, unmapped_tests }
 }
 
 fn Model.shortfall(self, id: Number) -> Shortfall? {
@@ -230,6 +244,7 @@ fn Model.apply(edit self, step: Step) {
         and names(feature.tests).all(name => names(was.tests).has(name))
       if @stage is :review and not has_nothing_new { @unconfirm(id) }
       @features[id] = feature
+      @ever_mapped.add(id)
     }
     :drop(id) => {
       if not @features[id].at_risk { @stage = :review }
@@ -353,6 +368,10 @@ fn expect_same(group: Group, model: Model, ids: Ids) {
   for at, id in model.features.keys().sorted() {
     expect evidence.text_at("features.{at}.id") == "f{id}"
     expect evidence.json_at("features.{at}.is_implemented") == "{model.is_implemented(id)}"
+  }
+
+  for id in model.ever_mapped {
+    expect group.get("/commitments/f{id}").body == json.encode(model.commitment(id))
   }
 
   expect evidence.json_at("shortfalls") == json.encode(model.shortfalls())
