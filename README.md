@@ -17,7 +17,9 @@ A director may strike a disclosure, which then links nothing. Each strike stays 
 Until the draft advances, a product's implementer or a chair may **remove** it, along with its results. That frees its place and its id, and saved reports still show it. **A product that has a disclosure or a strike can't be removed,** since those have to stay on record, though its results can be withdrawn. Nor can one that another product names as a codebase, until a director has struck those disclosures. To replace it, as when its id is mistyped, withdraw its results and register a product that discloses it. **A replacement that discloses nothing still counts as independent.**
 
 ## Commitments and waivers
-Lowering the bar takes a director's consent. Whenever a draft is out of review, it becomes **committed** to each test of each feature, and to keeping each feature whose `may_leave_without_review` is false. Commitments outlast later reviews, marks, drops and calls. **They go by a feature's id, so a new id starts with none.** A director who waives the drop of a feature that was only renamed should therefore compare the tests, and a feature that was free to leave can be renamed and lose tests with no waiver.
+Lowering the bar takes a director's consent. Whenever a draft is out of review, it becomes **committed** to each test of each feature, and to keeping each feature whose `may_leave_without_review` is false. Commitments outlast later reviews, marks, drops and calls. **They go by a feature's id, so a new id starts with none.** A director who waives the drop of a feature that was only renamed should therefore read its `unmapped_tests` first, and a feature that was free to leave can be renamed and lose tests with no waiver.
+
+`GET /drafts/:draft/commitments/:feature` shows a present or dropped feature's commitments as they now stand: whether it `must_stay`, its committed `tests`, even once its drop is waived, and the `unmapped_tests` among them, which no present feature has.
 
 The evidence lists the `shortfalls`: each feature that lacks committed tests, with their names in `missing_tests`, and each that's `dropped` though the draft is committed to keeping it. A dropped feature owes its tests again if it's restored. A shortfall holds up a request for advancement until the change is undone or waived.
 
@@ -58,7 +60,7 @@ Anyone may read everything. A write needs the bearer token from `POST /join` or 
 
 | Route | Who | Body |
 |-|-|-|
-| `GET` the draft, `/seats`, `/features`, `/products`, `/products/:id/results`, `/evidence`, `/objections`, `/reports`, `/reports/:id`, `/waivers`, `/waivers/:id` | anyone | |
+| `GET` the draft, `/seats`, `/features`, `/products`, `/products/:id/results`, `/evidence`, `/objections`, `/reports`, `/reports/:id`, `/commitments/:feature`, `/waivers`, `/waivers/:id` | anyone | |
 | `PUT`, `DELETE /seats/:role/:name` | chair, director | |
 | `PUT /features/:id` | editor | `title`, `tests`, `relies_on?`, `at_risk?` |
 | `DELETE /features/:id` | editor, chair | |
@@ -136,7 +138,7 @@ Drafts, objections, waivers and reports come in pages: pass `limit`, and the las
 
 **Only tested:**
 - That an objection which was accepted is saved. The proofs above cover it from then on.
-- That other valid requests are accepted. src/model.tests runs generated steps on the server and on a plain model, and compares what's refused, the stage, which features remain and are implemented, the shortfalls and granted waivers, which products remain and have results, and each one's unconfirmed features and strikes.
+- That other valid requests are accepted. src/model.tests runs generated steps on the server and on a plain model, and compares what's refused, the stage, which features remain and are implemented, the commitments, shortfalls and granted waivers, which products remain and have results, and each one's unconfirmed features and strikes.
 - What replies show, including how the evidence groups products and counts partial passes, the order of `unconfirmed`, which shortfalls and waivers are listed and in what order, a report's count of objections, and the name beside an account's id.
 - That a director can't be seated, that a strike removes just what it names, that a feature has one pending waiver at most, that a draft is committed to no more than is listed above, and the other changes of stage.
 - The limits on how many features, tests, commitments, products, codebases, seats and objections there can be. test/largest.stet runs a draft with the most features, tests, products and unconfirmed features, and the largest drops. test/largest_waiver.stet runs the largest waiver, and test/largest_removal.stet the largest removal.

@@ -1,6 +1,6 @@
 // What a draft has asked implementers to build, and where it now asks for less.
 import json { Json }
-import ./outline { Feature, TestName }
+import ./outline { Feature, Outline, TestName }
 
 // The limit on a draft's mappings of a test to a feature, including its dropped features'.
 pub const max_commitments = 40_000
@@ -34,6 +34,25 @@ pub fn Commitment.shortfall(self, id: Str, feature: Feature?) -> Shortfall? {
   dropped = feature is none
   if missing_tests.is_empty() and not (dropped and @must_stay) { return none }
   Shortfall { feature: id, dropped, missing_tests }
+}
+
+// Its tests that none of the features has, sorted.
+pub fn Commitment.unmapped_in(self, features: Outline) -> List<TestName> {
+  claim every name: TestName {
+    result.has(name)
+      == (@tests.has(name) and every _, feature in features { not feature.tests.has(name) })
+  }
+
+  var mapped = Set<TestName>()
+  for _, feature in features {
+    invariant every name: TestName {
+      mapped.has(name) == any id, done in features { not _rest.has(id) and done.tests.has(name) }
+    }
+
+    mapped.add_all(feature.tests)
+  }
+
+  @tests.difference(mapped).into_list().sorted()
 }
 
 pub fn Commitment.includes(self, other: Commitment) -> Bool {

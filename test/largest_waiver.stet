@@ -36,6 +36,13 @@ fn main() {
     panic("the draft left review")
   }
 
+  commitment = send(ann, "GET", "/drafts/css/commitments/grid").json()
+  for list in ["tests", "unmapped_tests"] {
+    if commitment.at(list).json() != json.encode(test_names(0, 40_000)) {
+      panic("the commitment has the wrong {list}")
+    }
+  }
+
   _ = send(ann, "GET", "/drafts/css/evidence")
   asked = send(ann, "POST", "/drafts/css/waivers", `{"feature":"grid","text":"Too many."}`).json()
   if asked.at("missing_tests").json() != json.encode(test_names(0, 40_000)) {

@@ -1,10 +1,10 @@
-// The routes for asking to have a shortfall waived, and for ruling on that.
+// The routes for reading a commitment, asking to have a shortfall waived, and ruling on that.
 import error
 import json { Json }
 import server/http { Anyone, Created, Reply, Request, Response, SignedIn, Staff }
 import server/verbs { Verbs }
 import /src/access
-import /src/committing { Shortfall }
+import /src/committing { Commitment, Shortfall }
 import /src/outline { TestName }
 import /src/state { database, State }
 import /src/waiving { Ruling, Status, Verdict, Waiver }
@@ -14,11 +14,35 @@ import ./paging { Paging }
 pub fn add_routes(edit router: http.Router<Text>) {
   router.read("GET /drafts/:draft/waivers", list)
 
-  // The largest waiver takes about as long as the default allows.
+  // The largest commitment or waiver takes about as long as the default allows.
   router.with(http.Options { cpu: 5s }, group => {
+    group.read("GET /drafts/:draft/commitments/:feature", show_commitment)
     group.write("POST /drafts/:draft/waivers", ask)
     group.read("GET /drafts/:draft/waivers/:id", show)
     group.write("POST /drafts/:draft/waivers/:id/ruling", rule)
+  })
+}
+
+data CommitmentView is Json {
+  feature: Text,
+  must_stay: Bool,
+  tests: List<TestName>,
+  unmapped_tests: List<TestName>,
+}
+
+fn show_commitment(_: Anyone, request: Request, draft: Str, feature: Str) -> CommitmentView {
+  database.read(request, state => {
+    key = (draft, feature)
+    if not state.features.has(key) and not state.dropped.has(key) { fail error.not_found() }
+
+    // A feature that has only been in review has no row.
+    commitment = state.commitments.get(key) else Commitment {}
+    CommitmentView {
+      feature,
+      must_stay: commitment.must_stay,
+      tests: commitment.tests.keys().sorted(),
+      unmapped_tests: commitment.unmapped_in(state.outline_of(draft)),
+    }
   })
 }
 
