@@ -1,5 +1,5 @@
 import json
-import server/scenarios { anonymous, as_user, kill, Reply, start, TestClient }
+import server/scenarios { anonymous, as_user, kill, Reply, power_loss, start, TestClient }
 import /src/scenes { new_group, refusal, sign_up, with_server }
 
 with scenarios
@@ -69,5 +69,87 @@ test "a reset at the start replaces a director's password, and nobody else's" {
     restart("cha", "the fourth password")
     expect try_login("cha", "the fourth password").status() == 401
     expect start_draft(scenes.log_in("cha")) == 403
+  })
+}
+
+type Who = director | cha
+type Password = first | second | third | unfit
+
+// The first is the one that the account starts with.
+fn Password.of(self, who: Who) -> Text {
+  match self {
+    :first => "{who.name} password"
+    :second | :third => "the {@name} password"
+    :unfit => "x"
+  }
+}
+
+type Step = change(Who, knows_old: Bool, new: Password) | restart(Who, Password, is_reset: Bool)
+
+type Steps = List<Step> where it.size <= 6
+data Token { who: Who, client: TestClient, is_live: Bool = true }
+data Accounts { passwords: [Password; 2] = [:first, :first], tokens: List<Token> = [] }
+
+fn Accounts.replace(edit self, who: Who, password: Password) {
+  @passwords[Int(who)] = password
+  for edit token in @tokens {
+    if token.who == who { token.is_live = false }
+  }
+}
+
+// A write to a draft that isn't there gets 404 only once its caller is known.
+fn write_status(client: TestClient) -> Int { client.post("/drafts/nope/reopen", "").status() }
+
+// Tries every password and token, and keeps the tokens that the logins give.
+fn Accounts.expect_same(edit self) {
+  for who in Who.all {
+    for password in Password.all {
+      login = try_login(who.name, password.of(who))
+      is_current = password == @passwords[Int(who)]
+      expect login.status() == if is_current { 200 } else { 401 }
+      if is_current {
+        @tokens.push(Token { who, client: as_user(who.name).with_login(login) })
+      }
+    }
+  }
+
+  for token in @tokens {
+    expect write_status(token.client) == if token.is_live { 404 } else { 401 }
+  }
+}
+
+test "just an account's latest password works, and the tokens given since it was set" (
+  steps: Steps,
+) {
+  set_time_limit(120s)
+  with_server(() => {
+    _ = sign_up("cha")
+    var accounts = Accounts {}
+    accounts.expect_same()
+    for step in steps {
+      match step {
+        :change(who, knows_old, new) => {
+          token = accounts.tokens.last_where(it => it.who == who) else panic("each has logged in")
+          was: Text = if knows_old {
+            accounts.passwords[Int(who)].of(who)
+          } else {
+            "a wrong password"
+          }
+
+          status = if not knows_old { 403 } else if new is :unfit { 400 } else { 200 }
+          expect change(token.client, was, new.of(who)).status() == status
+          if status == 200 { accounts.replace(who, new) }
+        }
+        :restart(who, password, is_reset) => {
+          power_loss()
+          restart(who.name, password.of(who), if is_reset { "yes" } else { "no" })
+          if is_reset and who is :director and password is not :unfit {
+            accounts.replace(who, password)
+          }
+        }
+      }
+
+      accounts.expect_same()
+    }
   })
 }
