@@ -1,7 +1,7 @@
 # Notes
 
 ## Open questions
-There are none.
+- **Should `DIRECTOR_RESET=yes` add a director if no account has the `DIRECTOR_NAME`?** Any other start does, but the ticket says that a reset changes nothing unless the account is a director's, and one who's added by a typo could never be removed. So it adds nobody, and the log says why. A server with no accounts at all still gets its first director.
 
 ## Rules that must always hold
 1. No draft advances unless each of its features has two independent implementations.
@@ -22,6 +22,7 @@ There are none.
 16. Only its implementer or a chair removes a product.
 17. A removed product's results never count again, even for a new product with its id.
 18. A product never leaves while another product's disclosure names it.
+19. Once a password is replaced by another, neither it nor an earlier token works.
 
 ## Other rules
 - A feature with no tests has no implementations, and a draft with no features can't advance.
@@ -45,7 +46,9 @@ There are none.
 - Anyone may make an account, and anyone with one but a director may object. Each objection needs a chair's answer before advancement is requested, and a director's ruling before it's approved. A sustained one has its ruling, and doesn't block the next request.
 - An objection can't be withdrawn. One that comes after the request still blocks approval, but needs no new report.
 - A report can't be approved while anything in its evidence, even a product's version, differs from what's true now. It lapses on a drop, a return to review or a newer request. Declining it makes the draft a candidate again. Every report keeps its evidence for good, even once it has lapsed.
-- A director rules on every draft, and can't sit in a group or be removed. A password can't be changed. Accounts can't be renamed or deleted, since the record names them. Two names may look alike, as with a Cyrillic letter, and only the ids tell them apart.
+- A director rules on every draft, and can't sit in a group or be removed. Accounts can't be renamed or deleted, since the record names them. Two names may look alike, as with a Cyrillic letter, and only the ids tell them apart.
+- A new password may be one that the account has or had, and still ends its tokens.
+- `DIRECTOR_RESET` has to be exactly `yes`, and any other value is ignored. A server whose reset is refused still starts.
 - A draft has at most 500 features (2,000 with the dropped ones), 20,000 mappings of a test to a feature, 30 products (10 from one implementer), 1,000 seats, 10 reports in any 24 hours, and 50 objections from each person. A product names at most 20 codebases besides the draft's products, and its disclosures list at most 10,000 features in all, including dropped ones. Its unconfirmed features don't count toward that.
 - A draft is committed to at most 40,000 mappings of a test to a feature. An edit in review commits to nothing, so only the next call can be refused for it. A dropped feature's tests count even once its drop is waived. To free them, an editor restores it without them, and a director waives them.
 - One address may file 200 objections to a draft at once, and then about one every seven minutes. Past that it gets 429. A restart resets the count.

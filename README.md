@@ -31,6 +31,8 @@ A chair asks for a **waiver** of one feature's shortfall, and a director grants 
 
 It listens on `HOST` and `PORT` (127.0.0.1:8080), and keeps its data in the folder `DATA` (data). Starting it with a new `DIRECTOR_NAME` adds another director. Behind a proxy, set `STET_BEHIND_PROXY=https` (or `http`), or every caller shares one address's limits on sign-ups and objections.
 
+If a director's password is lost, or a thief has changed it, start with `DIRECTOR_RESET=yes`. That gives the director named by `DIRECTOR_NAME` the `DIRECTOR_PASSWORD`, and ends their tokens. The log says that it did, or why nothing changed, as when the account isn't a director's or the password is unfit. **Then unset it,** or every start will put that password back. No other start changes a password.
+
 The first start on data from before commitments commits each candidate or requested draft to its features as they stand. A draft in review has none until its next call. Take a backup first, since the earlier build can't open the data afterward.
 
 This takes a draft all the way, with Ann in each of the group's roles to keep it short:
@@ -56,7 +58,9 @@ api $dana POST /drafts/css/reports/$report/ruling '{"verdict":"approved","text":
 ```
 
 ## Routes
-Anyone may read everything. A write needs the bearer token from `POST /join` or `POST /login`, until `POST /logout`. A director starts a draft with `POST /drafts`, and `GET /drafts` lists them. These are under `/drafts/:draft`, and `?` marks an optional field:
+Anyone may read everything. A write needs the bearer token from `POST /join` or `POST /login`, until `POST /logout`. Anyone who's signed in may send `POST /password` with `old_password` and `new_password`. It answers as a login does, and ends all of that account's earlier tokens. The account keeps its id and its seats.
+
+A director starts a draft with `POST /drafts`, and `GET /drafts` lists them. These are under `/drafts/:draft`, and `?` marks an optional field:
 
 | Route | Who | Body |
 |-|-|-|
@@ -145,4 +149,5 @@ Drafts, objections, waivers and reports come in pages: pass `limit`, and the las
 - What a refused removal says, that a removal frees a place, and that a new product with a removed one's id has no unconfirmed features.
 - That data which was saved before `unconfirmed` and `struck` opens with both empty, and that its pending report can be approved. test/upgrade.stet runs that. Changes and strikes from before then aren't in either list.
 - That a draft which was saved out of review before commitments opens with them, and that its pending report can be approved. test/upgrade_commitments.stet runs that.
+- That a password which was replaced, and the tokens from before then, no longer work, and that a reset only touches a director's account. src/routes/accounts.tests tries every password and token after generated changes, resets and power losses.
 - What happens in races, crashes and disk failures.

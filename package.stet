@@ -11,3 +11,5 @@ limits src/main.stet
   // The record names its authors, and someone with a seat mustn't become a director.
   nobody may use members.set_name, members.change_name, members.set_role
   nobody may use members.remove_account, members.delete_account
+  // Only a reset at the start replaces a password without knowing the old one.
+  only src/directors may use members.set_password, members.allowed_by_app

@@ -71,3 +71,6 @@ pub fn permit(state: State, tx: Tx, id: Str, action: Action) -> Draft {
 
 // A director who sat in a group would rule on their own work.
 pub fn may_be_seated(member: members.Member) -> Bool { member.role < director_role }
+
+// Whoever starts the server may take back a director's account, and nobody else's.
+pub fn may_be_reset(member: members.Member) -> Bool { member.role >= director_role }

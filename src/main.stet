@@ -10,6 +10,7 @@ import server/http
 import server/members
 import server/rules
 import server/saved_state
+import ./directors
 import ./routes/accounts
 import ./routes/drafts
 import ./routes/seats
@@ -62,7 +63,7 @@ pub fn main() {
   // Check the settings first, since opening the data may upgrade it, and that can't be undone.
   http_config.validate(host)
   with saved_state.Store = database.open() {
-    members.add_admin_from_env("DIRECTOR_NAME", "DIRECTOR_PASSWORD", database, director_role)
+    directors.set_up()
     commit_old_drafts()
     cores.each(config.core_count(port), _ => {
       http.serve(

@@ -7,7 +7,9 @@ import ./scenes { new_group, with_server }
 const objecting = "/drafts/:draft/objections"
 
 fn set_up_group(name: Str) -> Customer {
-  group = new_group(name)
+  var group = new_group(name)
+  passwords = "old_password={name}-editor+password&new_password={name}-editor+secret"
+  group.editor = group.editor.with_login(group.editor.post("/password", passwords, :form))
   for role in ["chair", "editor", "implementer"] {
     seat = "{group.path}/seats/{role}/{name}-rival"
     _ = group.chair.put(seat, "")

@@ -1,5 +1,9 @@
 import json
-import server/scenarios { anonymous, as_user, kill, Reply, power_loss, start, TestClient }
+import tasks
+import server/scenarios {
+  anonymous, as_user, checkpoint, kill, Reply, power_loss, start, TestClient,
+}
+import /src/main
 import /src/scenes { new_group, refusal, sign_up, with_server }
 
 with scenarios
@@ -69,6 +73,42 @@ test "a reset at the start replaces a director's password, and nobody else's" {
     restart("cha", "the fourth password")
     expect try_login("cha", "the fourth password").status() == 401
     expect start_draft(scenes.log_in("cha")) == 403
+  })
+}
+
+test "a reset that can't be done changes nothing, and the log says why" {
+  (name, password, reason) = each(
+    ("cha", "the second password", "the account cha isn't a director's"),
+    ("diretcor", "the second password", "no account is named diretcor"),
+    ("", "the second password", "DIRECTOR_NAME isn't set"),
+    ("director", "zq-7", "DIRECTOR_PASSWORD is unfit"),
+    ("director", "", "DIRECTOR_PASSWORD isn't set"),
+  )
+  with_server(() => {
+    (director, cha) = (scenes.log_in("director"), sign_up("cha"))
+    since = checkpoint()
+    restart(name, password)
+    expect since.was_logged("DIRECTOR_RESET changed nothing: {reason}")
+    expect password.is_empty() or not since.was_logged(password)
+    expect try_login(name, password).status() == if name.is_empty() { 400 } else { 401 }
+    expect try_login("director", "director password").status() == 200
+    expect (start_draft(cha), start_draft(director)) == (403, 201)
+  })
+}
+
+test "a new server gets its first director even with a reset, which finds them by their address" {
+  settings = [
+    "DIRECTOR_NAME=dana@example.com",
+    "DIRECTOR_PASSWORD=a long password",
+    "DIRECTOR_RESET=yes",
+  ]
+  scenarios.run(main.main, settings: settings, () => {
+    dana = as_user("dana").with_login(try_login("dana@example.com", "a long password"))
+    restart("dana@example.com", "the second password", reset: "true")
+    expect start_draft(dana) == 201
+    restart("Dana@example.com", "the second password")
+    expect start_draft(dana) == 401
+    expect try_login("dana@example.com", "the second password").status() == 200
   })
 }
 
@@ -150,6 +190,26 @@ test "just an account's latest password works, and the tokens given since it was
       }
 
       accounts.expect_same()
+    }
+  })
+}
+
+test "when two changes of password race with a login, just one of their tokens is left" {
+  set_time_limit(120s)
+  with_server(() => {
+    clients = [sign_up("cha"), scenes.log_in("cha")]
+    replies = simulate(only: [], () => tasks.map_index(3, at => match at {
+      2 => try_login("cha", "cha password")
+      else => change(clients[at], "cha password", "new password {at}")
+    }))
+
+    expect replies[..2].count(reply => reply.status() == 200) == 1
+    for at, reply in replies {
+      is_winner = at < 2 and reply.status() == 200
+      expect try_login("cha", "new password {at}").status() == if is_winner { 200 } else { 401 }
+      if reply.status() == 200 {
+        expect write_status(as_user("cha").with_login(reply)) == if is_winner { 404 } else { 401 }
+      }
     }
   })
 }
