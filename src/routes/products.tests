@@ -304,6 +304,42 @@ fn candidate_group() -> Group {
   group
 }
 
+// The JSON list of the people who have these seats.
+fn people(group: Group, names: [Text]) -> Text {
+  seats = group.get("/seats")
+  by_name = Map.of_pairs(List.filled_by(seats.int_at("seats.size"), at => {
+    (seats.text_at("seats.{at}.person.name"), seats.json_at("seats.{at}.person"))
+  }))
+
+  "[{names.map(name => by_name[name]).join(",")}]"
+}
+
+test "a codebase's entry names those whose disclosures made or changed it" {
+  with_server(() => {
+    group = candidate_group()
+    (jon, cha) = (people(group, ["css-rival"]), people(group, ["css-chair"]))
+    both = people(group, ["css-rival", "css-chair"])
+    (of_p, of_lib) = ("shared_code.p.disclosed_by", "shared_code.lib.disclosed_by")
+    registered = group.register(group.rival, "q", `[{"codebase":"p","features":["grid"]}]`)
+    expect registered.json_at(of_p) == jon
+    repeated = group.disclose(group.chair, "q", "p", ["grid"])
+    expect repeated.status() == 200 and repeated.json_at(of_p) == jon
+    expect group.disclose(group.chair, "q", "p").json_at(of_p) == both
+    expect group.disclose(group.chair, "q", "lib").json_at(of_lib) == cha
+    expect group.director.delete("/drafts/css/products/q/shared-code/lib").status() == 204
+    expect group.disclose(group.rival, "q", "lib").json_at(of_lib) == jon
+    for _ in 0..2 {
+      for shown in [group.get("/products"), group.get("/evidence")] {
+        expect shown.json_at("products.0.{of_p}") == both
+        expect shown.json_at("products.0.{of_lib}") == jon
+      }
+
+      kill()
+      start([])
+    }
+  })
+}
+
 fn ids_at(reply: scenarios.Reply, list: Str) -> List<Text> {
   List.filled_by(reply.int_at("{list}.size"), at => reply.text_at("{list}.{at}.id"))
 }
