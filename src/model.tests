@@ -9,6 +9,7 @@ import ./scenes { Group, new_group, with_server }
 type Number = Int where 0 <= it < 3
 type Codebase = Int where 0 <= it < 4  // The last is a library, and the others are the products.
 type Tests = neither | a | b | both
+type Discloser = chair | maker
 
 table names(tests: Tests) -> List<Text> {
   :neither => []
@@ -30,7 +31,7 @@ type Step =
   | remove(Number)
   | file(product: Number, passed: Tests)
   | withdraw(Number)
-  | disclose(Disclosure)
+  | disclose(Disclosure, Discloser)
   | confirm(product: Number, feature: Number)
   | strike(Number, Codebase)
   | object
@@ -74,6 +75,7 @@ data Model {
   products: Set<Number> = Set(),
   passes: Map<Number, Set<(Number, Text)>> = Map(),  // by product, then a feature and a test
   disclosures: Set<Disclosure> = Set(),
+  disclosers: List<(Number, Codebase, Discloser)> = [],
   unconfirmed: Set<(Number, Number)> = Set(),  // a product and a feature
   strikes: List<(Number, Codebase)> = [],
   objections: Int = 0,
@@ -183,6 +185,7 @@ fn Model.lacks_seat_for(self, step: Step) -> Bool {
   not @is_seated and match step {
     :register(_) => true
     :file(product, _) | :confirm(product, _) => @products.has(product)
+    :disclose(shared, :maker) => @products.has(shared.product)
     else => false
   }
 }
@@ -206,7 +209,7 @@ fn Model.allows(self, step: Step) -> Bool {
     :object => true
     :withdraw(product) => @passes.has(product)
     // Results outlast a drop, and the opening maps every feature.
-    :disclose(shared) => @products.has(shared.product)
+    :disclose(shared, _) => @products.has(shared.product)
     :confirm(product, _) => @products.has(product)
     :strike(product, codebase) =>
       @disclosures.any(it => (it.product, it.codebase) == (product, codebase))
@@ -274,10 +277,17 @@ fn Model.apply(edit self, step: Step) {
       @passes[product] = passed
     }
     :withdraw(product) => _ = @passes.swap_remove(product)
-    :disclose(shared) => @disclosures.add(shared)
+    :disclose(shared, who) => {
+      if not @disclosures.has(shared) {
+        @disclosers.push_unique((shared.product, shared.codebase, who))
+      }
+
+      @disclosures.add(shared)
+    }
     :confirm(product, id) => _ = @unconfirmed.swap_remove((product, id))
     :strike(product, codebase) => {
       @disclosures.retain(it => (it.product, it.codebase) != (product, codebase))
+      @disclosers.retain(it => (it.0, it.1) != (product, codebase))
       @strikes.push((product, codebase))
     }
     :object => @objections += 1
@@ -335,10 +345,11 @@ fn send(group: Group, model: Model, ids: Ids, step: Step) -> Reply {
       group.file(group.maker, "p{product}", names(passed), failed)
     }
     :withdraw(product) => group.maker.delete("{products}/p{product}/results")
-    :disclose(shared) => {
+    :disclose(shared, who) => {
       var body = json.object().put("codebase", "p{shared.codebase}")
       if shared.feature is some(id) { body = body.put("features", ["f{id}"]) }
-      group.chair.post("{products}/p{shared.product}/shared-code", body.finish())
+      client = if who is :chair { group.chair } else { group.maker }
+      client.post("{products}/p{shared.product}/shared-code", body.finish())
     }
     :confirm(product, id) => group.confirm(group.maker, "p{product}", ["f{id}"])
     :strike(product, codebase) =>
@@ -396,6 +407,15 @@ fn expect_same(group: Group, model: Model, ids: Ids) {
     })
 
     expect evidence.json_at("products.{place}.unconfirmed") == json.encode(unconfirmed.sorted())
+
+    for shared in model.disclosures.filter(it => it.product == product) {
+      path = "products.{place}.shared_code.p{shared.codebase}.disclosed_by"
+      disclosers = model.disclosers.filter(it => (it.0, it.1) == (product, shared.codebase))
+      expect evidence.int_at("{path}.size") == disclosers.size
+      for at, (_, _, who) in disclosers {
+        expect evidence.text_at("{path}.{at}.name") == "css-{who.name}"
+      }
+    }
 
     strikes = model.strikes.filter(((owner, _)) => owner == product)
     expect evidence.int_at("products.{place}.struck.size") == strikes.size

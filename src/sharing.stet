@@ -8,7 +8,8 @@ pub const max_codebases = 20
 pub const max_listed = 10_000  // That's every feature of the largest draft, for every codebase.
 
 // The features for which a product uses some shared code. `all_features` covers later ones too.
-pub data Scope is Json { all_features: Bool, features: Set<Text> }
+// `disclosed_by` has those whose disclosures made or changed it, oldest first.
+pub data Scope is Json { all_features: Bool, features: Set<Text>, disclosed_by: List<Person> = [] }
 
 pub fn Scope.covers(self, feature: Str) -> Bool { @all_features or @features.has(feature) }
 

@@ -12,7 +12,7 @@ import ./independence { are_related, Chain, Entrant, is_among }
 import ./lifecycle { Draft }
 import ./outline { Dropped, Feature, Outline, TestName }
 import ./reporting { max_daily_reports, Report }
-import ./sharing { Product, Strike }
+import ./sharing { Product, Scope, Strike }
 import ./testing { Run }
 import ./waiving { Grant, Waiver }
 import ./words { Person, Statement }
@@ -494,6 +494,12 @@ pub State is saved_state.Stored {
       products_are_edited_by_right(before, after, tx),
     )
     proved require kept_spoken
+
+    kept_credited = tx.keeps_rule(
+      "a codebase's entry names just those who made or changed it",
+      disclosers_are_named(before, after, tx),
+    )
+    proved require kept_credited
 
     kept_steered = tx.keeps_rule(
       "only a chair reopens a draft, and an editor changes its stage only as a drop does",

@@ -272,6 +272,41 @@ fn edit_product(edit state: State, change: fn(edit Product)) {
   _ = state.products.update(("css", "lynx"), change)
 }
 
+test "a codebase's entry names just those who made or changed it" {
+  // The entry for lib lists f0, and names the implementer.
+  (user, codebase, all_features, features, due): (Text, Text, Bool, List<Text>, List<Text>) = each(
+    ("chair", "new", true, [], ["chair"]),
+    ("chair", "lib", false, ["f0"], ["implementer"]),
+    ("chair", "lib", true, ["f0"], ["implementer", "chair"]),
+    ("chair", "lib", false, ["f0", "grid"], ["implementer", "chair"]),
+    ("implementer", "lib", true, ["f0"], ["implementer"]),
+  )
+  names: List<Text> = each(
+    [],
+    ["chair"],
+    ["implementer"],
+    ["implementer", "chair"],
+    ["chair", "implementer"],
+    ["implementer", "editor"],
+    ["implementer", "implementer"],
+    ["implementer", "editor", "chair"],
+  )
+  var before = sample(:candidate)
+  put_listing(edit before, 1)
+  entry = Scope {
+    all_features,
+    features: Set.of(features),
+    disclosed_by: names.map(id => person(id)),
+  }
+
+  broken = broken_by(user, before, state => {
+    edit_product(edit state, product => { product.shared_code[codebase] = entry })
+  })
+
+  expect broken
+    == if names == due { "" } else { "a codebase's entry names just those who made or changed it" }
+}
+
 type Tampering = erase | rename | reassign | redate | invent | narrow | reorder
 
 test "a disclosure only leaves with a true and lasting record of its strike" {
@@ -359,13 +394,15 @@ test "only its implementer, a chair or a director edits a product" {
 
   put_product(edit before, [])
   if not is_seated { before.seats.remove(("css", "implementer", "implementer")) }
-  expect (broken_by(user, before, state => put_listing(edit state, 1)) == "")
+  expect (broken_by(user, before, state => put_listing(edit state, 1, user)) == "")
     == (user is "director" | "chair" or (user == "implementer" and is_seated))
 }
 
-fn put_listing(edit state: State, count: Size) {
+fn put_listing(edit state: State, count: Size, author: Str = "implementer") {
   features = Set.of(List.filled_by(count, number => Text("f{number}")))
-  put_product(edit state, [("lib", sharing.Scope { all_features: false, features })])
+  put_product(edit state, [
+    ("lib", Scope { all_features: false, features, disclosed_by: [person(author)] }),
+  ])
 }
 
 test "a product stays small enough to report" {
