@@ -23,6 +23,7 @@
 17. A removed product's results never count again, even for a new product with its id.
 18. A product never leaves while another product's disclosure names it.
 19. Once a password is replaced by another, neither it nor an earlier token works.
+20. `disclosed_by` never names someone who didn't disclose that codebase for that product.
 
 ## Other rules
 - A feature with no tests has no implementations, and a draft with no features can't advance.
@@ -35,7 +36,7 @@
 - A product with a disclosure or a strike is never removed, since its record matters more than its place. That gets 409 `has_disclosures`, after any 404, 403 or `advanced`.
 - Removing a product that another names gets 409 `is_named`, after `has_disclosures`, even if the disclosure is older than the product or is for a dropped feature. The message lists the products that name it.
 - A report that shows a removed product is stale, unless the same implementer registers the id again and files results that make the evidence just what it was.
-- A disclosure adds to the earlier ones about the same codebase. It may name a dropped feature.
+- A disclosure adds to the earlier ones about the same codebase. It may name a dropped feature. Listing a new feature changes the entry, and so adds a name, even if the entry is already for all features.
 - A confirmation names at least one feature, and may name a dropped one. One that isn't unconfirmed is ignored, and an unknown one refuses the whole request. Confirming takes back no disclosure.
 - Features may rely on each other in a circle, and then fall together. In review, an editor restores a dropped feature by writing it again.
 - An unmarked feature that falls along with an at-risk one doesn't send the draft back. Dropping it by itself does.

@@ -10,6 +10,8 @@ An HTTP service that lets a draft web standard advance once each feature has two
 
 A product implements a feature if its latest run passes all of that feature's tests. Products count as one implementation of a feature if, for that feature, one names the other as a `codebase`, both name the same one, or a chain of those links them. The service takes results and disclosures on trust, and matches codebases by their exact names, so the report lists every disclosure for the director to read.
 
+A chair may disclose too, so each codebase's entry in `shared_code` has `disclosed_by`: the people whose disclosures made or changed it, oldest first, each once. A strike takes the names with the entry. Disclosures that were saved before this field have no names.
+
 Only an implementer knows which code lies behind a changed feature. So when an editor adds or restores a feature in review, or gives one a test that it lacks, it becomes **unconfirmed** for each product that then has a disclosure which doesn't cover it. While it's in the product's `unconfirmed` list, every one of that product's disclosures counts as covering it. Its implementer takes it off the list by confirming that the disclosures are complete for it, and nothing else does. **Outside review, gaining a test makes nothing unconfirmed,** so if that test runs shared code, someone has to disclose it.
 
 A director may strike a disclosure, which then links nothing. Each strike stays in the product's `struck` list for good, oldest first, with its `codebase`, `struck_by` and `struck_at`. Both lists are shown wherever `shared_code` is, and a change to either makes a pending report stale.
@@ -117,7 +119,8 @@ Drafts, objections, waivers and reports come in pages: pass `limit`, and the las
 *The record*
 - An objection or a report is never removed or reworded. Only a chair answers, only a director rules, a director doesn't object, and an answer or a ruling is final.
 - Only a chair or a director gives or takes away a seat.
-- A draft, an objection, an answer, a request, a waiver, a ruling or a drop has the id of the account that made it. A disclosure doesn't record whether the implementer or a chair made it.
+- A draft, an objection, an answer, a request, a waiver, a ruling or a drop has the id of the account that made it.
+- A codebase's entry gains an account's id in `disclosed_by` just when that account makes or changes the entry and isn't there already. The earlier ones stay, in order, for as long as the entry does.
 
 **Proved of today's routes,** or of the functions that they call:
 - A run is stored with just the outcomes that were sent, for the tests that each feature has then. No other route can make a run, since package.stet forbids it.
@@ -142,7 +145,7 @@ Drafts, objections, waivers and reports come in pages: pass `limit`, and the las
 
 **Only tested:**
 - That an objection which was accepted is saved. The proofs above cover it from then on.
-- That other valid requests are accepted. src/model.tests runs generated steps on the server and on a plain model, and compares what's refused, the stage, which features remain and are implemented, the commitments, shortfalls and granted waivers, which products remain and have results, and each one's unconfirmed features and strikes.
+- That other valid requests are accepted. src/model.tests runs generated steps on the server and on a plain model, and compares what's refused, the stage, which features remain and are implemented, the commitments, shortfalls and granted waivers, which products remain and have results, and each one's `disclosed_by`, unconfirmed features and strikes.
 - What replies show, including how the evidence groups products and counts partial passes, the order of `unconfirmed`, which shortfalls and waivers are listed and in what order, a report's count of objections, and the name beside an account's id.
 - That a director can't be seated, that a strike removes just what it names, that a feature has one pending waiver at most, that a draft is committed to no more than is listed above, and the other changes of stage.
 - The limits on how many features, tests, commitments, products, codebases, seats and objections there can be. test/largest.stet runs a draft with the most features, tests, products and unconfirmed features, and the largest drops. test/largest_waiver.stet runs the largest waiver, and test/largest_removal.stet the largest removal.

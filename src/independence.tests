@@ -1,4 +1,3 @@
-import ./sharing { Scope }
 import ./words { Person }
 
 type ProductNumber = Int where 0 <= it < 5
@@ -13,8 +12,8 @@ fn entrants_with(disclosures: [(ProductNumber, CodeNumber, Extent)]) -> List<Ent
   var entrants =
     List.filled_by(5, number => Entrant { id: "c{number}", product, unconfirmed: Set(), run: none })
   for (user, code, extent) in disclosures {
-    scope = Scope { all_features: extent is :everything, features: Set.of(["{extent.name}"]) }
-    entrants[user].product.disclose("c{code}", scope)
+    features = if extent is :everything { none } else { some(Set.of([Text(extent.name)])) }
+    entrants[user].product.disclose("c{code}", features, product.implementer)
   }
 
   entrants

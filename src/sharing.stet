@@ -52,12 +52,16 @@ pub fn Product.listed_count(self) -> Int {
   @shared_code.map((_, scope) => scope.features.size).sum()
 }
 
-pub fn Product.disclose(edit self, codebase: Str, added: Scope) {
+// With no `features`, it covers them all.
+pub fn Product.disclose(edit self, codebase: Str, features: Set<Text>?, author: Person) {
+  require features?.is_empty() != true
+
   // It adds just what was disclosed, and takes nothing back.
   claim every code: Text {
     every feature: Text {
       @uses_code(code, feature)
-        == ((old self).uses_code(code, feature) or (code == codebase and added.covers(feature)))
+        == ((old self).uses_code(code, feature)
+          or (code == codebase and features?.has(feature) != false))
     }
   }
 
@@ -65,8 +69,17 @@ pub fn Product.disclose(edit self, codebase: Str, added: Scope) {
   claim @struck == old @struck
 
   edit scope = @shared_code.get_or_insert(codebase, Scope { all_features: false, features: Set() })
-  scope.all_features = scope.all_features or added.all_features
-  scope.features.add_all(added.features)
+  if features is some(listed) {
+    if scope.features.has_all(listed) { return }
+    scope.features.add_all(listed)
+  } else {
+    if scope.all_features { return }
+    scope.all_features = true
+  }
+
+  if not scope.disclosed_by.any(person => person.id == author.id) {
+    scope.disclosed_by.push(author)
+  }
 }
 
 pub fn keeps_disclosures(was: Product, now: Product) -> Bool {

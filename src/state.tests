@@ -411,8 +411,8 @@ test "a product stays small enough to report" {
   var before = sample(:candidate)
   put_listing(edit before, min(was, now))
   broken = if now < was {
-    one = sharing.Scope { all_features: false, features: Set.of(["grid"]) }
-    edit_product(edit before, product => product.disclose("other", one))
+    one: Set<Text> = Set.of(["grid"])
+    edit_product(edit before, product => product.disclose("other", one, person("implementer")))
     broken_by("director", before, state => strike_from(edit state, "other"))
   } else {
     broken_by("implementer", before, state => put_listing(edit state, now))
@@ -737,7 +737,7 @@ test "the change that advances a draft can't also spoil its evidence" {
       0 => state.runs.remove(("css", "otter"))
       1 => state.seats.remove(("css", "chair", "chair"))
       else => _ = state.products.update(("css", "otter"), product => {
-        product.disclose("lynx", sharing.Scope { all_features: true, features: Set() })
+        product.disclose("lynx", none, person("director"))
       })
     }
   })

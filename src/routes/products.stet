@@ -68,7 +68,7 @@ fn known_features(state: State, draft: Str) -> Set<Text> {
   Set.of(keys.map(((_, id)) => id))
 }
 
-fn add_disclosure(edit product: Product, known: Set<Text>, disclosure: Disclosure) {
+fn add_disclosure(edit product: Product, known: Set<Text>, disclosure: Disclosure, author: Person) {
   claim if succeeds {
     every code: Text {
       every feature: Text {
@@ -86,14 +86,12 @@ fn add_disclosure(edit product: Product, known: Set<Text>, disclosure: Disclosur
 
   claim if disclosure.features is none { succeeds }
 
-  var scope = Scope { all_features: disclosure.features is none, features: Set() }
-  if disclosure.features is some(ids) {
-    error.check(not ids.is_empty(), "Name a feature, or leave out the list to cover them all.")
-    if not ids.all(id => known.has(id)) { fail unknown_feature() }
-    for id in ids { scope.features.add(id) }
-  }
-
-  product.disclose(disclosure.codebase, scope)
+  ids = disclosure.features else return product.disclose(disclosure.codebase, none, author)
+  error.check(not ids.is_empty(), "Name a feature, or leave out the list to cover them all.")
+  if not ids.all(id => known.has(id)) { fail unknown_feature() }
+  var features = Set<Text>()
+  for id in ids { features.add(id) }
+  product.disclose(disclosure.codebase, features, author)
 }
 
 // The draft's own products take no room, so that there's always a way to link two of them.
@@ -138,7 +136,8 @@ fn register(caller: SignedIn<Text>, request: Request, draft: Str, new: NewProduc
 
     check_room(state.products.all().under(draft).values(), tx.user_id)
     known = known_features(state, draft)
-    var product = Product { title: new.title, implementer: access.author(tx), shared_code: Map() }
+    author = access.author(tx)
+    var product = Product { title: new.title, implementer: author, shared_code: Map() }
     for done, disclosure in new.shared_code {
       invariant every code: Text {
         every feature: Text {
@@ -147,7 +146,7 @@ fn register(caller: SignedIn<Text>, request: Request, draft: Str, new: NewProduc
         }
       }
 
-      add_disclosure(edit product, known, disclosure)
+      add_disclosure(edit product, known, disclosure, author)
     }
 
     check_codebases(state, draft, product)
@@ -272,7 +271,7 @@ fn disclose(
 
     var product = error.found(state.products.get((draft, id)))
     _ = access.permit(state, tx, draft, :disclose(product.implementer.id))
-    add_disclosure(edit product, known_features(state, draft), disclosure)
+    add_disclosure(edit product, known_features(state, draft), disclosure, access.author(tx))
     if not state.products.has((draft, disclosure.codebase)) {
       check_codebases(state, draft, product)
     }

@@ -12,7 +12,9 @@ test "an implementer registers a product, and has to say what code it shares" {
     expect group.register(group.maker, "lynx", `[{"codebase":"libcss"}]`).status() == 201
     expect refusal(group.register(group.rival, "lynx")) == "409 taken"
     expect group.get("/products").json_at("products.0.shared_code")
-      == `{"libcss":{"all_features":true,"features":[]}}`
+      == `{"libcss":{"all_features":true,"features":[],"disclosed_by":`
+        + people(group, ["css-maker"])
+        + "}}"
   })
 }
 
@@ -29,7 +31,10 @@ test "a disclosure only widens, until a director strikes it" {
       == "409 unknown_feature"
     _ = group.maker.post(path, `{"codebase":"lib","features":["grid"]}`)
     widened = group.chair.post(path, `{"codebase":"lib","features":["flex"]}`)
-    expect widened.json_at("shared_code.lib") == `{"all_features":false,"features":["grid","flex"]}`
+    expect widened.json_at("shared_code.lib")
+      == `{"all_features":false,"features":["grid","flex"],"disclosed_by":`
+        + people(group, ["css-maker", "css-chair"])
+        + "}"
 
     for member in [group.maker, group.chair] { expect member.delete("{path}/lib").status() == 403 }
     expect group.director.delete("{path}/lib").status() == 204
@@ -149,7 +154,10 @@ test "a product's own implementer confirms that its disclosures are complete" {
 
     confirmed = group.confirm(group.rival, "q", ["grid-2", "grid"])
     expect confirmed.status() == 200 and confirmed.json_at("unconfirmed") == "[]"
-    expect confirmed.json_at("shared_code") == `{"p":{"all_features":false,"features":["grid"]}}`
+    expect confirmed.json_at("shared_code")
+      == `{"p":{"all_features":false,"features":["grid"],"disclosed_by":`
+        + people(group, ["css-rival"])
+        + "}}"
     expect implementations(group, "grid-2") == `[["p"],["q"]]`
     expect group.request().status() == 201
   })
@@ -337,6 +345,20 @@ test "a codebase's entry names those whose disclosures made or changed it" {
       kill()
       start([])
     }
+  })
+}
+
+test "of two people who race to disclose the same thing, one is named" {
+  set_time_limit(120s)
+  with_server(() => {
+    group = candidate_group()
+    _ = group.register(group.rival, "q")
+    shown = simulate(only: [], () => tasks.map([group.rival, group.chair], client => {
+      group.disclose(client, "q", "lib").json_at("shared_code.lib.disclosed_by")
+    }))
+
+    expect shown[0] == shown[1]
+    expect shown[0] == people(group, ["css-rival"]) or shown[0] == people(group, ["css-chair"])
   })
 }
 

@@ -1,0 +1,2 @@
+
+2232711601 9998 21 2 5817
