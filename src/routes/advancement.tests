@@ -200,6 +200,34 @@ test "a director advances a draft once every objection has a ruling, even a late
   })
 }
 
+test "a report shows the objections as they stood at its ruling, for good" {
+  with_server(() => {
+    no_objections = `{"unanswered":0,"answered":0,"sustained":0,"overruled":0}`
+    one_answered = `{"unanswered":0,"answered":1,"sustained":0,"overruled":0}`
+    two_overruled = `{"unanswered":0,"answered":0,"sustained":0,"overruled":2}`
+    group = proven_group()
+    requested = group.request()
+    expect not requested.contains("objections_at_ruling")
+    first = group.object(group.rival).text_at("id")
+    _ = group.answer(first)
+    declined = group.decide(requested.text_at("id"), "declined")
+    expect declined.json_at("objections") == no_objections
+    expect declined.json_at("objections_at_ruling") == one_answered
+
+    report = group.request().text_at("id")
+    second = group.object(group.rival).text_at("id")
+    _ = (group.answer(second), group.rule(first, "overruled"), group.rule(second, "overruled"))
+    approved = group.decide(report, "approved")
+    expect approved.json_at("objections") == one_answered
+    expect approved.json_at("objections_at_ruling") == two_overruled
+
+    power_loss()
+    start([])
+    expect group.get("/reports").json_at("reports") == "[{declined.body},{approved.body}]"
+    expect group.get("/reports/{report}").json_at("objections_at_ruling") == two_overruled
+  })
+}
+
 test "a report whose evidence has changed can be declined, but not approved" {
   with_server(() => {
     group = proven_group()
