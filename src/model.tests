@@ -64,6 +64,8 @@ data Commitment is Json {
 
 data Shortfall is Json { feature: Text, dropped: Bool, missing_tests: List<Text> }
 data Grant is Json { id: Text, feature: Text, dropped: Bool, test_count: Int }
+data Tally is Json { unanswered: Int, answered: Int, sustained: Int, overruled: Int }
+data Counts { at_request: Tally, at_ruling: Tally? = none }
 data Waiver { feature: Number, shortfall: Shortfall, is_granted: Bool? = none }
 
 // Objections are answered, and then ruled on, in the order that they came.
@@ -81,7 +83,8 @@ data Model {
   objections: Int = 0,
   answers: Int = 0,
   rulings: Int = 0,
-  requests: Int = 0,  // A run takes less than a day.
+  sustained: Int = 0,
+  reports: List<Counts> = [],  // A run takes less than a day.
   reported: Snapshot? = none,
   owed: Set<(Number, Text)> = Set(),  // a feature and a test
   kept: Set<Number> = Set(),
@@ -164,6 +167,15 @@ fn Model.latest_waiver(self, id: Number) -> Int? {
   @waivers.find_last_where(waiver => waiver.feature == id)
 }
 
+fn Model.tally(self) -> Tally {
+  Tally {
+    unanswered: @objections - @answers,
+    answered: @answers - @rulings,
+    sustained: @sustained,
+    overruled: @rulings - @sustained,
+  }
+}
+
 fn Model.snapshot(self) -> Snapshot {
   var pass_counts = Map<(Number, Number), Int>()
   for product, _ in @passes {
@@ -223,7 +235,7 @@ fn Model.allows(self, step: Step) -> Bool {
     :request => @stage is not :review
       and @is_sufficient()
       and @answers == @objections
-      and @requests < 10
+      and @reports.size < 10
       and @shortfalls().is_empty()
     :decide(false) => @stage is :requested
     :decide(true) => @stage is :requested and @reported == @snapshot() and @rulings == @objections
@@ -294,7 +306,10 @@ fn Model.apply(edit self, step: Step) {
     :answer => @answers += 1
     :rule(is_sustained) => {
       @rulings += 1
-      if is_sustained { @stage = :review }
+      if is_sustained {
+        @sustained += 1
+        @stage = :review
+      }
     }
     :ask(id) => {
       shortfall = @shortfall(id) else panic("the step was allowed")
@@ -309,11 +324,14 @@ fn Model.apply(edit self, step: Step) {
       }
     }
     :request => {
-      @requests += 1
+      @reports.push(Counts { at_request: @tally() })
       @reported = @snapshot()
       @stage = :requested
     }
-    :decide(is_approved) => @stage = if is_approved { :advanced } else { :candidate }
+    :decide(is_approved) => {
+      @reports[@reports.size - 1].at_ruling = @tally()
+      @stage = if is_approved { :advanced } else { :candidate }
+    }
   }
 
   if @stage is not :review { @commit() }
@@ -371,8 +389,22 @@ fn send(group: Group, model: Model, ids: Ids, step: Step) -> Reply {
   }
 }
 
+fn expect_same_counts(group: Group, model: Model) {
+  listed = group.get("/reports")
+  expect listed.int_at("reports.size") == model.reports.size
+  for at, counts in model.reports {
+    expect listed.json_at("reports.{at}.objections") == json.encode(counts.at_request)
+    if counts.at_ruling is some(tally) {
+      expect listed.json_at("reports.{at}.objections_at_ruling") == json.encode(tally)
+    } else {
+      expect not listed.json_at("reports.{at}").contains("objections_at_ruling")
+    }
+  }
+}
+
 fn expect_same(group: Group, model: Model, ids: Ids) {
   expect group.stage() == model.stage.name
+  expect_same_counts(group, model)
   evidence = group.get("/evidence")
   expect evidence.json_at("is_sufficient") == "{model.is_sufficient()}"
   expect evidence.int_at("features.size") == model.features.size

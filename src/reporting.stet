@@ -10,10 +10,12 @@ pub const max_daily_reports = 10
 pub type Verdict = approved | declined
 pub data Decision is Json { verdict: Verdict, reason: Statement }
 
-// The evidence and the objections are as they stood when advancement was requested.
+// `evidence` and `objections` are as they stood when advancement was requested. A ruling that an
+// older build saved has no `objections_at_ruling`.
 pub data Report {
   request: Statement,
   evidence: Frozen<Evidence>,
   objections: Tally,
   ruling: Decision? = none,
+  objections_at_ruling: Tally? = none,
 }

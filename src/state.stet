@@ -449,6 +449,12 @@ pub State is saved_state.Stored {
     )
     proved require kept_reported
 
+    kept_counted = tx.keeps_rule(
+      "a report counts the objections as they stand at its request, and at its ruling",
+      reports_count_objections(before, after),
+    )
+    proved require kept_counted
+
     tx.guard_rule("a draft gains only a few reports a day", reports_come_slowly(before, after, tx))
 
     kept_ready = tx.keeps_rule(

@@ -603,6 +603,7 @@ test "a chair's report only gains a director's ruling" {
   ruled = Report {
     ..report,
     ruling: reporting.Decision { verdict: :declined, reason: statement("No.", "director") },
+    objections_at_ruling: report.objections,
   }
 
   set_stage(edit before, :requested("1"))
@@ -671,15 +672,47 @@ fn sample_with_report() -> State {
   state
 }
 
-fn decide(edit state: State, verdict: reporting.Verdict) {
+fn decide(edit state: State, verdict: reporting.Verdict, author: Str = "director") {
+  tally = state.tally_objections("css")
   _ = state.reports.update(("css", "1"), report => {
-    report.ruling = reporting.Decision { verdict, reason: statement("So.", "director") }
+    report.ruling = reporting.Decision { verdict, reason: statement("So.", author) }
+    report.objections_at_ruling = tally
   })
 }
 
 fn advance(edit state: State) {
   decide(edit state, :approved)
   set_stage(edit state, :advanced("1"))
+}
+
+test "a report counts the objections as they stand at its request, and at its ruling" {
+  rule = "a report counts the objections as they stand at its request, and at its ruling"
+  var before = sample_with_report()
+  outdated = report_on(before)
+  late = Objection { complaint: statement("Slow."), answer: statement("No."), ruling: none }
+  before.objections.put(("css", "1"), late)
+  expect broken_by("chair", before, state => state.reports.put(("css", "2"), outdated)) == rule
+
+  current = before.tally_objections("css")
+  counted: Tally? = each(none, some(outdated.objections), some(current))
+  is_ruled = each(false, true)
+  broken = broken_by("director", before, state => {
+    if is_ruled { decide(edit state, :declined) }
+    recount(edit state, counted)
+    set_stage(edit state, :candidate)
+  })
+
+  is_true = if is_ruled { counted == current } else { counted is none }
+  expect broken == if is_true { "" } else { rule }
+
+  decide(edit before, :declined)
+  before.objections.put(("css", "2"), late)
+  expect broken_by("director", before, state => recount(edit state, before.tally_objections("css")))
+    == "a chair's report only gains a director's ruling"
+}
+
+fn recount(edit state: State, tally: Tally?) {
+  _ = state.reports.update(("css", "1"), report => { report.objections_at_ruling = tally })
 }
 
 type Flaw = nothing | not_director | not_requested | one_product | stale_report | open_objection
@@ -803,8 +836,7 @@ test "nobody writes in another's name" {
     }
     :request => state.reports.put(("css", "2"), Report { ..report_on(before), request: said })
     :report_ruling => {
-      ruling = reporting.Decision { verdict: :declined, reason: said }
-      _ = state.reports.update(("css", "1"), report => { report.ruling = ruling })
+      decide(edit state, :declined, said.author.id)
       set_stage(edit state, :candidate)
     }
   })

@@ -318,7 +318,17 @@ fn reports_stand(before: State, after: State, tx: Tx) -> Bool {
   after.reports.all_changes(before.reports, ((draft, _), was, now) => {
     later = now else return false
     earlier = was else return later.ruling is none and before.holds(draft, tx.user_id, :chair)
-    is_director(tx) and earlier.ruling is none and Report { ..later, ruling: none } == earlier
+    unruled = Report { ..later, ruling: none, objections_at_ruling: earlier.objections_at_ruling }
+    is_director(tx) and earlier.ruling is none and unruled == earlier
+  })
+}
+
+fn reports_count_objections(before: State, after: State) -> Bool {
+  after.reports.all_changes(before.reports, ((draft, _), was, now) => {
+    report = now else return true
+    tally = after.tally_objections(draft)
+    (was is not none or report.objections == tally)
+      and report.objections_at_ruling == if report.ruling is none { none } else { some(tally) }
   })
 }
 
