@@ -8,6 +8,8 @@ An HTTP service that lets a draft web standard advance once each feature has two
 3. **requested.** Once the evidence is sufficient, the draft has no shortfall and each objection has a chair's answer, a chair requests advancement. That saves an evidence report.
 4. **advanced.** A director rules on each objection, and then approves the report, provided that its evidence hasn't changed. The draft's record is then closed.
 
+A report's `objections` counts those of each status at the request. Once it's approved or declined, its `objections_at_ruling` counts them at that ruling, for good. A report that was ruled on before this field leaves it out.
+
 A product implements a feature if its latest run passes all of that feature's tests. Products count as one implementation of a feature if, for that feature, one names the other as a `codebase`, both name the same one, or a chain of those links them. The service takes results and disclosures on trust, and matches codebases by their exact names, so the report lists every disclosure for the director to read.
 
 A chair may disclose too, so each codebase's entry in `shared_code` has `disclosed_by`: the people whose disclosures made or changed it, oldest first, each once. A strike takes the names with the entry. Disclosures that were saved before this field have no names.
@@ -35,7 +37,7 @@ It listens on `HOST` and `PORT` (127.0.0.1:8080), and keeps its data in the fold
 
 If a director's password is lost, or a thief has changed it, start with `DIRECTOR_RESET=yes`. That gives the director named by `DIRECTOR_NAME` the `DIRECTOR_PASSWORD`, and ends their tokens. The log says that it did, or why nothing changed, as when the account isn't a director's or the password is unfit. **Then unset it,** or every start will put that password back. No other start changes a password.
 
-The first start on data from before commitments commits each candidate or requested draft to its features as they stand. A draft in review has none until its next call. Take a backup first, since the earlier build can't open the data afterward.
+The first start on data from before commitments commits each candidate or requested draft to its features as they stand. A draft in review has none until its next call. Take a backup before any upgrade, since an earlier build can't open the data afterward.
 
 This takes a draft all the way, with Ann in each of the group's roles to keep it short:
 
@@ -118,6 +120,7 @@ Drafts, objections, waivers and reports come in pages: pass `limit`, and the las
 
 *The record*
 - An objection or a report is never removed or reworded. Only a chair answers, only a director rules, a director doesn't object, and an answer or a ruling is final.
+- A report is saved with the draft's count of objections at the request, and gains the count at its ruling just when it's ruled on. Neither changes afterward.
 - Only a chair or a director gives or takes away a seat.
 - A draft, an objection, an answer, a request, a waiver, a ruling or a drop has the id of the account that made it.
 - A codebase's entry gains an account's id in `disclosed_by` just when that account makes or changes the entry and isn't there already. The earlier ones stay, in order, for as long as the entry does.
@@ -145,12 +148,13 @@ Drafts, objections, waivers and reports come in pages: pass `limit`, and the las
 
 **Only tested:**
 - That an objection which was accepted is saved. The proofs above cover it from then on.
-- That other valid requests are accepted. src/model.tests runs generated steps on the server and on a plain model, and compares what's refused, the stage, which features remain and are implemented, the commitments, shortfalls and granted waivers, which products remain and have results, and each one's `disclosed_by`, unconfirmed features and strikes.
-- What replies show, including how the evidence groups products and counts partial passes, the order of `unconfirmed`, which shortfalls and waivers are listed and in what order, a report's count of objections, and the name beside an account's id.
+- That other valid requests are accepted. src/model.tests runs generated steps on the server and on a plain model, and compares what's refused, the stage, which features remain and are implemented, the commitments, shortfalls and granted waivers, each report's counts of objections, which products remain and have results, and each one's `disclosed_by`, unconfirmed features and strikes.
+- What replies show, including how the evidence groups products and counts partial passes, the order of `unconfirmed`, which shortfalls and waivers are listed and in what order, how objections are counted by status, and the name beside an account's id.
 - That a director can't be seated, that a strike removes just what it names, that a feature has one pending waiver at most, that a draft is committed to no more than is listed above, and the other changes of stage.
 - The limits on how many features, tests, commitments, products, codebases, seats and objections there can be. test/largest.stet runs a draft with the most features, tests, products and unconfirmed features, and the largest drops. test/largest_waiver.stet runs the largest waiver, and test/largest_removal.stet the largest removal.
 - What a refused removal says, that a removal frees a place, and that a new product with a removed one's id has no unconfirmed features.
 - That data which was saved before `unconfirmed` and `struck` opens with both empty, and that its pending report can be approved. test/upgrade.stet runs that. Changes and strikes from before then aren't in either list.
 - That a draft which was saved out of review before commitments opens with them, and that its pending report can be approved. test/upgrade_commitments.stet runs that.
+- That data which was saved before `disclosed_by` and `objections_at_ruling` opens with no names and no count at an old ruling, and that its pending report can be approved. test/upgrade_disclosers.stet runs that.
 - That a password which was replaced, and the tokens from before then, no longer work, and that a reset only touches a director's account. src/routes/accounts.tests tries every password and token after generated changes, resets and power losses.
 - What happens in races, crashes and disk failures.

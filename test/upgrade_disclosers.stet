@@ -1,5 +1,6 @@
-// Opens before_disclosers/, which the build from before `disclosed_by` saved. Its draft has a
-// declined report and a pending one, in which q discloses lib. Ann holds every seat.
+// Opens before_disclosers/, which the build from before `disclosed_by` and `objections_at_ruling`
+// saved. Its draft has a declined report and a pending one, in which q discloses lib. Ann holds
+// every seat.
 import exec
 import io
 import json
@@ -26,11 +27,16 @@ fn main() {
   for id in reports {
     report = send(ann, "GET", "/drafts/css/reports/{id}").json()
     check_no_names(report.at("evidence"))
+    if report.root().json().contains("objections_at_ruling") { panic("an old report has a count") }
   }
 
   ruling = `{"verdict":"approved","text":"Yes."}`
   approved = send(director, "POST", "/drafts/css/reports/{reports[1]}/ruling", ruling)
   if approved.status != 200 { panic("the report wasn't approved") }
+  counts = approved.json().at("objections_at_ruling").json()
+  if counts != `{"unanswered":0,"answered":0,"sustained":0,"overruled":0}` {
+    panic("the approval counts {counts}")
+  }
 
   if exec.stop(server, :term, 30s) is not :exited(0) { panic("the server didn't stop cleanly") }
 }

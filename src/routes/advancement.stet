@@ -40,6 +40,7 @@ data ReportView is Json {
   status: ReportStatus,
   request: Statement,
   objections: Tally,
+  objections_at_ruling: Tally?,
   ruling: Decision?,
   evidence: Evidence? = none,
 }
@@ -56,6 +57,7 @@ fn summary_of(id: Str, report: Report, stage: Stage) -> ReportView {
     status,
     request: report.request,
     objections: report.objections,
+    objections_at_ruling: report.objections_at_ruling,
     ruling: report.ruling,
   }
 }
@@ -168,6 +170,7 @@ fn rule(caller: Staff<Text>, request: Request, draft: Str, id: Str, new: NewRuli
     if new.verdict is :approved { check_approval(state, draft, report) }
     ruled = current.after(if new.verdict is :approved { :approve } else { :decline })
     report.ruling = Decision { verdict: new.verdict, reason: access.sign(tx, new.text) }
+    report.objections_at_ruling = state.tally_objections(draft)
     state.reports.put((draft, id), report)
     state.drafts.put(draft, ruled)
     http.json_of(200, summary_of(id, report, ruled.stage))
