@@ -67,6 +67,9 @@ pub fn Product.disclose(edit self, codebase: Str, features: Set<Text>?, author: 
 
   claim keeps_disclosures(old self, self) and @implementer == old @implementer
   claim @struck == old @struck
+  claim every code, now in @shared_code {
+    has_true_names((old self).shared_code.get(code), now, author.id)
+  }
 
   edit scope = @shared_code.get_or_insert(codebase, Scope { all_features: false, features: Set() })
   if features is some(listed) {
@@ -80,6 +83,18 @@ pub fn Product.disclose(edit self, codebase: Str, features: Set<Text>?, author: 
   if not scope.disclosed_by.any(person => person.id == author.id) {
     scope.disclosed_by.push(author)
   }
+}
+
+// The entry keeps its names, and gains the account's just if that has made or changed it and wasn't
+// there already.
+pub fn has_true_names(was: Scope?, now: Scope, account: Str) -> Bool {
+  earlier = was else return now.disclosed_by is [first] and first.id == account
+  names = earlier.disclosed_by
+  is_unchanged = now.all_features == earlier.all_features and now.features == earlier.features
+  if is_unchanged or names.any(person => person.id == account) { return now.disclosed_by == names }
+  now.disclosed_by.last() is some(last)
+    and last.id == account
+    and now.disclosed_by == names + [last]
 }
 
 pub fn keeps_disclosures(was: Product, now: Product) -> Bool {

@@ -12,7 +12,7 @@ import ./independence { are_related, Chain, Entrant, is_among }
 import ./lifecycle { Draft }
 import ./outline { Dropped, Feature, Outline, TestName }
 import ./reporting { max_daily_reports, Report }
-import ./sharing { Product, Scope, Strike }
+import ./sharing { Product, Strike }
 import ./testing { Run }
 import ./waiving { Grant, Waiver }
 import ./words { Person, Statement }

@@ -293,7 +293,7 @@ test "a codebase's entry names just those who made or changed it" {
   )
   var before = sample(:candidate)
   put_listing(edit before, 1)
-  entry = Scope {
+  entry = sharing.Scope {
     all_features,
     features: Set.of(features),
     disclosed_by: names.map(id => person(id)),
@@ -401,7 +401,7 @@ test "only its implementer, a chair or a director edits a product" {
 fn put_listing(edit state: State, count: Size, author: Str = "implementer") {
   features = Set.of(List.filled_by(count, number => Text("f{number}")))
   put_product(edit state, [
-    ("lib", Scope { all_features: false, features, disclosed_by: [person(author)] }),
+    ("lib", sharing.Scope { all_features: false, features, disclosed_by: [person(author)] }),
   ])
 }
 

@@ -169,21 +169,9 @@ fn disclosers_are_named(before: State, after: State, tx: Tx) -> Bool {
   after.products.all_changes(before.products, (_, was, now) => {
     later = now else return true
     later.shared_code.all((codebase, scope) => {
-      has_true_names(was?.shared_code.get(codebase), scope, tx.user_id)
+      sharing.has_true_names(was?.shared_code.get(codebase), scope, tx.user_id)
     })
   })
-}
-
-// The entry keeps its names, and gains the account's just if that has made or changed it and wasn't
-// there already.
-pub fn has_true_names(was: Scope?, now: Scope, account: Str) -> Bool {
-  earlier = was else return now.disclosed_by is [first] and first.id == account
-  names = earlier.disclosed_by
-  is_unchanged = now.all_features == earlier.all_features and now.features == earlier.features
-  if is_unchanged or names.any(person => person.id == account) { return now.disclosed_by == names }
-  now.disclosed_by.last() is some(last)
-    and last.id == account
-    and now.disclosed_by == names + [last]
 }
 
 fn strikes_are_recorded(before: State, after: State, tx: Tx) -> Bool {

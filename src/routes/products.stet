@@ -82,6 +82,9 @@ fn add_disclosure(edit product: Product, known: Set<Text>, disclosure: Disclosur
     sharing.keeps_disclosures(old product, product)
       and product.implementer == old product.implementer
       and product.struck == old product.struck
+      and every code, now in product.shared_code {
+        sharing.has_true_names((old product).shared_code.get(code), now, author.id)
+      }
   }
 
   claim if disclosure.features is none { succeeds }
@@ -117,6 +120,40 @@ fn check_listed(product: Product) {
 // `shared_code` has no default, so that nobody claims independence by forgetting it.
 data NewProduct is Json { id: Slug, title: Title, shared_code: List<Disclosure> }
 
+fn NewProduct.to_product(self, known: Set<Text>, author: Person) -> Product {
+  claim if succeeds {
+    every code: Text {
+      every feature: Text {
+        result.uses_code(code, feature) == any sent in @shared_code { sent.covers(code, feature) }
+      }
+    }
+  }
+
+  claim if succeeds {
+    result.implementer == author
+      and result.struck.is_empty()
+      and every _, scope in result.shared_code { sharing.has_true_names(none, scope, author.id) }
+  }
+
+  var product = Product { title: @title, implementer: author, shared_code: Map() }
+  for done, disclosure in @shared_code {
+    invariant every code: Text {
+      every feature: Text {
+        product.uses_code(code, feature)
+          == any at in 0..done { @shared_code[at].covers(code, feature) }
+      }
+    }
+
+    invariant every _, scope in product.shared_code {
+      sharing.has_true_names(none, scope, author.id)
+    }
+
+    add_disclosure(edit product, known, disclosure, author)
+  }
+
+  product
+}
+
 fn register(caller: SignedIn<Text>, request: Request, draft: Str, new: NewProduct) -> Response {
   database.write(request, caller, (state, tx) => {
     // The product is stored with just the disclosures that were sent.
@@ -135,20 +172,7 @@ fn register(caller: SignedIn<Text>, request: Request, draft: Str, new: NewProduc
     }
 
     check_room(state.products.all().under(draft).values(), tx.user_id)
-    known = known_features(state, draft)
-    author = access.author(tx)
-    var product = Product { title: new.title, implementer: author, shared_code: Map() }
-    for done, disclosure in new.shared_code {
-      invariant every code: Text {
-        every feature: Text {
-          product.uses_code(code, feature)
-            == any at in 0..done { new.shared_code[at].covers(code, feature) }
-        }
-      }
-
-      add_disclosure(edit product, known, disclosure, author)
-    }
-
+    product = new.to_product(known_features(state, draft), access.author(tx))
     check_codebases(state, draft, product)
     check_listed(product)
     state.products.insert((draft, new.id), product)
