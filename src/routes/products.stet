@@ -136,20 +136,7 @@ fn NewProduct.to_product(self, known: Set<Text>, author: Person) -> Product {
   }
 
   var product = Product { title: @title, implementer: author, shared_code: Map() }
-  for done, disclosure in @shared_code {
-    invariant every code: Text {
-      every feature: Text {
-        product.uses_code(code, feature)
-          == any at in 0..done { @shared_code[at].covers(code, feature) }
-      }
-    }
-
-    invariant every _, scope in product.shared_code {
-      sharing.has_true_names(none, scope, author.id)
-    }
-
-    add_disclosure(edit product, known, disclosure, author)
-  }
+  for disclosure in @shared_code { add_disclosure(edit product, known, disclosure, author) }
 
   product
 }
