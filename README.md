@@ -37,7 +37,7 @@ It listens on `HOST` and `PORT` (127.0.0.1:8080), and keeps its data in the fold
 
 If a director's password is lost, or a thief has changed it, start with `DIRECTOR_RESET=yes`. That gives the director named by `DIRECTOR_NAME` the `DIRECTOR_PASSWORD`, and ends their tokens. The log says that it did, or why nothing changed, as when the account isn't a director's or the password is unfit. **Then unset it,** or every start will put that password back. No other start changes a password.
 
-The first start on data from before commitments commits each candidate or requested draft to its features as they stand. A draft in review has none until its next call. Take a backup before any upgrade, since an earlier build can't open the data afterward.
+The first start on data from before commitments commits each candidate or requested draft to its features as they stand. A draft in review has none until its next call, and one that had already advanced shows none. Take a backup before any upgrade, since an earlier build can't open the data afterward.
 
 This takes a draft all the way, with Ann in each of the group's roles to keep it short:
 
@@ -132,6 +132,7 @@ Drafts, objections, waivers and reports come in pages: pass `limit`, and the las
 - A drop removes exactly the named feature and whatever relies on it.
 - Removing a product takes it and its results, and changes nothing else. The removal itself never makes insufficient evidence sufficient, but registering the same code again under a new id can, if nobody discloses that.
 - Refusing a waiver changes nothing else.
+- A commitment's unmapped tests are just those that none of the features has. Fetching and showing them is only tested.
 - The evidence says that it's sufficient exactly when the draft has the features and products that the first rule above asks for, and it lists no shortfall exactly when every commitment is met. It lists every feature, drop and product, with each product's version, disclosures, unconfirmed features and strikes.
 - Until the draft advances, these are never refused, though they can still fail for lack of memory, time or disk:
   - A disclosure that one of the draft's products shares all features with another, by a chair or by its implementer with a seat, whatever limits the product has reached.
@@ -151,7 +152,7 @@ Drafts, objections, waivers and reports come in pages: pass `limit`, and the las
 - That other valid requests are accepted. src/model.tests runs generated steps on the server and on a plain model, and compares what's refused, the stage, which features remain and are implemented, the commitments, shortfalls and granted waivers, each report's counts of objections, which products remain and have results, and each one's `disclosed_by`, unconfirmed features and strikes.
 - What replies show, including how the evidence groups products and counts partial passes, the order of `unconfirmed`, which shortfalls and waivers are listed and in what order, how objections are counted by status, and the name beside an account's id.
 - That a director can't be seated, that a strike removes just what it names, that a feature has one pending waiver at most, that a draft is committed to no more than is listed above, and the other changes of stage.
-- The limits on how many features, tests, commitments, products, codebases, seats and objections there can be. test/largest.stet runs a draft with the most features, tests, products and unconfirmed features, and the largest drops. test/largest_waiver.stet runs the largest waiver, and test/largest_removal.stet the largest removal.
+- The limits on how many features, tests, commitments, products, codebases, seats and objections there can be. test/largest.stet runs a draft with the most features, tests, products and unconfirmed features, and the largest drops. test/largest_waiver.stet runs the largest commitment and waiver, and test/largest_removal.stet the largest removal.
 - What a refused removal says, that a removal frees a place, and that a new product with a removed one's id has no unconfirmed features.
 - That data which was saved before `unconfirmed` and `struck` opens with both empty, and that its pending report can be approved. test/upgrade.stet runs that. Changes and strikes from before then aren't in either list.
 - That a draft which was saved out of review before commitments opens with them, and that its pending report can be approved. test/upgrade_commitments.stet runs that.
