@@ -48,7 +48,7 @@
 - An objection can't be withdrawn. One that comes after the request still blocks approval, but needs no new report.
 - A report can't be approved while anything in its evidence, even a product's version, differs from what's true now. It lapses on a drop, a return to review or a newer request. Declining it makes the draft a candidate again. Every report keeps its evidence for good, even once it has lapsed.
 - A director rules on every draft, and can't sit in a group or be removed. Accounts can't be renamed or deleted, since the record names them. Two names may look alike, as with a Cyrillic letter, and only the ids tell them apart.
-- A new password may be one that the account has or had, and still ends its tokens.
+- A new password may be one that the account has or had, and still ends its tokens. An unfit one gets its 400 before the old password is checked.
 - `DIRECTOR_RESET` has to be exactly `yes`, and any other value is ignored. A server whose reset is refused still starts.
 - A draft has at most 500 features (2,000 with the dropped ones), 20,000 mappings of a test to a feature, 30 products (10 from one implementer), 1,000 seats, 10 reports in any 24 hours, and 50 objections from each person. A product names at most 20 codebases besides the draft's products, and its disclosures list at most 10,000 features in all, including dropped ones. Its unconfirmed features don't count toward that.
 - A draft is committed to at most 40,000 mappings of a test to a feature. An edit in review commits to nothing, so only the next call can be refused for it. A dropped feature's tests count even once its drop is waived. To free them, an editor restores it without them, and a director waives them.

@@ -176,7 +176,7 @@ test "just an account's latest password works, and the tokens given since it was
             "a wrong password"
           }
 
-          status = if not knows_old { 403 } else if new is :unfit { 400 } else { 200 }
+          status = if new is :unfit { 400 } else if not knows_old { 403 } else { 200 }
           expect change(token.client, was, new.of(who)).status() == status
           if status == 200 { accounts.replace(who, new) }
         }
