@@ -22,10 +22,7 @@ fn set_up_group(name: Str) -> Customer {
   _ = group.map("lanes", ["l", "m"], relies_on: ["grid", "masonry"])
   _ = group.call()
   _ = group.register(group.maker, "lynx", `[{"codebase":"lib","features":["grid","lanes"]}]`)
-  _ = group.maker.post(
-    "{group.path}/products/lynx/shared-code",
-    `{"codebase":"lib","features":["grid","masonry"]}`,
-  )
+  _ = group.disclose(group.maker, "lynx", "lib", ["grid", "masonry"])
   _ = (group.reopen(), group.map("gaps", ["g"]), group.map("flex", ["g", "f"]), group.call())
   _ = (group.reopen(), group.map("flex", ["g"]), group.call())
   _ = group.rule_on_waiver(group.ask_waiver("flex").text_at("id"), "refused")
@@ -38,7 +35,7 @@ fn set_up_group(name: Str) -> Customer {
   objection = group.object(group.rival).text_at("id")
   _ = group.answer(objection)
   _ = group.rule(objection, "overruled")
-  _ = group.director.delete("{group.path}/products/lynx/shared-code/lib")
+  _ = group.strike("lynx", "lib")
   _ = group.decide(group.request().text_at("id"), "declined")
   _ = group.request()
   Customer {

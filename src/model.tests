@@ -341,7 +341,6 @@ fn Model.apply(edit self, step: Step) {
 data Ids { objections: List<Text> = [], waivers: List<Text> = [], report: Text = "none" }
 
 fn send(group: Group, model: Model, ids: Ids, step: Step) -> Reply {
-  products = "{group.path}/products"
   match step {
     :map(id, feature) => {
       relies_on: List<Text> = if feature.base is some(base) { ["f{base}"] } else { [] }
@@ -362,16 +361,14 @@ fn send(group: Group, model: Model, ids: Ids, step: Step) -> Reply {
       failed: List<Text> = if passed is :a | :both { [] } else { ["a"] }
       group.file(group.maker, "p{product}", names(passed), failed)
     }
-    :withdraw(product) => group.maker.delete("{products}/p{product}/results")
+    :withdraw(product) => group.withdraw(group.maker, "p{product}")
     :disclose(shared, who) => {
-      var body = json.object().put("codebase", "p{shared.codebase}")
-      if shared.feature is some(id) { body = body.put("features", ["f{id}"]) }
+      features: List<Text> = if shared.feature is some(id) { ["f{id}"] } else { [] }
       client = if who is :chair { group.chair } else { group.maker }
-      client.post("{products}/p{shared.product}/shared-code", body.finish())
+      group.disclose(client, "p{shared.product}", "p{shared.codebase}", features)
     }
     :confirm(product, id) => group.confirm(group.maker, "p{product}", ["f{id}"])
-    :strike(product, codebase) =>
-      group.director.delete("{products}/p{product}/shared-code/p{codebase}")
+    :strike(product, codebase) => group.strike("p{product}", "p{codebase}")
     :object => group.object(group.rival)
     :answer => group.answer(ids.objections.get(model.answers) else "none")
     :rule(is_sustained) => group.rule(

@@ -98,6 +98,10 @@ pub fn Group.disclose(
   client.post("{@path}/products/{id}/shared-code", body.finish())
 }
 
+pub fn Group.strike(self, id: Str, codebase: Str) -> Reply {
+  @director.delete("{@path}/products/{id}/shared-code/{codebase}")
+}
+
 pub fn Group.confirm(self, client: TestClient, id: Str, features: [Text]) -> Reply {
   client.post("{@path}/products/{id}/confirm", json.object().put("features", features).finish())
 }
@@ -118,6 +122,10 @@ pub fn Group.file(self, client: TestClient, id: Str, passed: [Text], failed: [Te
   )
   body = json.object().put("version", "1.0").put("outcomes", outcomes).finish()
   client.put("{@path}/products/{id}/results", body)
+}
+
+pub fn Group.withdraw(self, client: TestClient, id: Str) -> Reply {
+  client.delete("{@path}/products/{id}/results")
 }
 
 pub fn Group.object(self, client: TestClient) -> Reply {

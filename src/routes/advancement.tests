@@ -23,18 +23,11 @@ fn implementations(group: Group) -> Text {
   group.get("/evidence").json_at("features.0.implementations")
 }
 
-fn admit_sharing(group: Group) -> scenarios.Reply {
-  group.rival.post(
-    "/drafts/css/products/otter/shared-code",
-    `{"codebase":"lynx","features":["grid"]}`,
-  )
-}
-
 test "products that share a feature's code are one implementation of it" {
   with_server(() => {
     group = proven_group()
     expect is_sufficient(group) and implementations(group) == `[["lynx"],["otter"]]`
-    _ = admit_sharing(group)
+    _ = group.disclose(group.rival, "otter", "lynx", ["grid"])
     expect not is_sufficient(group) and implementations(group) == `[["lynx","otter"]]`
   })
 }
@@ -72,7 +65,7 @@ test "a new test has to be passed too" {
 test "neither an empty draft, an untested feature nor a renamed one has any evidence" {
   with_server(() => {
     group = proven_group()
-    _ = admit_sharing(group)
+    _ = group.disclose(group.rival, "otter", "lynx", ["grid"])
     _ = group.drop_feature("grid")
     expect not is_sufficient(group)
     _ = group.map("grid-2", [])
@@ -126,7 +119,7 @@ test "a report keeps its evidence, and lapses when another is requested" {
     expect group.get("/reports").int_at("reports.size") == 2
 
     as_requested = group.get("/evidence").body
-    _ = admit_sharing(group)
+    _ = group.disclose(group.rival, "otter", "lynx", ["grid"])
     expect group.get("/reports/{second}").json_at("evidence") == as_requested
   })
 }
@@ -233,10 +226,10 @@ test "a report whose evidence has changed can be declined, but not approved" {
     group = proven_group()
     report = group.request().text_at("id")
     _ = match each(0..4) {
-      0 => admit_sharing(group)
+      0 => group.disclose(group.rival, "otter", "lynx", ["grid"])
       1 => group.file(group.maker, "lynx", ["a"], failed: ["b"])
       2 => group.map("grid", ["a", "b", "c"])
-      else => group.chair.delete("/drafts/css/products/lynx/results")
+      else => group.withdraw(group.chair, "lynx")
     }
 
     expect refusal(group.decide(report, "approved")) == "409 stale_report"
@@ -279,7 +272,7 @@ test "when an approval races with an objection and a disclosure, either it or th
     statuses = simulate(only: [], () => tasks.map_index(3, at => match at {
       0 => group.decide(report, "approved").status()
       1 => group.object(group.maker).status()
-      else => admit_sharing(group).status()
+      else => group.disclose(group.rival, "otter", "lynx", ["grid"]).status()
     }))
 
     expect statuses == if group.stage() == "advanced" { [200, 409, 409] } else { [409, 201, 200] }
@@ -293,7 +286,7 @@ test "when an approval races with a dismissal and a withdrawal, only it can stop
     report = group.request().text_at("id")
     statuses = simulate(only: [], () => tasks.map_index(3, at => match at {
       0 => group.decide(report, "approved").status()
-      1 => group.rival.delete("/drafts/css/products/otter/results").status()
+      1 => group.withdraw(group.rival, "otter").status()
       else => group.chair.delete("/drafts/css/seats/implementer/css-rival").status()
     }))
 
@@ -321,12 +314,11 @@ test "filling up two products' disclosures doesn't stop anyone from linking them
     group = proven_group()
     for id in ["lynx", "otter"] {
       for number in 0..20 {
-        junk = json.object().put("codebase", "{id}-{number}").finish()
-        expect group.chair.post("/drafts/css/products/{id}/shared-code", junk).status() == 200
+        expect group.disclose(group.chair, id, "{id}-{number}").status() == 200
       }
     }
 
-    expect admit_sharing(group).status() == 200
+    expect group.disclose(group.rival, "otter", "lynx", ["grid"]).status() == 200
     expect refusal(group.request()) == "409 insufficient_evidence"
   })
 }
@@ -335,7 +327,7 @@ test "a dropped feature's shared code can be disclosed, since its results come b
   with_server(() => {
     group = proven_group()
     _ = group.drop_feature("grid")
-    expect admit_sharing(group).status() == 200
+    expect group.disclose(group.rival, "otter", "lynx", ["grid"]).status() == 200
     _ = group.map("grid", ["a", "b"])
     expect not is_sufficient(group) and implementations(group) == `[["lynx","otter"]]`
   })

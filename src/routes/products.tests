@@ -23,21 +23,23 @@ test "a disclosure only widens, until a director strikes it" {
     group = new_group("css")
     for id in ["grid", "flex"] { _ = group.map(id, ["a"]) }
     _ = group.register(group.maker, "lynx")
-    path = "/drafts/css/products/lynx/shared-code"
 
-    expect group.rival.post(path, `{"codebase":"lib"}`).status() == 403
-    expect group.maker.post(path, `{"codebase":"lib","features":[]}`).status() == 400
-    expect refusal(group.maker.post(path, `{"codebase":"lib","features":["gird"]}`))
-      == "409 unknown_feature"
-    _ = group.maker.post(path, `{"codebase":"lib","features":["grid"]}`)
-    widened = group.chair.post(path, `{"codebase":"lib","features":["flex"]}`)
+    expect group.disclose(group.rival, "lynx", "lib").status() == 403
+    for_nothing = `{"codebase":"lib","features":[]}`
+    expect group.maker.post("/drafts/css/products/lynx/shared-code", for_nothing).status() == 400
+    expect refusal(group.disclose(group.maker, "lynx", "lib", ["gird"])) == "409 unknown_feature"
+    _ = group.disclose(group.maker, "lynx", "lib", ["grid"])
+    widened = group.disclose(group.chair, "lynx", "lib", ["flex"])
     expect widened.json_at("shared_code.lib")
       == `{"all_features":false,"features":["grid","flex"],"disclosed_by":`
         + people(group, ["css-maker", "css-chair"])
         + "}"
 
-    for member in [group.maker, group.chair] { expect member.delete("{path}/lib").status() == 403 }
-    expect group.director.delete("{path}/lib").status() == 204
+    for member in [group.maker, group.chair] {
+      expect Group { ..group, director: member }.strike("lynx", "lib").status() == 403
+    }
+
+    expect group.strike("lynx", "lib").status() == 204
     expect group.get("/products").json_at("products.0.shared_code") == `{}`
   })
 }
@@ -53,8 +55,7 @@ test "products and codebases are limited" {
     expect group.register(group.rival, "p10").status() == 201
 
     for number in 0..=20 {
-      body = json.object().put("codebase", "c{number}").finish()
-      reply = group.maker.post("/drafts/css/products/p0/shared-code", body)
+      reply = group.disclose(group.maker, "p0", "c{number}")
       expect reply.status() == if number < 20 { 200 } else { 409 }
     }
   })
@@ -92,10 +93,8 @@ test "replacing features doesn't let a product's disclosures outgrow the largest
 
     _ = group.drop_feature("f0")
     _ = group.map("new", [])
-    path = "/drafts/css/products/lynx/shared-code"
-    reply = group.maker.post(path, `{"codebase":"c0","features":["new"]}`)
-    expect reply.status() == 409 and reply.text_at("error") == "too_many_listed"
-    expect group.maker.post(path, `{"codebase":"c0"}`).status() == 200
+    expect refusal(group.disclose(group.maker, "lynx", "c0", ["new"])) == "409 too_many_listed"
+    expect group.disclose(group.maker, "lynx", "c0").status() == 200
   })
 }
 
@@ -176,7 +175,7 @@ test "unconfirmed features outlast a drop and a strike, and confirming one makes
   with_server(() => {
     group = group_after_renaming()
     _ = (group.reopen(), group.map("flex", ["f"]), group.drop_feature("flex"), group.call())
-    _ = group.director.delete("/drafts/css/products/q/shared-code/p")
+    _ = group.strike("q", "p")
     report = group.request().text_at("id")
     expect group.confirm(group.rival, "q", ["flex"]).json_at("unconfirmed") == `["grid-2"]`
     expect group.get("/reports/{report}").json_at("evidence.products.1.unconfirmed")
@@ -278,7 +277,7 @@ test "each strike stays on record, and links nothing" {
     _ = group.call()
     group.pass_both(["a"])
     _ = group.disclose(group.rival, "q", "p")
-    expect group.director.delete("/drafts/css/products/q/shared-code/p").status() == 204
+    expect group.strike("q", "p").status() == 204
     expect lists(group, "shared_code") == [`{}`, `{}`]
     listed = group.get("/products")
     expect listed.json_at("products.0.struck") == "[]"
@@ -295,7 +294,7 @@ test "each strike stays on record, and links nothing" {
 
     wait(1h)
     expect group.disclose(group.rival, "q", "p").json_at("struck") == "[{first}]"
-    expect group.director.delete("/drafts/css/products/q/shared-code/p").status() == 204
+    expect group.strike("q", "p").status() == 204
     kill()
     start([])
     second = group.get("/products").json_at("products.1.struck.1")
@@ -334,7 +333,7 @@ test "a codebase's entry names those whose disclosures made or changed it" {
     expect repeated.status() == 200 and repeated.json_at(of_p) == jon
     expect group.disclose(group.chair, "q", "p").json_at(of_p) == both
     expect group.disclose(group.chair, "q", "lib").json_at(of_lib) == cha
-    expect group.director.delete("/drafts/css/products/q/shared-code/lib").status() == 204
+    expect group.strike("q", "lib").status() == 204
     expect group.disclose(group.rival, "q", "lib").json_at(of_lib) == jon
     for _ in 0..2 {
       for shown in [group.get("/products"), group.get("/evidence")] {
@@ -489,7 +488,7 @@ test "a removal can't take away a disclosure, or the record of its strike" {
 
       expect implementations(group, "grid")
         == if codebase == "p" { `[["p","q"]]` } else { `[["p"],["q"]]` }
-      expect group.director.delete("/drafts/css/products/r/shared-code/{codebase}").status() == 204
+      expect group.strike("r", codebase).status() == 204
     }
 
     expect refusal(group.remove(group.chair, "r")) == "409 has_disclosures"
@@ -518,7 +517,7 @@ test "correcting a mistyped id doesn't count shared code twice" {
     expect group.get("/evidence").body == evidence
     expect group.get("/products/lnyx/results").status() == 200
 
-    expect group.maker.delete("/drafts/css/products/lnyx/results").status() == 204
+    expect group.withdraw(group.maker, "lnyx").status() == 204
     _ = group.register(group.maker, "lynx", `[{"codebase":"lnyx"}]`)
     _ = group.file(group.maker, "lynx", ["a"])
     expect implementations(group, "grid") == `[["lynx","otter"]]`
@@ -552,7 +551,7 @@ test "a product that's named for any feature stays, until a director strikes tha
     for_grid = `{"codebase":"p","features":["grid"]}`
     expect group.register(group.rival, "otter", "[{libraries},{for_grid}]").status() == 201
     expect refusal(group.remove(group.maker, "p")) == "409 is_named"
-    expect group.director.delete("/drafts/css/products/otter/shared-code/p").status() == 204
+    expect group.strike("otter", "p").status() == 204
 
     other = new_group("cs")
     expect other.register(other.maker, "q", `[{"codebase":"p"}]`).status() == 201

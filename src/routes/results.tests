@@ -38,7 +38,6 @@ test "only a test that was sent as passed counts as passed" {
 test "only a product's seated implementer files its results, and a chair may withdraw them" {
   with_server(() => {
     group = new_group("css")
-    path = "/drafts/css/products/lynx/results"
     _ = group.register(group.maker, "lynx")
     for other in [group.rival, group.editor, group.chair, group.director] {
       expect group.file(other, "lynx", []).status() == 403
@@ -48,9 +47,9 @@ test "only a product's seated implementer files its results, and a chair may wit
     _ = group.chair.delete("/drafts/css/seats/implementer/css-maker")
     expect group.file(group.maker, "lynx", []).status() == 403
 
-    expect group.rival.delete(path).status() == 403
-    expect group.chair.delete(path).status() == 204
-    expect group.chair.delete(path).status() == 404
+    expect group.withdraw(group.rival, "lynx").status() == 403
+    expect group.withdraw(group.chair, "lynx").status() == 204
+    expect group.withdraw(group.chair, "lynx").status() == 404
   })
 }
 
@@ -75,12 +74,12 @@ test "a dismissed implementer may withdraw their own results, and do nothing els
       group.file(group.rival, "q", ["a"]),
       group.disclose(group.rival, "q", "p"),
       group.confirm(group.rival, "q", ["grid"]),
-      group.rival.delete("/drafts/css/products/p/results"),
+      group.withdraw(group.rival, "p"),
     ] {
       expect reply.status() == 403
     }
 
-    expect group.rival.delete("/drafts/css/products/q/results").status() == 204
+    expect group.withdraw(group.rival, "q").status() == 204
     expect refusal(group.decide(report, "approved")) == "409 stale_report"
   })
 }
@@ -89,6 +88,6 @@ test "a dismissed implementer's results count, and stay once the draft has advan
   with_server(() => {
     (group, report) = group_after_dismissal()
     expect group.decide(report, "approved").status() == 200
-    expect refusal(group.rival.delete("/drafts/css/products/q/results")) == "409 advanced"
+    expect refusal(group.withdraw(group.rival, "q")) == "409 advanced"
   })
 }
