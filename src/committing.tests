@@ -15,7 +15,7 @@ test "a test that's cut after a call is missed, through later reviews and restar
       }
     }
 
-    expect group.get("/evidence").json_at("is_sufficient") == "true"
+    expect group.is_sufficient()
     expect group.shortfalls() == `[{"feature":"grid","dropped":false,"missing_tests":["b","c"]}]`
     expect refusal(group.request()) == "409 unwaived_shortfalls"
   })

@@ -106,15 +106,6 @@ pub fn Group.confirm(self, client: TestClient, id: Str, features: [Text]) -> Rep
   client.post("{@path}/products/{id}/confirm", json.object().put("features", features).finish())
 }
 
-// The maker registers "p", and the rival "q".
-pub fn Group.register_both(self) {
-  expect @register(@maker, "p").status() == 201 and @register(@rival, "q").status() == 201
-}
-
-pub fn Group.pass_both(self, tests: [Text]) {
-  expect @file(@maker, "p", tests).status() == 200 and @file(@rival, "q", tests).status() == 200
-}
-
 pub fn Group.file(self, client: TestClient, id: Str, passed: [Text], failed: [Text] = []) -> Reply {
   outcomes = Map.of(
     passed + failed,
@@ -150,6 +141,20 @@ pub fn Group.decide(self, report: Str, verdict: Str) -> Reply {
   @director.post("{@path}/reports/{report}/ruling", ruling(verdict))
 }
 
+pub fn Group.is_sufficient(self) -> Bool { @get("/evidence").json_at("is_sufficient") == "true" }
+
+// The JSON list of the feature's implementations, each of which is a list of products.
+pub fn Group.implementations(self, feature: Str) -> Text {
+  evidence = @get("/evidence")
+  for at in 0..evidence.int_at("features.size") {
+    if evidence.text_at("features.{at}.id") == feature {
+      return evidence.json_at("features.{at}.implementations")
+    }
+  }
+
+  panic("the draft lacks {feature}")
+}
+
 pub fn Group.shortfalls(self) -> Text { @get("/evidence").json_at("shortfalls") }
 pub fn Group.grants(self) -> Text { @get("/evidence").json_at("waivers") }
 
@@ -167,6 +172,30 @@ pub fn Group.waive(self, feature: Str) -> Text {
   id = @ask_waiver(feature).text_at("id")
   expect @rule_on_waiver(id, "granted").status() == 200
   id
+}
+
+// The maker registers "p", and the rival "q".
+pub fn Group.register_both(self) {
+  expect @register(@maker, "p").status() == 201 and @register(@rival, "q").status() == 201
+}
+
+pub fn Group.pass_both(self, tests: [Text]) {
+  expect @file(@maker, "p", tests).status() == 200 and @file(@rival, "q", tests).status() == 200
+}
+
+// A candidate whose one feature, grid, has these tests.
+pub fn candidate_group(tests: [Text] = ["a"], draft: Str = "css") -> Group {
+  group = new_group(draft)
+  _ = (group.map("grid", tests), group.call())
+  group
+}
+
+// The same, with the products p and q, which disclose nothing and pass every test.
+pub fn proven_group(tests: [Text] = ["a"], draft: Str = "css") -> Group {
+  group = candidate_group(tests, draft)
+  group.register_both()
+  group.pass_both(tests)
+  group
 }
 
 // A candidate that has cut the tests b and c from grid, since both products pass only a.

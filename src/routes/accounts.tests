@@ -4,7 +4,7 @@ import server/scenarios {
   anonymous, as_user, checkpoint, kill, Reply, power_loss, start, TestClient,
 }
 import /src/main
-import /src/scenes { new_group, refusal, sign_up, with_server }
+import /src/scenes { candidate_group, refusal, sign_up, with_server }
 
 with scenarios
 
@@ -26,8 +26,7 @@ fn start_draft(client: TestClient) -> Int {
 
 test "a new password ends the old one, and all of that account's earlier tokens" {
   with_server(() => {
-    group = new_group("css")
-    _ = (group.map("grid", ["a"]), group.call())
+    group = candidate_group()
     (earlier, password) = ([group.chair, scenes.log_in("css-chair")], "css-chair password")
     login = try_login("css-chair", password)
     expect change(anonymous(), password, "the second password").status() == 401

@@ -1,95 +1,14 @@
 import tasks
 import server/scenarios { power_loss, start, wait }
-import /src/scenes { Group, group_with_cut_tests, new_group, refusal, with_server }
+import /src/scenes { Group, group_with_cut_tests, proven_group, refusal, with_server }
 
 with scenarios
-
-// Two products pass both of the only feature's tests.
-fn proven_group(draft: Str = "css") -> Group {
-  group = new_group(draft)
-  _ = group.map("grid", ["a", "b"])
-  _ = group.call()
-  for (client, id) in [(group.maker, "lynx"), (group.rival, "otter")] {
-    _ = group.register(client, id)
-    _ = group.file(client, id, ["a", "b"])
-  }
-
-  group
-}
-
-fn is_sufficient(group: Group) -> Bool { group.get("/evidence").json_at("is_sufficient") == "true" }
-
-fn implementations(group: Group) -> Text {
-  group.get("/evidence").json_at("features.0.implementations")
-}
-
-test "products that share a feature's code are one implementation of it" {
-  with_server(() => {
-    group = proven_group()
-    expect is_sufficient(group) and implementations(group) == `[["lynx"],["otter"]]`
-    _ = group.disclose(group.rival, "otter", "lynx", ["grid"])
-    expect not is_sufficient(group) and implementations(group) == `[["lynx","otter"]]`
-  })
-}
-
-test "a product that has no results, or fails, still links two that pass" {
-  with_server(() => {
-    group = proven_group()
-    _ = group.register(group.rival, "stoat", `[{"codebase":"lynx"},{"codebase":"otter"}]`)
-    expect not is_sufficient(group) and implementations(group) == `[["lynx","otter"]]`
-    _ = group.file(group.rival, "stoat", [], failed: ["a", "b"])
-    expect refusal(group.request()) == "409 insufficient_evidence"
-  })
-}
-
-test "partial passes don't add up, even within one codebase or across versions" {
-  with_server(() => {
-    group = proven_group()
-    _ = group.register(group.rival, "stoat", each("[]", `[{"codebase":"otter"}]`))
-    _ = group.file(group.rival, "otter", ["a"])
-    _ = group.file(group.rival, "stoat", ["b"], failed: ["a"])
-    expect not is_sufficient(group) and implementations(group) == `[["lynx"]]`
-    expect group.get("/evidence").json_at("features.0.partial_passes")
-      == `[{"product":"otter","tests_passed":1},{"product":"stoat","tests_passed":1}]`
-  })
-}
-
-test "a new test has to be passed too" {
-  with_server(() => {
-    group = proven_group()
-    _ = group.map("grid", ["a", "b", "c"])
-    expect not is_sufficient(group) and implementations(group) == "[]"
-  })
-}
-
-test "neither an empty draft, an untested feature nor a renamed one has any evidence" {
-  with_server(() => {
-    group = proven_group()
-    _ = group.disclose(group.rival, "otter", "lynx", ["grid"])
-    _ = group.drop_feature("grid")
-    expect not is_sufficient(group)
-    _ = group.map("grid-2", [])
-    expect not is_sufficient(group) and implementations(group) == "[]"
-    _ = group.map("grid-2", ["a", "b"])
-    expect not is_sufficient(group) and implementations(group) == "[]"
-  })
-}
-
-test "a draft gets nothing from another's products" {
-  with_server(() => {
-    _ = proven_group()
-    other = new_group("cs")
-    _ = other.map("grid", ["a", "b"])
-    _ = other.register(other.maker, "lynx")
-    expect implementations(other) == "[]"
-  })
-}
 
 fn status_of(group: Group, report: Str) -> Text { group.get("/reports/{report}").text_at("status") }
 
 test "a request needs a chair, a candidate, the evidence and an answer to each objection" {
   with_server(() => {
-    group = proven_group()
+    group = proven_group(["a", "b"])
     expect group.editor.post("/drafts/css/reports", `{"text":"Go."}`).status() == 403
     _ = group.reopen()
     expect refusal(group.request()) == "409 wrong_stage"
@@ -113,13 +32,13 @@ test "a request needs a chair, a candidate, the evidence and an answer to each o
 
 test "a report keeps its evidence, and lapses when another is requested" {
   with_server(() => {
-    group = proven_group()
+    group = proven_group(["a", "b"])
     (first, second) = (group.request().text_at("id"), group.request().text_at("id"))
     expect status_of(group, first) == "lapsed" and status_of(group, second) == "pending"
     expect group.get("/reports").int_at("reports.size") == 2
 
     as_requested = group.get("/evidence").body
-    _ = group.disclose(group.rival, "otter", "lynx", ["grid"])
+    _ = group.disclose(group.rival, "q", "p", ["grid"])
     expect group.get("/reports/{second}").json_at("evidence") == as_requested
   })
 }
@@ -127,7 +46,7 @@ test "a report keeps its evidence, and lapses when another is requested" {
 test "a chair saves at most ten reports in any day, whatever becomes of them" {
   ending = each(0..3)
   with_server(() => {
-    (group, other) = (proven_group(), proven_group("svg"))
+    (group, other) = (proven_group(["a", "b"]), proven_group(["a", "b"], "svg"))
     for _ in 0..10 {
       wait(1h)
       report = group.request().text_at("id")
@@ -151,7 +70,7 @@ test "a chair saves at most ten reports in any day, whatever becomes of them" {
 test "a draft can still advance after 200 reports have come to nothing" {
   set_time_limit(120s)
   with_server(() => {
-    group = proven_group()
+    group = proven_group(["a", "b"])
     for _ in 0..200 {
       expect group.request().status() == 201
       wait(3h)  // A day's reports are limited.
@@ -167,7 +86,7 @@ test "a draft can still advance after 200 reports have come to nothing" {
 
 test "a director advances a draft once every objection has a ruling, even a late one" {
   with_server(() => {
-    group = proven_group()
+    group = proven_group(["a", "b"])
     report = group.request().text_at("id")
     objection = group.object(group.rival).text_at("id")
     expect refusal(group.decide(report, "approved")) == "409 unruled_objections"
@@ -186,7 +105,7 @@ test "a director advances a draft once every objection has a ruling, even a late
       group.reopen(),
       group.drop_feature("grid"),
       group.object(group.rival),
-      group.file(group.maker, "lynx", []),
+      group.file(group.maker, "p", []),
     ] {
       expect refusal(reply) == "409 advanced"
     }
@@ -198,7 +117,7 @@ test "a report shows the objections as they stood at its ruling, for good" {
     no_objections = `{"unanswered":0,"answered":0,"sustained":0,"overruled":0}`
     one_answered = `{"unanswered":0,"answered":1,"sustained":0,"overruled":0}`
     two_overruled = `{"unanswered":0,"answered":0,"sustained":0,"overruled":2}`
-    group = proven_group()
+    group = proven_group(["a", "b"])
     requested = group.request()
     expect not requested.contains("objections_at_ruling")
     first = group.object(group.rival).text_at("id")
@@ -223,13 +142,13 @@ test "a report shows the objections as they stood at its ruling, for good" {
 
 test "a report whose evidence has changed can be declined, but not approved" {
   with_server(() => {
-    group = proven_group()
+    group = proven_group(["a", "b"])
     report = group.request().text_at("id")
     _ = match each(0..4) {
-      0 => group.disclose(group.rival, "otter", "lynx", ["grid"])
-      1 => group.file(group.maker, "lynx", ["a"], failed: ["b"])
+      0 => group.disclose(group.rival, "q", "p", ["grid"])
+      1 => group.file(group.maker, "p", ["a"], failed: ["b"])
       2 => group.map("grid", ["a", "b", "c"])
-      else => group.withdraw(group.chair, "lynx")
+      else => group.withdraw(group.chair, "p")
     }
 
     expect refusal(group.decide(report, "approved")) == "409 stale_report"
@@ -241,16 +160,16 @@ test "a report whose evidence has changed can be declined, but not approved" {
 
 test "filing the same results again doesn't spoil a report" {
   with_server(() => {
-    group = proven_group()
+    group = proven_group(["a", "b"])
     report = group.request().text_at("id")
-    _ = group.file(group.maker, "lynx", ["b", "a"])
+    _ = group.file(group.maker, "p", ["b", "a"])
     expect group.decide(report, "approved").status() == 200
   })
 }
 
 test "a sustained objection ends the request, and the draft advances after another review" {
   with_server(() => {
-    group = proven_group()
+    group = proven_group(["a", "b"])
     objection = group.object(group.rival).text_at("id")
     _ = group.answer(objection)
     first = group.request().text_at("id")
@@ -267,12 +186,12 @@ test "a sustained objection ends the request, and the draft advances after anoth
 test "when an approval races with an objection and a disclosure, either it or they are refused" {
   set_time_limit(120s)
   with_server(() => {
-    group = proven_group()
+    group = proven_group(["a", "b"])
     report = group.request().text_at("id")
     statuses = simulate(only: [], () => tasks.map_index(3, at => match at {
       0 => group.decide(report, "approved").status()
       1 => group.object(group.maker).status()
-      else => group.disclose(group.rival, "otter", "lynx", ["grid"]).status()
+      else => group.disclose(group.rival, "q", "p", ["grid"]).status()
     }))
 
     expect statuses == if group.stage() == "advanced" { [200, 409, 409] } else { [409, 201, 200] }
@@ -282,11 +201,11 @@ test "when an approval races with an objection and a disclosure, either it or th
 test "when an approval races with a dismissal and a withdrawal, only it can stop the withdrawal" {
   set_time_limit(120s)
   with_server(() => {
-    group = proven_group()
+    group = proven_group(["a", "b"])
     report = group.request().text_at("id")
     statuses = simulate(only: [], () => tasks.map_index(3, at => match at {
       0 => group.decide(report, "approved").status()
-      1 => group.withdraw(group.rival, "otter").status()
+      1 => group.withdraw(group.rival, "q").status()
       else => group.chair.delete("/drafts/css/seats/implementer/css-rival").status()
     }))
 
@@ -298,11 +217,11 @@ test "when an approval races with a dismissal and a withdrawal, only it can stop
 test "when an approval races with a removal, one of them is refused" {
   set_time_limit(120s)
   with_server(() => {
-    group = proven_group()
+    group = proven_group(["a", "b"])
     report = group.request().text_at("id")
     statuses = simulate(only: [], () => tasks.map_index(2, at => match at {
       0 => group.decide(report, "approved").status()
-      else => group.remove(group.rival, "otter").status()
+      else => group.remove(group.rival, "q").status()
     }))
 
     expect statuses == if group.stage() == "advanced" { [200, 409] } else { [409, 204] }
@@ -311,25 +230,25 @@ test "when an approval races with a removal, one of them is refused" {
 
 test "filling up two products' disclosures doesn't stop anyone from linking them" {
   with_server(() => {
-    group = proven_group()
-    for id in ["lynx", "otter"] {
+    group = proven_group(["a", "b"])
+    for id in ["p", "q"] {
       for number in 0..20 {
         expect group.disclose(group.chair, id, "{id}-{number}").status() == 200
       }
     }
 
-    expect group.disclose(group.rival, "otter", "lynx", ["grid"]).status() == 200
+    expect group.disclose(group.rival, "q", "p", ["grid"]).status() == 200
     expect refusal(group.request()) == "409 insufficient_evidence"
   })
 }
 
 test "a dropped feature's shared code can be disclosed, since its results come back with it" {
   with_server(() => {
-    group = proven_group()
+    group = proven_group(["a", "b"])
     _ = group.drop_feature("grid")
-    expect group.disclose(group.rival, "otter", "lynx", ["grid"]).status() == 200
+    expect group.disclose(group.rival, "q", "p", ["grid"]).status() == 200
     _ = group.map("grid", ["a", "b"])
-    expect not is_sufficient(group) and implementations(group) == `[["lynx","otter"]]`
+    expect not group.is_sufficient() and group.implementations("grid") == `[["p","q"]]`
   })
 }
 

@@ -1,6 +1,8 @@
 import tasks
 import server/scenarios { anonymous, kill, start, TestClient, wait }
-import /src/scenes { Group, new_group, refusal, sign_up, with_server }
+import /src/scenes {
+  candidate_group, Group, new_group, proven_group, refusal, sign_up, with_server,
+}
 
 with scenarios
 
@@ -98,17 +100,6 @@ test "replacing features doesn't let a product's disclosures outgrow the largest
   })
 }
 
-fn implementations(group: Group, feature: Str) -> Text {
-  evidence = group.get("/evidence")
-  for at in 0..evidence.int_at("features.size") {
-    if evidence.text_at("features.{at}.id") == feature {
-      return evidence.json_at("features.{at}.implementations")
-    }
-  }
-
-  panic("the draft lacks {feature}")
-}
-
 // The lists of p and q, which have to be the same among the products and in the evidence.
 fn lists(group: Group, name: Str) -> List<Text> {
   (listed, evidence) = (group.get("/products"), group.get("/evidence"))
@@ -134,7 +125,7 @@ fn group_after_renaming() -> Group {
 test "a renamed feature doesn't count shared code twice" {
   with_server(() => {
     group = group_after_renaming()
-    expect implementations(group, "grid-2") == `[["p","q"]]`
+    expect group.implementations("grid-2") == `[["p","q"]]`
     expect lists(group, "unconfirmed") == ["[]", `["grid-2"]`]
     expect refusal(group.request()) == "409 insufficient_evidence"
   })
@@ -157,7 +148,7 @@ test "a product's own implementer confirms that its disclosures are complete" {
       == `{"p":{"all_features":false,"features":["grid"],"disclosed_by":`
         + people(group, ["css-rival"])
         + "}}"
-    expect implementations(group, "grid-2") == `[["p"],["q"]]`
+    expect group.implementations("grid-2") == `[["p"],["q"]]`
     expect group.request().status() == 201
   })
 }
@@ -167,7 +158,7 @@ test "a disclosure doesn't confirm a feature, and confirming doesn't take a disc
     group = group_after_renaming()
     expect group.disclose(group.rival, "q", "p", ["grid-2"]).json_at("unconfirmed") == `["grid-2"]`
     expect group.confirm(group.rival, "q", ["grid-2"]).json_at("unconfirmed") == "[]"
-    expect implementations(group, "grid-2") == `[["p","q"]]`
+    expect group.implementations("grid-2") == `[["p","q"]]`
   })
 }
 
@@ -221,9 +212,9 @@ test "a feature becomes unconfirmed only if it gains a test in review, and a dis
     group.pass_both(["a", "b", "f", "g", "h"])
     for _ in 0..2 {
       expect lists(group, "unconfirmed") == ["[]", `["flex"]`]
-      expect implementations(group, "grid") == `[["p","q"]]`
-      expect implementations(group, "flex") == `[["p","q"]]`
-      expect implementations(group, "gap") == `[["p"],["q"]]`
+      expect group.implementations("grid") == `[["p","q"]]`
+      expect group.implementations("flex") == `[["p","q"]]`
+      expect group.implementations("gap") == `[["p"],["q"]]`
       kill()
       start([])
     }
@@ -265,17 +256,13 @@ test "wherever a review moves a test of shared code, that code counts once" (edi
 
     _ = group.call()
     group.pass_both(["own", "shared"])
-    for number in holders { expect implementations(group, "f{number}") == `[["p","q"]]` }
+    for number in holders { expect group.implementations("f{number}") == `[["p","q"]]` }
   })
 }
 
 test "each strike stays on record, and links nothing" {
   with_server(() => {
-    group = new_group("css")
-    _ = group.map("grid", ["a"])
-    group.register_both()
-    _ = group.call()
-    group.pass_both(["a"])
+    group = proven_group()
     _ = group.disclose(group.rival, "q", "p")
     expect group.strike("q", "p").status() == 204
     expect lists(group, "shared_code") == [`{}`, `{}`]
@@ -302,13 +289,6 @@ test "each strike stays on record, and links nothing" {
     expect group.get("/reports/{report}").json_at("evidence.products.1.struck") == "[{first}]"
     expect refusal(group.decide(report, "approved")) == "409 stale_report"
   })
-}
-
-// A candidate whose one feature, grid, has the test a.
-fn candidate_group() -> Group {
-  group = new_group("css")
-  _ = (group.map("grid", ["a"]), group.call())
-  group
 }
 
 // The JSON list of the people who have these seats.
@@ -374,16 +354,14 @@ fn product_ids(group: Group) -> List<Text> {
 
 test "a removed product leaves the list and the evidence, along with its results" {
   with_server(() => {
-    group = candidate_group()
-    group.register_both()
-    group.pass_both(["a"])
-    expect group.get("/evidence").json_at("is_sufficient") == "true"
+    group = proven_group()
+    expect group.is_sufficient()
     expect group.remove(group.maker, "p").status() == 204
     for _ in 0..2 {
       expect product_ids(group) == ["q"]
       expect group.get("/products/p/results").status() == 404
-      expect implementations(group, "grid") == `[["q"]]`
-      expect group.get("/evidence").json_at("is_sufficient") == "false"
+      expect group.implementations("grid") == `[["q"]]`
+      expect not group.is_sufficient()
       expect group.stage() == "candidate"
       kill()
       start([])
@@ -421,7 +399,7 @@ test "a removed product's id can be registered again, as a new product" {
     registered = group.register(group.rival, "p")
     expect registered.status() == 201 and registered.text_at("implementer.name") == "css-rival"
     expect group.get("/products/p/results").status() == 404
-    expect implementations(group, "grid") == "[]"
+    expect group.implementations("grid") == "[]"
     expect group.file(group.maker, "p", ["a"]).status() == 403
     expect group.remove(group.maker, "p").status() == 403
   })
@@ -458,9 +436,7 @@ fn reported_ids(group: Group, report: Str) -> List<Text> {
 
 test "a report keeps a removed product, and is stale" {
   with_server(() => {
-    group = candidate_group()
-    group.register_both()
-    group.pass_both(["a"])
+    group = proven_group()
     _ = (group.register(group.maker, "r"), group.file(group.maker, "r", ["a"]))
     first = group.request().text_at("id")
     expect group.remove(group.maker, "r").status() == 204
@@ -477,16 +453,14 @@ test "a report keeps a removed product, and is stale" {
 
 test "a removal can't take away a disclosure, or the record of its strike" {
   with_server(() => {
-    group = candidate_group()
-    group.register_both()
-    group.pass_both(["a"])
+    group = proven_group()
     _ = group.register(group.rival, "r", `[{"codebase":"p"},{"codebase":"q"}]`)
     for codebase in ["p", "q"] {
       for client in [group.rival, group.chair] {
         expect refusal(group.remove(client, "r")) == "409 has_disclosures"
       }
 
-      expect implementations(group, "grid")
+      expect group.implementations("grid")
         == if codebase == "p" { `[["p","q"]]` } else { `[["p"],["q"]]` }
       expect group.strike("r", codebase).status() == 204
     }
@@ -520,22 +494,20 @@ test "correcting a mistyped id doesn't count shared code twice" {
     expect group.withdraw(group.maker, "lnyx").status() == 204
     _ = group.register(group.maker, "lynx", `[{"codebase":"lnyx"}]`)
     _ = group.file(group.maker, "lynx", ["a"])
-    expect implementations(group, "grid") == `[["lynx","otter"]]`
+    expect group.implementations("grid") == `[["lynx","otter"]]`
     expect refusal(group.request()) == "409 insufficient_evidence"
   })
 }
 
 test "products that name an unused id are linked to each other, and to a product that takes it" {
   with_server(() => {
-    group = candidate_group()
-    group.register_both()
-    group.pass_both(["a"])
+    group = proven_group()
     _ = (group.disclose(group.maker, "p", "r"), group.disclose(group.rival, "q", "r", ["grid"]))
-    expect implementations(group, "grid") == `[["p","q"]]`
+    expect group.implementations("grid") == `[["p","q"]]`
 
     _ = (group.register(group.maker, "r"), group.file(group.maker, "r", ["a"]))
     expect refusal(group.remove(group.maker, "r")) == "409 is_named"
-    expect implementations(group, "grid") == `[["p","q","r"]]`
+    expect group.implementations("grid") == `[["p","q","r"]]`
   })
 }
 
@@ -595,7 +567,7 @@ test "results that race with a removal never pass to a new product with the id" 
     expect statuses is [204, 200 | 404, 201 | 409] | [204, 403, 201]
     expect group.register(group.rival, "p").status() == if statuses[2] == 201 { 409 } else { 201 }
     expect group.get("/products/p/results").status() == 404
-    expect implementations(group, "grid") == "[]"
+    expect group.implementations("grid") == "[]"
   })
 }
 

@@ -1,5 +1,5 @@
 import server/scenarios
-import /src/scenes { Group, new_group, refusal, with_server }
+import /src/scenes { Group, new_group, proven_group, refusal, with_server }
 
 with scenarios
 
@@ -55,11 +55,7 @@ test "only a product's seated implementer files its results, and a chair may wit
 
 // The chair asks for advancement on the results of p and q, and then dismisses q's implementer.
 fn group_after_dismissal() -> (Group, Text) {
-  group = new_group("css")
-  _ = group.map("grid", ["a"])
-  group.register_both()
-  _ = group.call()
-  group.pass_both(["a"])
+  group = proven_group()
   report = group.request().text_at("id")
   expect group.chair.delete("/drafts/css/seats/implementer/css-rival").status() == 204
   (group, report)
@@ -68,7 +64,7 @@ fn group_after_dismissal() -> (Group, Text) {
 test "a dismissed implementer may withdraw their own results, and do nothing else" {
   with_server(() => {
     (group, report) = group_after_dismissal()
-    expect group.get("/evidence").json_at("is_sufficient") == "true"
+    expect group.is_sufficient()
     for reply in [
       group.register(group.rival, "r"),
       group.file(group.rival, "q", ["a"]),

@@ -1,6 +1,6 @@
 import tasks
 import server/scenarios { anonymous, power_loss, start }
-import /src/scenes { Group, group_with_cut_tests, new_group, refusal, with_server }
+import /src/scenes { candidate_group, Group, group_with_cut_tests, new_group, refusal, with_server }
 
 with scenarios
 
@@ -120,8 +120,7 @@ test "waiving a drop leaves the feature's tests owed, and a call commits to keep
 
 test "anyone can see which tests a dropped feature takes with it, even once its drop is waived" {
   with_server(() => {
-    group = new_group("css")
-    _ = (group.map("grid", ["b", "a"]), group.call())
+    group = candidate_group(["b", "a"])
     expect group.get("/commitments/grid").body
       == `{"feature":"grid","must_stay":true,"tests":["a","b"],"unmapped_tests":[]}`
 
