@@ -106,12 +106,19 @@ pub fn Group.confirm(self, client: TestClient, id: Str, features: [Text]) -> Rep
   client.post("{@path}/products/{id}/confirm", json.object().put("features", features).finish())
 }
 
-pub fn Group.file(self, client: TestClient, id: Str, passed: [Text], failed: [Text] = []) -> Reply {
+pub fn Group.file(
+  self,
+  client: TestClient,
+  id: Str,
+  passed: [Text],
+  failed: [Text] = [],
+  version: Str = "1",
+) -> Reply {
   outcomes = Map.of(
     passed + failed,
     name => (name, Text(if passed.has(name) { "passed" } else { "failed" })),
   )
-  body = json.object().put("version", "1.0").put("outcomes", outcomes).finish()
+  body = json.object().put("version", version).put("outcomes", outcomes).finish()
   client.put("{@path}/products/{id}/results", body)
 }
 

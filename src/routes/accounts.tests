@@ -4,7 +4,7 @@ import server/scenarios {
   anonymous, as_user, checkpoint, kill, Reply, power_loss, start, TestClient,
 }
 import /src/main
-import /src/scenes { candidate_group, refusal, sign_up, with_server }
+import /src/scenes { candidate_group, Group, proven_group, refusal, sign_up, with_server }
 
 with scenarios
 
@@ -22,6 +22,18 @@ fn restart(name: Str, password: Str, reset: Str = "yes") {
 
 fn start_draft(client: TestClient) -> Int {
   client.post("/drafts", `{"id":"css","title":"Layout"}`).status()
+}
+
+test "logging out ends just that token, for good" {
+  with_server(() => {
+    group = proven_group()
+    second = Group { ..group, chair: scenes.log_in("css-chair") }
+    expect second.chair.post("/logout", "").status() == 204
+    expect second.reopen().status() == 401
+    start([])
+    expect second.reopen().status() == 401
+    expect group.reopen().status() == 200
+  })
 }
 
 test "a new password ends the old one, and all of that account's earlier tokens" {
@@ -48,6 +60,21 @@ test "a new password ends the old one, and all of that account's earlier tokens"
       kill()
       start([])
     }
+  })
+}
+
+test "a start with a new name adds a director, who rules on another's draft but stays out of it" {
+  with_server(() => {
+    group = proven_group()
+    report = group.request().text_at("id")
+    start(["DIRECTOR_NAME=dirk", "DIRECTOR_PASSWORD=dirk password"])
+    dirk = scenes.log_in("dirk")
+    expect refusal(group.chair.put("/drafts/css/seats/editor/dirk", "")) == "409 is_director"
+    expect group.object(dirk).status() == 403
+
+    approved = Group { ..group, director: dirk }.decide(report, "approved")
+    expect approved.status() == 200 and approved.text_at("ruling.reason.author.name") == "dirk"
+    expect group.get("").text_at("chartered_by.name") == "director"
   })
 }
 

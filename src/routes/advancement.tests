@@ -43,6 +43,28 @@ test "a report keeps its evidence, and lapses when another is requested" {
   })
 }
 
+test "reports come in pages, oldest first, without their evidence" {
+  with_server(() => {
+    group = proven_group()
+    _ = group.decide(group.request().text_at("id"), "declined")
+    _ = (group.request(), group.request())
+
+    first = group.get("/reports?limit=2")
+    expect first.int_at("reports.size") == 2 and not first.contains("evidence")
+    expect first.text_at("reports.0.status") == "declined"
+    expect first.json_at("reports.0").contains("objections_at_ruling")
+    expect first.text_at("reports.1.status") == "lapsed"
+    expect not first.json_at("reports.1").contains("objections_at_ruling")
+
+    last = group.get("/reports?limit=2&from={first.text_at("next")}")
+    expect last.int_at("reports.size") == 1 and last.text_at("reports.0.status") == "pending"
+    for field in [`"next"`, "evidence", "objections_at_ruling"] { expect not last.contains(field) }
+
+    expect [0, 200, 201].map(limit => group.get("/reports?limit={limit}").status())
+      == [400, 200, 400]
+  })
+}
+
 test "a chair saves at most ten reports in any day, whatever becomes of them" {
   ending = each(0..3)
   with_server(() => {

@@ -30,6 +30,8 @@ test "after the call for implementations, a feature can only gain tests" {
     expect refusal(group.map("grid", ["a", "b"], at_risk: true)) == "409 needs_review"
     expect refusal(group.map("grid", ["a", "b"], relies_on: ["flex"])) == "409 needs_review"
     expect refusal(group.map("masonry", ["m"])) == "409 needs_review"
+    retitled = `{"title":"Other","tests":["b","a"]}`
+    expect refusal(group.editor.put("/drafts/css/features/grid", retitled)) == "409 needs_review"
   })
 }
 

@@ -327,6 +327,17 @@ test "a codebase's entry names those whose disclosures made or changed it" {
   })
 }
 
+test "listing a feature changes an entry that's already for all features" {
+  with_server(() => {
+    group = proven_group()
+    _ = group.disclose(group.rival, "q", "lib")
+    expect group.disclose(group.chair, "q", "lib", ["grid"]).json_at("shared_code.lib")
+      == `{"all_features":true,"features":["grid"],"disclosed_by":`
+        + people(group, ["css-rival", "css-chair"])
+        + "}"
+  })
+}
+
 test "of two people who race to disclose the same thing, one is named" {
   set_time_limit(120s)
   with_server(() => {
@@ -448,6 +459,22 @@ test "a report keeps a removed product, and is stale" {
     expect group.decide(second, "approved").status() == 200
     expect refusal(group.remove(group.chair, "p")) == "409 advanced"
     expect reported_ids(group, first) == ["p", "q", "r"]
+  })
+}
+
+test "a removed product's report is stale until the same implementer files the same version" {
+  with_server(() => {
+    group = proven_group()
+    report = group.request().text_at("id")
+    for (client, version) in [(group.rival, "1"), (group.maker, "2")] {
+      expect group.remove(group.chair, "p").status() == 204
+      expect group.register(client, "p").status() == 201
+      expect group.file(client, "p", ["a"], version: version).status() == 200
+      expect refusal(group.decide(report, "approved")) == "409 stale_report"
+    }
+
+    _ = group.file(group.maker, "p", ["a"], version: "1")
+    expect group.decide(report, "approved").status() == 200
   })
 }
 

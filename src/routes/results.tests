@@ -21,6 +21,20 @@ test "a run replaces the one before, and keeps only the tests that are mapped" {
   })
 }
 
+// A pass at this version, with spaces after the JSON to make `size` bytes.
+fn padded_run(version: Str, size: Size) -> Text {
+  (`{"version":"` + version + `","outcomes":{"a":"passed"}}`).pad_end(size)
+}
+
+test "a run's body has at most 5 MiB" {
+  with_server(() => {
+    (group, path) = (proven_group(), "/drafts/css/products/p/results")
+    expect group.maker.put(path, padded_run("2", 5_242_880)).status() == 200
+    expect group.maker.put(path, padded_run("3", 5_242_881)).status() == 413
+    expect group.get("/products/p/results").text_at("version") == "2"
+  })
+}
+
 test "only a test that was sent as passed counts as passed" {
   (sent, count) = each((`,"b":"passed"`, 1), (`,"b":"failed"`, 0), (`,"b":"skipped"`, 0), ("", 0))
   with_server(() => {

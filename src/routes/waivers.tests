@@ -1,6 +1,8 @@
 import tasks
 import server/scenarios { anonymous, power_loss, start }
-import /src/scenes { candidate_group, Group, group_with_cut_tests, new_group, refusal, with_server }
+import /src/scenes {
+  candidate_group, Group, group_with_cut_tests, new_group, proven_group, refusal, with_server,
+}
 
 with scenarios
 
@@ -99,6 +101,22 @@ test "a waiver whose shortfall has shrunk, grown or gone can be refused, but not
     expect group.get("/waivers/{id}").body == asked.body
     expect group.rule_on_waiver(id, "refused").status() == 200
     expect group.get("/evidence").body == evidence
+  })
+}
+
+test "a stale waiver stays pending, and can be granted once the shortfall matches it again" {
+  with_server(() => {
+    group = proven_group(["a", "b", "c"])
+    _ = (group.reopen(), group.map("grid", ["a"]))
+    id = group.ask_waiver("grid").text_at("id")
+    _ = group.map("grid", ["a", "b"])
+    expect refusal(group.rule_on_waiver(id, "granted")) == "409 stale_waiver"
+    expect refusal(group.ask_waiver("grid")) == "409 already_pending"
+
+    _ = group.map("grid", ["a"])
+    expect group.rule_on_waiver(id, "granted").status() == 200
+    expect group.get("/commitments/grid").body
+      == `{"feature":"grid","must_stay":true,"tests":["a"],"unmapped_tests":[]}`
   })
 }
 
