@@ -154,7 +154,7 @@ Drafts, objections, waivers and reports come in pages: pass `limit`, and the las
 - That a director can't be seated, that a strike removes just what it names, that a feature has one pending waiver at most, that a draft is committed to no more than is listed above, and the other changes of stage.
 - The limits on how many features, tests, commitments, products, codebases, seats and objections there can be. test/largest.stet runs a draft with the most features, tests, products and unconfirmed features, and the largest drops. test/largest_waiver.stet runs the largest commitment and waiver, and test/largest_removal.stet the largest removal.
 - What a refused removal says, that a removal frees a place, and that a new product with a removed one's id has no unconfirmed features.
-- That data which was saved before `unconfirmed` and `struck` opens with both empty, and that its pending report can be approved. test/upgrade.stet runs that. Changes and strikes from before then aren't in either list.
+- That data which was saved before `unconfirmed` and `struck` opens with both empty, and that its pending report can be approved. test/upgrade_strikes.stet runs that. Changes and strikes from before then aren't in either list.
 - That a draft which was saved out of review before commitments opens with them, and that its pending report can be approved. test/upgrade_commitments.stet runs that.
 - That data which was saved before `disclosed_by` and `objections_at_ruling` opens with no names and no count at an old ruling, and that its pending report can be approved. test/upgrade_disclosers.stet runs that.
 - That a password which was replaced, and the tokens from before then, no longer work, and that a reset only touches a director's account. src/routes/accounts.tests tries every password and token after generated changes, resets and power losses.

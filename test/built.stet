@@ -1,5 +1,6 @@
 // Steps that the scripts share, to start the built server and call it.
 import exec
+import io
 import json
 import settings
 import web
@@ -24,6 +25,17 @@ pub fn start() -> exec.Child {
   server
 }
 
+// Starts the server on the files of a data folder that an earlier build saved.
+pub fn start_on(files: [(Str, [u8])]) -> exec.Child {
+  io.make_private_folders("data")
+  for (name, contents) in files { io.save_private("data/{name}", contents) }
+  start()
+}
+
+pub fn stop(take server: exec.Child) {
+  if exec.stop(server, :term, 30s) is not :exited(0) { panic("the server didn't stop cleanly") }
+}
+
 pub fn send(client: web.Client, method: Str, path: Url, body: Str = "") -> web.Response {
   client.request(path, web.Request {
     method,
@@ -38,4 +50,11 @@ pub fn signed_in(path: Url, name: Str) -> web.Client {
   login = json.object().put("name", name).put("password", password).finish()
   token = Text(send(guest, "POST", path, login).json().at("token").text())
   web.Client { ..guest, auth: web.bearer_from_secret(token, url) }
+}
+
+pub fn approve(director: web.Client, draft: Str, report: Str) -> web.Response {
+  ruling = `{"verdict":"approved","text":"Yes."}`
+  approved = send(director, "POST", "/drafts/{draft}/reports/{report}/ruling", ruling)
+  if approved.status != 200 { panic("the report wasn't approved") }
+  approved
 }

@@ -3,7 +3,7 @@
 import exec
 import json
 import web
-import ./built { send, signed_in, start }
+import ./built { approve, send, signed_in, start, stop }
 
 const feature_count = 500
 const id_count = 2_000
@@ -150,12 +150,7 @@ fn main() {
 
   _ = exec.stop(server, :kill, 0s)
   server = start()
-  _ = send(
-    director,
-    "POST",
-    "/drafts/big/reports/{report}/ruling",
-    `{"verdict":"approved","text":"Yes."}`,
-  )
+  _ = approve(director, "big", report)
   saved = send(ann, "GET", "/drafts/big/reports/{report}").json()
   if saved.at("status").text() != "approved" { panic("the report wasn't approved") }
   counts =
@@ -164,5 +159,5 @@ fn main() {
     panic("the wrong features are unconfirmed")
   }
 
-  if exec.stop(server, :term, 30s) is not :exited(0) { panic("the server didn't stop cleanly") }
+  stop(server)
 }

@@ -1,9 +1,8 @@
 // Removes a product that has the largest run. Each of 29 others names it among the most disclosures
 // that the limits allow, so a director has to strike those first.
-import exec
 import json
 import web
-import ./built { send, signed_in, start }
+import ./built { send, signed_in, start, stop }
 
 const feature_count = 500
 const tests_per_feature = 40
@@ -76,5 +75,5 @@ fn main() {
   left = send(ann, "GET", "/drafts/big/products").json().at("products").items().count()
   if left != product_count - 1 { panic("{left} products are left") }
 
-  if exec.stop(server, :term, 30s) is not :exited(0) { panic("the server didn't stop cleanly") }
+  stop(server)
 }

@@ -2,7 +2,7 @@
 import exec
 import json
 import web
-import ./built { send, signed_in, start }
+import ./built { send, signed_in, start, stop }
 
 const call: Url = "/drafts/css/call-for-implementations"
 
@@ -60,5 +60,5 @@ fn main() {
     `{"verdict":"granted","text":"Yes."}`,
   )
   if send(ann, "POST", call).status != 200 { panic("the call wasn't taken") }
-  if exec.stop(server, :term, 30s) is not :exited(0) { panic("the server didn't stop cleanly") }
+  stop(server)
 }

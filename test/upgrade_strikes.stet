@@ -1,11 +1,9 @@
-// Opens old_data/, which the build from before `unconfirmed` and `struck` saved. Its draft has a
-// pending report that could be approved, in which q discloses lib for grid.
-import exec
-import io
+// Opens before_strikes/, which the build from before `unconfirmed` and `struck` saved. Its draft
+// has a pending report that could be approved, in which q discloses lib for grid.
 import json
-import ./built { send, signed_in, start }
+import ./built { approve, send, signed_in, start_on, stop }
 
-const old_files = embed "old_data/"
+const old_files = embed "before_strikes/"
 
 fn check_products(evidence: json.Node) {
   products = evidence.at("products")
@@ -21,19 +19,13 @@ fn check_products(evidence: json.Node) {
 }
 
 fn main() {
-  io.make_private_folders("data")
-  for (name, contents) in old_files { io.save_private("data/{name}", contents) }
-  server = start()
+  server = start_on(old_files)
   director = signed_in("/login", "director")
   report = Text(send(director, "GET", "/drafts/css").json().at("report").text())
   check_products(send(director, "GET", "/drafts/css/products").json().root())
   check_products(send(director, "GET", "/drafts/css/evidence").json().root())
   check_products(send(director, "GET", "/drafts/css/reports/{report}").json().at("evidence"))
 
-  ruling = `{"verdict":"approved","text":"Yes."}`
-  if send(director, "POST", "/drafts/css/reports/{report}/ruling", ruling).status != 200 {
-    panic("the report wasn't approved")
-  }
-
-  if exec.stop(server, :term, 30s) is not :exited(0) { panic("the server didn't stop cleanly") }
+  _ = approve(director, "css", report)
+  stop(server)
 }
