@@ -44,6 +44,14 @@ pub fn send(client: web.Client, method: Str, path: Url, body: Str = "") -> web.R
   })
 }
 
+// `send` fails at any refusal, while this expects a 409 with the code.
+pub fn expect_conflict(client: web.Client, method: Str, path: Url, code: Str) {
+  :response(reply) = client.send(path, web.Request { method }) else panic("no reply came")
+  if reply.status != 409 or reply.json().at("error").text() != code {
+    panic("the request wasn't refused with {code}")
+  }
+}
+
 pub fn signed_in(path: Url, name: Str) -> web.Client {
   url = settings.url("URL") else panic("URL isn't set")
   guest = web.Client { site: web.site(url) }

@@ -3,26 +3,20 @@
 import exec
 import json
 import web
+import ./big_draft {
+  codebase_count, disclosure, feature_count, full_run, long_id, new_product, product_count,
+  seat_implementers, start_draft, tests_of,
+}
 import ./built { approve, send, signed_in, start, stop }
 
-const feature_count = 500
-const id_count = 2_000
-const tests_per_feature = 40
-const product_count = 30
-const codebase_count = 20
-
-fn long_id(number: Int) -> Text { number.zero_pad(64) }
-fn test_name(number: Int) -> Text { number.zero_pad(200) }
+const id_count = 2_000  // This includes the features that have been dropped.
 
 // Each feature relies on all of those before it.
 fn map_features(editor: web.Client, draft: Str) {
   for number in 0..feature_count {
     feature = json.object()
       .put("title", "Feature")
-      .put(
-        "tests",
-        List.filled_by(tests_per_feature, at => test_name(number * tests_per_feature + at)),
-      )
+      .put("tests", tests_of(number))
       .put("relies_on", List.filled_by(number, at => long_id(at)))
       .put("at_risk", true)
     _ = send(editor, "PUT", "/drafts/{draft}/features/{long_id(number)}", feature.finish())
@@ -35,11 +29,7 @@ fn register_early(editor: web.Client, implementers: [web.Client]) {
   untested = `{"title":"Feature","tests":[]}`
   _ = send(editor, "PUT", "/drafts/big/features/{long_id(0)}", untested)
   for number in 0..product_count {
-    disclosure =
-      json.object().put("codebase", long_id(number * codebase_count)).put("features", [long_id(0)])
-    product = """
-      \{"id":"p{number}","title":"P","shared_code":[{disclosure.finish()}]}
-      """
+    product = new_product("p{number}", disclosure(long_id(number * codebase_count), 1))
     _ = send(implementers[number % implementers.size], "POST", "/drafts/big/products", product)
   }
 
@@ -51,21 +41,12 @@ fn register_early(editor: web.Client, implementers: [web.Client]) {
 
 // Each product passes everything, and uses libraries that no other does.
 fn fill_products(implementers: [web.Client]) {
-  all_features = List.filled_by(feature_count, at => long_id(at))
-  names = List.filled_by(feature_count * tests_per_feature, at => test_name(at))
-  outcomes = Map.of(names, name => (name, Text("passed")))
-  run = json.object().put("version", "1").put("outcomes", outcomes).finish()
+  run = full_run()
   for number in 0..product_count {
     implementer = implementers[number % implementers.size]
     for at in 0..codebase_count {
-      codebase = long_id(number * codebase_count + at)
-      disclosure = json.object().put("codebase", codebase).put("features", all_features)
-      _ = send(
-        implementer,
-        "POST",
-        "/drafts/big/products/p{number}/shared-code",
-        disclosure.finish(),
-      )
+      body = disclosure(long_id(number * codebase_count + at), feature_count)
+      _ = send(implementer, "POST", "/drafts/big/products/p{number}/shared-code", body)
     }
 
     _ = send(implementer, "PUT", "/drafts/big/products/p{number}/results", run)
@@ -74,12 +55,8 @@ fn fill_products(implementers: [web.Client]) {
 
 // Registers a product that discloses a library for `listed` features, and then fills the rest of
 // the largest body with that library's name. Returns how long it took.
-fn time_registration(implementer: web.Client, id: Str, listed: Int) -> Duration {
-  first = json.object().put("codebase", "a").put("features", List.filled_by(listed, long_id))
-  disclosures = first.finish() + `,{"codebase":"a"}`.repeat(58_000)
-  body = """
-    \{"id":"{id}","title":"P","shared_code":[{disclosures}]}
-    """
+fn time_registration(implementer: web.Client, id: Str, listed: Size) -> Duration {
+  body = new_product(id, disclosure("a", listed) + `,{"codebase":"a"}`.repeat(58_000))
   started = Clock.monotonic()
   _ = send(implementer, "POST", "/drafts/doomed/products", body)
   Clock.monotonic() - started
@@ -102,20 +79,8 @@ fn check_repeated_disclosures(implementer: web.Client) {
 fn main() {
   var server = start()
   (director, ann) = (signed_in("/login", "director"), signed_in("/join", "ann"))
-  for draft in ["big", "doomed"] {
-    charter = json.object().put("id", draft).put("title", "Big").finish()
-    _ = send(director, "POST", "/drafts", charter)
-    for role in ["chair", "editor"] {
-      _ = send(director, "PUT", "/drafts/{draft}/seats/{role}/ann")
-    }
-  }
-
-  var implementers = List<web.Client>()
-  for name in ["bob", "cat", "dan"] {
-    implementers.push(signed_in("/join", name))
-    _ = send(ann, "PUT", "/drafts/big/seats/implementer/{name}")
-  }
-
+  for draft in ["big", "doomed"] { start_draft(director, draft) }
+  implementers = seat_implementers(ann, "big")
   register_early(ann, implementers)
   for draft in ["big", "doomed"] {
     map_features(ann, draft)

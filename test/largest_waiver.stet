@@ -2,13 +2,10 @@
 import exec
 import json
 import web
-import ./built { send, signed_in, start, stop }
+import ./big_draft { start_draft, test_names }
+import ./built { expect_conflict, send, signed_in, start, stop }
 
 const call: Url = "/drafts/css/call-for-implementations"
-
-fn test_names(first: Int, count: Size) -> List<Text> {
-  List.filled_by(count, at => (first + at).zero_pad(200))
-}
 
 fn map_grid(editor: web.Client, tests: [Text]) {
   feature = json.object().put("title", "Grid").put("tests", tests)
@@ -18,8 +15,7 @@ fn map_grid(editor: web.Client, tests: [Text]) {
 fn main() {
   var server = start()
   (director, ann) = (signed_in("/login", "director"), signed_in("/join", "ann"))
-  _ = send(director, "POST", "/drafts", `{"id":"css","title":"Layout"}`)
-  for role in ["chair", "editor"] { _ = send(director, "PUT", "/drafts/css/seats/{role}/ann") }
+  start_draft(director, "css")
   for first in [20_000, 0] {
     map_grid(ann, test_names(first, 20_000))
     _ = send(ann, "POST", call)
@@ -27,11 +23,7 @@ fn main() {
   }
 
   map_grid(ann, test_names(40_000, 1))
-  :response(refused) = ann.send(call, web.Request { method: "POST" }) else panic("no reply came")
-  if refused.status != 409 or refused.json().at("error").text() != "too_many_commitments" {
-    panic("the call wasn't refused")
-  }
-
+  expect_conflict(ann, "POST", call, "too_many_commitments")
   if send(ann, "GET", "/drafts/css").json().at("stage").text() != "review" {
     panic("the draft left review")
   }
