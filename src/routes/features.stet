@@ -80,28 +80,44 @@ fn save(
     stage = access.permit(state, tx, draft, :map_features).stage
     NewFeature { title, tests, relies_on, at_risk } = new
     feature = Feature { title, tests, relies_on, at_risk }
-    needs_no_review =
-      state.features.get((draft, id)) is some(was) and outline.only_adds_tests(was, feature)
-    if stage is not :review(_) and not needs_no_review {
-      fail error.conflict("Outside review, a feature can only gain tests.", code: "needs_review")
-    }
-
-    if stage is :review(_) and outline.has_grown(state.features.get((draft, id)), feature) {
-      mark_unconfirmed(edit state, draft, id)
-    }
-
-    state.features.put((draft, id), feature)
-    state.dropped.remove((draft, id))
-    features = state.outline_of(draft)
-    if not relies_on.all(base => features.has(base)) { fail unknown_feature() }
-    check_size(features, state.dropped.count_under(draft))
-    if stage is not :review(_) {
+    was = state.features.get((draft, id))
+    if stage is :review(_) {
+      if outline.has_grown(was, feature) { mark_unconfirmed(edit state, draft, id) }
+      put_feature(edit state, draft, id, feature)
+    } else if was is some(earlier) and outline.only_adds_tests(earlier, feature) {
+      put_feature(edit state, draft, id, feature)
       state.commit_to(draft, id, Commitment { tests })
       state.check_commitment_count(draft)
+    } else {
+      fail error.conflict("Outside review, a feature can only gain tests.", code: "needs_review")
     }
 
     http.empty(204)
   })
+}
+
+// This restores a dropped feature. It checks the outline that results, so a feature may rely on
+// itself, and a failure discards the whole change.
+fn put_feature(edit state: State, draft: Str, id: Str, take feature: Feature) {
+  state.features.put((draft, id), feature)
+  state.dropped.remove((draft, id))
+  features = state.outline_of(draft)
+  if not features[id].relies_on.all(base => features.has(base)) { fail unknown_feature() }
+  check_size(features, state.dropped.count_under(draft))
+}
+
+fn check_size(features: Outline, dropped_count: Int) {
+  if features.size + dropped_count > max_feature_ids {
+    fail error.conflict("A draft uses at most {max_feature_ids} feature ids.", code: "too_many_ids")
+  }
+
+  if features.size > max_features {
+    fail error.conflict("A draft has at most {max_features} features.", code: "too_many_features")
+  }
+
+  if features.map((_, feature) => feature.tests.size).sum() > max_tests {
+    fail error.conflict("A draft maps at most {max_tests} tests.", code: "too_many_tests")
+  }
 }
 
 // Only an implementer knows which code lies behind a changed feature.
@@ -122,20 +138,6 @@ fn mark_unconfirmed(edit state: State, draft: Str, feature: Str) {
 
 pub fn unknown_feature() -> error.Error {
   error.conflict("The draft lacks a feature that you named.", code: "unknown_feature")
-}
-
-fn check_size(features: Outline, dropped_count: Int = 0) {
-  if features.size + dropped_count > max_feature_ids {
-    fail error.conflict("A draft uses at most {max_feature_ids} feature ids.", code: "too_many_ids")
-  }
-
-  if features.size > max_features {
-    fail error.conflict("A draft has at most {max_features} features.", code: "too_many_features")
-  }
-
-  if features.map((_, feature) => feature.tests.size).sum() > max_tests {
-    fail error.conflict("A draft maps at most {max_tests} tests.", code: "too_many_tests")
-  }
 }
 
 data DropOutcome is Json { dropped: List<Text>, stage: Text }

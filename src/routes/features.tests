@@ -44,9 +44,9 @@ test "a draft's features and tests are limited" {
   expect check_size(features, 1_501) fails error.Error { code: "too_many_ids", .. }
 
   features["f0"].tests.add("one more")
-  expect check_size(features) fails error.Error { code: "too_many_tests", .. }
+  expect check_size(features, 0) fails error.Error { code: "too_many_tests", .. }
   features["f500"] = feature
-  expect check_size(features) fails error.Error { code: "too_many_features", .. }
+  expect check_size(features, 0) fails error.Error { code: "too_many_features", .. }
 }
 
 // Each of these relies on the one before, and only masonry is at risk.
