@@ -16,6 +16,8 @@ import ./routes/drafts
 import ./routes/seats
 import ./routes/features
 import ./routes/products
+import ./routes/disclosures
+import ./routes/removals
 import ./routes/results
 import ./routes/advancement
 import ./routes/objections
@@ -28,6 +30,8 @@ fn add_routes(edit router: http.Router<Text>) {
   seats.add_routes(edit router)
   features.add_routes(edit router)
   products.add_routes(edit router)
+  disclosures.add_routes(edit router)
+  removals.add_routes(edit router)
   results.add_routes(edit router)
   advancement.add_routes(edit router)
   objections.add_routes(edit router)

@@ -1,4 +1,5 @@
 // A draft's features, and how they may change.
+import error
 import json { Json }
 import ./words { Person, Slug, Title }
 
@@ -16,6 +17,10 @@ pub data Feature { title: Title, tests: Tests, relies_on: FeatureIds, at_risk: B
 
 // A draft's features, by id.
 pub type Outline = Map<Text, Feature>
+
+pub fn unknown_feature() -> error.Error {
+  error.conflict("The draft lacks a feature that you named.", code: "unknown_feature")
+}
 
 // This is the only edit that needs no review, since it can only make a feature harder to pass.
 pub fn only_adds_tests(was: Feature, now: Feature) -> Bool {

@@ -88,6 +88,12 @@ pub fn State.outline_of(self, draft: Str) -> Outline {
   Map.of(@features.all().under(draft).to_list(), (((_, id), feature)) => (id, feature))
 }
 
+// The ids of the draft's features, including those that have been dropped.
+pub fn State.known_features(self, draft: Str) -> Set<Text> {
+  keys = @features.all().under(draft).keys() + @dropped.all().under(draft).keys()
+  Set.of(keys.map(((_, id)) => id))
+}
+
 // Every stored feature that relies on one in `ids` is in `ids` too.
 pub spec fn State.has_dependents_of(self, draft: Str, ids: Set<Text>) -> Bool {
   every id: Text {

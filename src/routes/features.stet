@@ -9,6 +9,7 @@ import /src/committing { Commitment }
 import /src/lifecycle
 import /src/outline {
   Dropped, Feature, FeatureIds, max_feature_ids, max_features, max_tests, Outline, Tests,
+  unknown_feature,
 }
 import /src/state { database, is_true_record, State }
 import /src/words { Slug, Title }
@@ -134,10 +135,6 @@ fn mark_unconfirmed(edit state: State, draft: Str, feature: Str) {
 
   products = state.products_omitting(draft, feature)
   for (_, product) in products { state.unconfirmed.put((draft, product, feature), ()) }
-}
-
-pub fn unknown_feature() -> error.Error {
-  error.conflict("The draft lacks a feature that you named.", code: "unknown_feature")
 }
 
 data DropOutcome is Json { dropped: List<Text>, stage: Text }
