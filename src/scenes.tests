@@ -58,6 +58,16 @@ pub fn Group.stage(self) -> Text { @get("").text_at("stage") }
 pub fn Group.call(self) -> Reply { @chair.post("{@path}/call-for-implementations", "") }
 pub fn Group.reopen(self) -> Reply { @chair.post("{@path}/reopen", "") }
 
+// The JSON list of the people who have these seats.
+pub fn Group.people(self, names: [Text]) -> Text {
+  seats = @get("/seats")
+  by_name = Map.of_pairs(List.filled_by(seats.int_at("seats.size"), at => {
+    (seats.text_at("seats.{at}.person.name"), seats.json_at("seats.{at}.person"))
+  }))
+
+  "[{names.map(name => by_name[name]).join(",")}]"
+}
+
 pub fn Group.map(
   self,
   id: Str,

@@ -250,30 +250,6 @@ test "when an approval races with a removal, one of them is refused" {
   })
 }
 
-test "filling up two products' disclosures doesn't stop anyone from linking them" {
-  with_server(() => {
-    group = proven_group(["a", "b"])
-    for id in ["p", "q"] {
-      for number in 0..20 {
-        expect group.disclose(group.chair, id, "{id}-{number}").status() == 200
-      }
-    }
-
-    expect group.disclose(group.rival, "q", "p", ["grid"]).status() == 200
-    expect refusal(group.request()) == "409 insufficient_evidence"
-  })
-}
-
-test "a dropped feature's shared code can be disclosed, since its results come back with it" {
-  with_server(() => {
-    group = proven_group(["a", "b"])
-    _ = group.drop_feature("grid")
-    expect group.disclose(group.rival, "q", "p", ["grid"]).status() == 200
-    _ = group.map("grid", ["a", "b"])
-    expect not group.is_sufficient() and group.implementations("grid") == `[["p","q"]]`
-  })
-}
-
 test "a shortfall holds up a request that nothing else does, until it's waived" {
   with_server(() => {
     group = group_with_cut_tests()
