@@ -1,5 +1,6 @@
 // The stored data. state_rules.stet says how it may change.
 part state_commitments, state_rules, state_lemmas
+part rules/drafts
 
 import error
 import json { Json }
@@ -313,29 +314,7 @@ pub State is saved_state.Stored {
   keeps_members = true
 
   fn rules(before: State, after: State, edit tx: Tx) {
-    kept_chartered = tx.keeps_rule(
-      "only a director starts a draft, and nobody removes one",
-      drafts_are_chartered(before, after, tx),
-    )
-    proved require kept_chartered
-
-    kept_called = tx.keeps_rule(
-      "a draft starts in review, which only a chair ends",
-      chairs_end_reviews(before, after, tx),
-    )
-    proved require kept_called
-
-    kept_appointed = tx.keeps_rule(
-      "only a director or a chair changes a group",
-      seats_are_appointed(before, after, tx),
-    )
-    proved require kept_appointed
-
-    kept_listed = tx.keeps_rule(
-      "a seat grants the role that it shows, to the person that it names",
-      seats_match_their_keys(before, after),
-    )
-    proved require kept_listed
+    check_draft_rules(before, after, edit tx)
 
     kept_mapped = tx.keeps_rule(
       "only an editor writes a feature, though a chair may drop one",
@@ -512,12 +491,6 @@ pub State is saved_state.Stored {
       disclosers_are_named(before, after, tx),
     )
     proved require kept_credited
-
-    kept_steered = tx.keeps_rule(
-      "only a chair reopens a draft, and an editor changes its stage only as a drop does",
-      stages_change_by_right(before, after, tx),
-    )
-    proved require kept_steered
 
     kept_committed = tx.keeps_rule(
       "out of review, a draft is committed to its features",

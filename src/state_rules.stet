@@ -1,48 +1,6 @@
 // The conditions that `State.rules` puts on every change.
 part of state
 
-fn drafts_are_chartered(before: State, after: State, tx: Tx) -> Bool {
-  after.drafts.all_changes(before.drafts, (_, was, now) => {
-    now is not none and (was is not none or is_director(tx))
-  })
-}
-
-fn chairs_end_reviews(before: State, after: State, tx: Tx) -> Bool {
-  after.drafts.all_changes(before.drafts, (draft, was, now) => match (was?.stage, now?.stage) {
-    (_, some(:review(_))) => true
-    (none, _) => false
-    (some(:review(_)), stage) =>
-      stage is some(:candidate) and before.holds(draft, tx.user_id, :chair)
-    else => true
-  })
-}
-
-fn stages_change_by_right(before: State, after: State, tx: Tx) -> Bool {
-  after.drafts.all_changes(before.drafts, (draft, was, now) => {
-    if was?.stage == now?.stage or before.holds(draft, tx.user_id, :chair) { return true }
-    match now?.stage {
-      some(:review(:reopened)) => false
-      some(:candidate | :review(:unmarked_feature_dropped)) =>
-        is_director(tx) or before.holds(draft, tx.user_id, :editor)
-      else => is_director(tx)
-    }
-  })
-}
-
-fn seats_are_appointed(before: State, after: State, tx: Tx) -> Bool {
-  after.seats.all_changes(before.seats, ((draft, _, _), _, _) => {
-    is_director(tx) or before.holds(draft, tx.user_id, :chair)
-  })
-}
-
-// Roles are looked up by a seat's key, while the public list shows its row.
-fn seats_match_their_keys(before: State, after: State) -> Bool {
-  after.seats.all_changes(before.seats, ((_, account, role), _, now) => {
-    seat = now else return true
-    seat.person.id == account and seat.role.name == role
-  })
-}
-
 fn editors_write_features(before: State, after: State, tx: Tx) -> Bool {
   after.features.all_changes(before.features, ((draft, _), _, now) => {
     before.holds(draft, tx.user_id, :editor)
