@@ -1,6 +1,7 @@
 // The stored data. state_rules.stet says how it may change.
 part state_commitments, state_rules, state_lemmas
 part rules/drafts
+part rules/features
 
 import error
 import json { Json }
@@ -315,48 +316,7 @@ pub State is saved_state.Stored {
 
   fn rules(before: State, after: State, edit tx: Tx) {
     check_draft_rules(before, after, edit tx)
-
-    kept_mapped = tx.keeps_rule(
-      "only an editor writes a feature, though a chair may drop one",
-      editors_write_features(before, after, tx),
-    )
-    proved require kept_mapped
-
-    kept_fixed = tx.keeps_rule(
-      "outside review, a feature only gains tests",
-      features_stay_fixed(before, after),
-    )
-    proved require kept_fixed
-
-    kept_reviewed = tx.keeps_rule(
-      "a drop is recorded, and is reviewed unless it was marked at risk",
-      drops_are_reviewed(before, after),
-    )
-    proved require kept_reviewed
-
-    kept_dependent = tx.keeps_rule(
-      "a feature only falls with one that it relies on, and that leaves too",
-      only_dependents_fall(before, after),
-    )
-    proved require kept_dependent
-
-    if not tx.skips_proof {
-      proved require every draft: Text {
-        every id: Text {
-          if has_left(before, after, draft, id) { leaves_fairly(before, after, draft, id) }
-        }
-      }
-    }
-
-    kept_recorded = tx.keeps_rule(
-      "a drop's record is true, and stays just until the feature is restored",
-      drop_records_stand(before, after, tx),
-    )
-    proved require kept_recorded
-
-    kept_whole =
-      tx.keeps_rule("no feature relies on one that's gone", reliance_is_whole(before, after))
-    proved require kept_whole
+    check_feature_rules(before, after, edit tx)
 
     kept_disclosed =
       tx.keeps_rule("only a director takes back a disclosure", disclosures_stand(before, after, tx))
