@@ -2,6 +2,7 @@
 part state_commitments, state_rules, state_lemmas
 part rules/drafts
 part rules/features
+part rules/disclosures
 
 import error
 import json { Json }
@@ -317,30 +318,7 @@ pub State is saved_state.Stored {
   fn rules(before: State, after: State, edit tx: Tx) {
     check_draft_rules(before, after, edit tx)
     check_feature_rules(before, after, edit tx)
-
-    kept_disclosed =
-      tx.keeps_rule("only a director takes back a disclosure", disclosures_stand(before, after, tx))
-    proved require kept_disclosed
-
-    kept_struck = tx.keeps_rule(
-      "a disclosure only leaves with a true and lasting record of its strike",
-      strikes_are_recorded(before, after, tx),
-    )
-    proved require kept_struck
-
-    kept_covered = tx.keeps_rule(
-      "a feature that's added or given a test in review doesn't escape a product's disclosures",
-      changed_features_stay_covered(before, after),
-    )
-    proved require kept_covered
-
-    kept_confirmed = tx.keeps_rule(
-      "only such a change makes a feature unconfirmed, and only the product's implementer confirms it",
-      implementers_confirm_features(before, after, tx),
-    )
-    proved require kept_confirmed
-
-    tx.guard_rule("a product stays small enough to report", products_stay_small(before, after))
+    check_disclosure_rules(before, after, edit tx)
 
     kept_owned = tx.keeps_rule(
       "an implementer registers their own product, and it stays theirs",
@@ -445,12 +423,6 @@ pub State is saved_state.Stored {
       products_are_edited_by_right(before, after, tx),
     )
     proved require kept_spoken
-
-    kept_credited = tx.keeps_rule(
-      "a codebase's entry names just those who made or changed it",
-      disclosers_are_named(before, after, tx),
-    )
-    proved require kept_credited
 
     kept_committed = tx.keeps_rule(
       "out of review, a draft is committed to its features",

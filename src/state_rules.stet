@@ -1,72 +1,6 @@
 // The conditions that `State.rules` puts on every change.
 part of state
 
-fn disclosures_stand(before: State, after: State, tx: Tx) -> Bool {
-  after.products.all_changes(before.products, (_, was, now) => match (was, now) {
-    (none, _) => true
-    (some(earlier), none) => earlier.shared_code.is_empty()
-    (some(earlier), some(later)) => is_director(tx) or sharing.keeps_disclosures(earlier, later)
-  })
-}
-
-fn disclosers_are_named(before: State, after: State, tx: Tx) -> Bool {
-  after.products.all_changes(before.products, (_, was, now) => {
-    later = now else return true
-    later.shared_code.all((codebase, scope) => {
-      sharing.has_true_names(was?.shared_code.get(codebase), scope, tx.user_id)
-    })
-  })
-}
-
-fn strikes_are_recorded(before: State, after: State, tx: Tx) -> Bool {
-  after.products.all_changes(before.products, (_, was, now) => {
-    later = now else return was is some(gone) and gone.has_never_disclosed()
-    earlier = was else return later.struck.is_empty()
-    if later.struck.first_items(earlier.struck.size) != earlier.struck { return false }
-    added = later.struck[earlier.struck.size..]
-    added.all(strike => is_true_strike(strike, earlier, later, tx))
-      and earlier.shared_code.all((codebase, scope) => {
-        later.still_discloses(codebase, scope) or added.any(strike => strike.codebase == codebase)
-      })
-  })
-}
-
-fn is_true_strike(strike: Strike, was: Product, now: Product, tx: Tx) -> Bool {
-  was.shared_code.has(strike.codebase)
-    and not now.shared_code.has(strike.codebase)
-    and strike.struck_by.id == tx.user_id
-    and strike.struck_at == tx.now
-}
-
-// A draft in review has gained this feature, or the feature has gained a test.
-fn grows_in_review(before: State, after: State, draft: Str, id: Str) -> Bool {
-  now = after.features.get((draft, id)) else return false
-  before.is_in_review(draft) and outline.has_grown(before.features.get((draft, id)), now)
-}
-
-fn changed_features_stay_covered(before: State, after: State) -> Bool {
-  after.features.all_changes(before.features, ((draft, id), _, _) => {
-    not grows_in_review(before, after, draft, id)
-      or before.products_omitting(draft, id).all(key => after.unconfirmed.has((draft, key.1, id)))
-  })
-}
-
-fn implementers_confirm_features(before: State, after: State, tx: Tx) -> Bool {
-  after.unconfirmed.all_changes(before.unconfirmed, ((draft, product, feature), _, now) => {
-    if now is not none { return grows_in_review(before, after, draft, feature) }
-    before.products.read((draft, product), it => it.implementer.id == tx.user_id) == true
-      and before.holds(draft, tx.user_id, :implementer)
-  })
-}
-
-// Every report copies every product's disclosures. One that was saved when they had no limit may
-// stay as large as it is.
-fn products_stay_small(before: State, after: State) -> Bool {
-  after.products.all_changes(before.products, (_, was, now) => {
-    (now?.listed_count() else 0) <= max(sharing.max_listed, was?.listed_count() else 0)
-  })
-}
-
 fn products_keep_owners(before: State, after: State, tx: Tx) -> Bool {
   after.products.all_changes(before.products, ((draft, _), was, now) => match was {
     some(earlier) => now is none or now?.implementer.id == earlier.implementer.id
