@@ -3,6 +3,7 @@ part state_commitments, state_rules, state_lemmas
 part rules/drafts
 part rules/features
 part rules/disclosures
+part rules/products
 
 import error
 import json { Json }
@@ -319,34 +320,7 @@ pub State is saved_state.Stored {
     check_draft_rules(before, after, edit tx)
     check_feature_rules(before, after, edit tx)
     check_disclosure_rules(before, after, edit tx)
-
-    kept_owned = tx.keeps_rule(
-      "an implementer registers their own product, and it stays theirs",
-      products_keep_owners(before, after, tx),
-    )
-    proved require kept_owned
-
-    kept_filed = tx.keeps_rule(
-      "only a product's implementer files its results, though a chair may withdraw them",
-      owners_file_results(before, after, tx),
-    )
-    proved require kept_filed
-
-    kept_registered = tx.keeps_rule(
-      "only its implementer or a chair removes a product",
-      products_are_removed_by_right(before, after, tx),
-    )
-    proved require kept_registered
-
-    kept_named = tx.keeps_rule(
-      "a product never leaves while another names it",
-      named_products_stay(before, after),
-    )
-    proved require kept_named
-
-    kept_cleared =
-      tx.keeps_rule("a product's results leave with it", results_leave_with_products(before, after))
-    proved require kept_cleared
+    check_product_rules(before, after, edit tx)
 
     kept_heard = tx.keeps_rule(
       "an objection only gains a chair's answer and a director's ruling",
@@ -417,12 +391,6 @@ pub State is saved_state.Stored {
     kept_signed =
       tx.keeps_rule("nobody writes in another's name", authors_are_true(before, after, tx))
     proved require kept_signed
-
-    kept_spoken = tx.keeps_rule(
-      "only its implementer, a chair or a director edits a product",
-      products_are_edited_by_right(before, after, tx),
-    )
-    proved require kept_spoken
 
     kept_committed = tx.keeps_rule(
       "out of review, a draft is committed to its features",

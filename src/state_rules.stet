@@ -1,50 +1,6 @@
 // The conditions that `State.rules` puts on every change.
 part of state
 
-fn products_keep_owners(before: State, after: State, tx: Tx) -> Bool {
-  after.products.all_changes(before.products, ((draft, _), was, now) => match was {
-    some(earlier) => now is none or now?.implementer.id == earlier.implementer.id
-    none => now?.implementer.id == tx.user_id and before.holds(draft, tx.user_id, :implementer)
-  })
-}
-
-// One false disclosure is enough to hold a draft up.
-fn products_are_edited_by_right(before: State, after: State, tx: Tx) -> Bool {
-  after.products.all_changes(before.products, ((draft, _), _, now) => {
-    later = now else return true
-    (later.implementer.id == tx.user_id and before.holds(draft, tx.user_id, :implementer))
-      or before.holds(draft, tx.user_id, :chair)
-      or is_director(tx)
-  })
-}
-
-fn products_are_removed_by_right(before: State, after: State, tx: Tx) -> Bool {
-  after.products.all_changes(before.products, ((draft, _), was, now) => {
-    now is not none or was?.implementer.id == tx.user_id or before.holds(draft, tx.user_id, :chair)
-  })
-}
-
-fn named_products_stay(before: State, after: State) -> Bool {
-  after.products.all_changes(before.products, ((draft, id), _, now) => {
-    now is not none or after.products_naming(draft, id).is_empty()
-  })
-}
-
-// `owners_file_results` lets nobody file for a product that isn't there, so a new one has no run.
-fn results_leave_with_products(before: State, after: State) -> Bool {
-  after.products.all_changes(before.products, (key, _, now) => {
-    now is not none or not after.runs.has(key)
-  })
-}
-
-fn owners_file_results(before: State, after: State, tx: Tx) -> Bool {
-  after.runs.all_changes(before.runs, (key, _, now) => {
-    is_owner = before.products.get(key) is some(product) and product.implementer.id == tx.user_id
-    if now is none { return is_owner or before.holds(key.0, tx.user_id, :chair) }
-    is_owner and before.holds(key.0, tx.user_id, :implementer)
-  })
-}
-
 fn objections_stand(before: State, after: State, tx: Tx) -> Bool {
   after.objections.all_changes(before.objections, ((draft, _), was, now) => {
     later = now else return false
