@@ -4,6 +4,8 @@ part rules/drafts
 part rules/features
 part rules/disclosures
 part rules/products
+part rules/objections
+part rules/reports
 
 import error
 import json { Json }
@@ -321,44 +323,8 @@ pub State is saved_state.Stored {
     check_feature_rules(before, after, edit tx)
     check_disclosure_rules(before, after, edit tx)
     check_product_rules(before, after, edit tx)
-
-    kept_heard = tx.keeps_rule(
-      "an objection only gains a chair's answer and a director's ruling",
-      objections_stand(before, after, tx),
-    )
-    proved require kept_heard
-
-    kept_sustained = tx.keeps_rule(
-      "a sustained objection sends the draft back for review",
-      sustaining_reopens(before, after),
-    )
-    proved require kept_sustained
-
-    kept_lapsed = tx.keeps_rule(
-      "a request takes a new report, which a drop makes lapse",
-      lapsed_reports_stay_lapsed(before, after),
-    )
-    proved require kept_lapsed
-
-    kept_reported = tx.keeps_rule(
-      "a chair's report only gains a director's ruling",
-      reports_stand(before, after, tx),
-    )
-    proved require kept_reported
-
-    kept_counted = tx.keeps_rule(
-      "a report counts the objections as they stand at its request, and at its ruling",
-      reports_count_objections(before, after),
-    )
-    proved require kept_counted
-
-    tx.guard_rule("a draft gains only a few reports a day", reports_come_slowly(before, after, tx))
-
-    kept_ready = tx.keeps_rule(
-      "a request needs sufficient evidence, and an answer to every objection",
-      requests_are_ready(before, after),
-    )
-    proved require kept_ready
+    check_objection_rules(before, after, edit tx)
+    check_report_rules(before, after, edit tx)
 
     kept_current = tx.keeps_rule(
       "an approved report is sufficient and current",

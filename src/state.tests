@@ -88,61 +88,6 @@ fn put_listing(edit state: State, count: Size, author: Str = "implementer") {
   ])
 }
 
-test "an objection only gains a chair's answer and a director's ruling" {
-  filed = Objection { complaint: statement("Slow."), answer: none, ruling: none }
-  answered = Objection { ..filed, answer: statement("Fast.") }
-  ruled = Objection {
-    ..answered,
-    ruling: dissent.Ruling { verdict: :overruled, reason: statement("Yes.", "director") },
-  }
-
-  reworded = Objection { ..filed, complaint: statement("Fine.") }
-  (user, was, now, is_allowed) = each(
-    ("chair", filed, answered, true),
-    ("editor", filed, answered, false),
-    ("director", answered, ruled, true),
-    ("chair", answered, ruled, false),
-    ("director", filed, Objection { ..ruled, answer: none }, false),
-    ("chair", answered, filed, false),
-    ("director", ruled, answered, false),
-    ("director", filed, reworded, false),
-  )
-
-  var before = sample(:candidate)
-  before.objections.put(("css", "1"), was)
-  expect (broken_by(user, before, state => state.objections.put(("css", "1"), now)) == "")
-    == is_allowed
-  expect broken_by(user, before, state => state.objections.remove(("css", "1"))) != ""
-}
-
-test "a director can't object" {
-  user = each("director", "chair", "stranger")
-  objection = Objection { complaint: statement("Slow.", user), answer: none, ruling: none }
-  broken =
-    broken_by(user, sample(:candidate), state => state.objections.put(("css", "1"), objection))
-  expect (broken == "") == (user != "director")
-}
-
-test "a sustained objection sends the draft back for review" {
-  (verdict, is_sent_back) = (each(dissent.Verdict.all), each(false, true))
-  answered = Objection { complaint: statement("Slow."), answer: statement("Fast."), ruling: none }
-  ruled = Objection {
-    ..answered,
-    ruling: dissent.Ruling { verdict, reason: statement("So.", "director") },
-  }
-
-  var before = sample(each(:candidate, :requested("1")))
-  before.objections.put(("css", "1"), answered)
-  broken = broken_by("director", before, state => {
-    state.objections.put(("css", "1"), ruled)
-    if is_sent_back { set_stage(edit state, :review(:objection_sustained)) }
-  })
-
-  is_fair = is_sent_back or verdict is :overruled
-  expect broken
-    == if is_fair { "" } else { "a sustained objection sends the draft back for review" }
-}
-
 // Adds two products that pass every test that the samples map.
 fn with_two_passes(take state: State) -> State {
   filed = Map.of(["a", "m"], name => (outline.TestName(name), testing.Outcome.passed))
@@ -168,82 +113,6 @@ fn report_on(state: State, text: words.Prose = "Ready.") -> Report {
   }
 }
 
-test "a chair's report only gains a director's ruling" {
-  user = each("director", "chair", "editor")
-  var before = with_two_passes(sample(:candidate))
-  (report, reworded) = (report_on(before), report_on(before, "Nearly ready."))
-  expect (broken_by(user, before, state => state.reports.put(("css", "1"), report)) == "")
-    == (user == "chair")
-
-  before.reports.put(("css", "1"), report)
-  expect broken_by(user, before, state => state.reports.put(("css", "1"), reworded)) != ""
-  expect broken_by(user, before, state => state.reports.remove(("css", "1"))) != ""
-
-  ruled = Report {
-    ..report,
-    ruling: reporting.Decision { verdict: :declined, reason: statement("No.", "director") },
-    objections_at_ruling: report.objections,
-  }
-
-  set_stage(edit before, :requested("1"))
-  broken = broken_by(user, before, state => {
-    state.reports.put(("css", "1"), ruled)
-    set_stage(edit state, :candidate)
-  })
-
-  expect (broken == "") == (user == "director")
-  before.reports.put(("css", "1"), ruled)
-  expect broken_by(user, before, state => state.reports.put(("css", "1"), report)) != ""
-}
-
-test "a draft gains only a few reports a day" {
-  (count, age) = (each(9, 10), each(-1s, 0s, 24h - 1s, 24h))
-  var before = with_two_passes(sample(:candidate))
-  report = report_on(before)
-  earlier = Report {
-    ..report,
-    request: Statement { ..report.request, made_at: Moment.epoch() - age },
-  }
-
-  for number in 0..count { before.reports.put(("css", "{number}"), earlier) }
-  expect broken_by("chair", before, state => state.reports.put(("css", "new"), report))
-    == if count == 10 and 0s <= age < 24h { "a draft gains only a few reports a day" } else { "" }
-}
-
-test "a request takes a new report, which a drop makes lapse" {
-  rule = "a request takes a new report, which a drop makes lapse"
-  var before = with_two_passes(sample_with_reliance())
-  before.reports.put(("css", "lapsed"), report_on(before))
-  id = each("lapsed", "missing", "new")
-  broken = broken_by("chair", before, state => {
-    state.reports.put(("css", "new"), report_on(before))
-    set_stage(edit state, :requested(id))
-  })
-
-  expect broken == if id == "new" { "" } else { rule }
-
-  set_stage(edit before, :requested("lapsed"))
-  expect broken_by("chair", before, state => {
-    drop_from(edit state, "masonry")
-    for dependent in ["lanes", "gaps"] { drop_from(edit state, dependent, "masonry") }
-  }) == rule
-}
-
-test "a request needs sufficient evidence, and an answer to every objection" {
-  rule = "a request needs sufficient evidence, and an answer to every objection"
-  (is_built, is_answered) = (each(false, true), each(false, true))
-  var before = if is_built { with_two_passes(sample(:candidate)) } else { sample(:candidate) }
-  answer = if is_answered { some(statement("Fast.")) } else { none }
-  before.objections.put(("css", "1"), Objection {
-    complaint: statement("Slow."),
-    answer,
-    ruling: none,
-  })
-
-  expect broken_by("chair", before, state => state.reports.put(("css", "1"), report_on(before)))
-    == if is_built and is_answered { "" } else { rule }
-}
-
 // Two products pass the only feature, and report "1" says so.
 fn sample_with_report() -> State {
   var state = with_two_passes(sample(:requested("1")))
@@ -262,36 +131,6 @@ fn decide(edit state: State, verdict: reporting.Verdict, author: Str = "director
 fn advance(edit state: State) {
   decide(edit state, :approved)
   set_stage(edit state, :advanced("1"))
-}
-
-test "a report counts the objections as they stand at its request, and at its ruling" {
-  rule = "a report counts the objections as they stand at its request, and at its ruling"
-  var before = sample_with_report()
-  outdated = report_on(before)
-  late = Objection { complaint: statement("Slow."), answer: statement("No."), ruling: none }
-  before.objections.put(("css", "1"), late)
-  expect broken_by("chair", before, state => state.reports.put(("css", "2"), outdated)) == rule
-
-  current = before.tally_objections("css")
-  counted: Tally? = each(none, some(outdated.objections), some(current))
-  is_ruled = each(false, true)
-  broken = broken_by("director", before, state => {
-    if is_ruled { decide(edit state, :declined) }
-    recount(edit state, counted)
-    set_stage(edit state, :candidate)
-  })
-
-  is_true = if is_ruled { counted == current } else { counted is none }
-  expect broken == if is_true { "" } else { rule }
-
-  decide(edit before, :declined)
-  before.objections.put(("css", "2"), late)
-  expect broken_by("director", before, state => recount(edit state, before.tally_objections("css")))
-    == "a chair's report only gains a director's ruling"
-}
-
-fn recount(edit state: State, tally: Tally?) {
-  _ = state.reports.update(("css", "1"), report => { report.objections_at_ruling = tally })
 }
 
 type Flaw = nothing | not_director | not_requested | one_product | stale_report | open_objection

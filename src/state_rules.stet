@@ -1,72 +1,6 @@
 // The conditions that `State.rules` puts on every change.
 part of state
 
-fn objections_stand(before: State, after: State, tx: Tx) -> Bool {
-  after.objections.all_changes(before.objections, ((draft, _), was, now) => {
-    later = now else return false
-    earlier = was else return later.answer is none and later.ruling is none and not is_director(tx)
-    may_answer = earlier.answer is none and before.holds(draft, tx.user_id, :chair)
-    may_rule = earlier.answer is not none and earlier.ruling is none and is_director(tx)
-    later.complaint == earlier.complaint
-      and (later.answer == earlier.answer or may_answer)
-      and (later.ruling == earlier.ruling or may_rule)
-  })
-}
-
-fn sustaining_reopens(before: State, after: State) -> Bool {
-  after.objections.all_changes(before.objections, ((draft, _), was, now) => {
-    not is_sustained(now) or is_sustained(was) or after.is_in_review(draft)
-  })
-}
-
-fn is_sustained(objection: Objection?) -> Bool { objection?.ruling?.verdict is some(:sustained) }
-
-fn State.awaits(self, draft: Str, report: Str) -> Bool {
-  @drafts.get(draft)?.stage is some(:requested(id)) and id == report
-}
-
-fn lapsed_reports_stay_lapsed(before: State, after: State) -> Bool {
-  after.drafts.all_changes(before.drafts, (draft, _, now) => {
-    some(:requested(id)) = now?.stage else return true
-    before.awaits(draft, id)
-      or (after.reports.has((draft, id)) and not before.reports.has((draft, id)))
-  })
-    and after.features.all_changes(before.features, ((draft, _), _, now) => {
-      now is not none or after.drafts.get(draft)?.stage is not some(:requested(_))
-    })
-}
-
-fn reports_stand(before: State, after: State, tx: Tx) -> Bool {
-  after.reports.all_changes(before.reports, ((draft, _), was, now) => {
-    later = now else return false
-    earlier = was else return later.ruling is none and before.holds(draft, tx.user_id, :chair)
-    unruled = Report { ..later, ruling: none, objections_at_ruling: earlier.objections_at_ruling }
-    is_director(tx) and earlier.ruling is none and unruled == earlier
-  })
-}
-
-fn reports_count_objections(before: State, after: State) -> Bool {
-  after.reports.all_changes(before.reports, ((draft, _), was, now) => {
-    report = now else return true
-    tally = after.tally_objections(draft)
-    (was is not none or report.objections == tally)
-      and report.objections_at_ruling == if report.ruling is none { none } else { some(tally) }
-  })
-}
-
-fn reports_come_slowly(before: State, after: State, tx: Tx) -> Bool {
-  after.reports.all_changes(before.reports, ((draft, _), was, _) => {
-    was is not none or after.count_recent_reports(draft, tx.now) <= max_daily_reports
-  })
-}
-
-fn requests_are_ready(before: State, after: State) -> Bool {
-  after.reports.all_changes(before.reports, ((draft, _), was, now) => match (was, now) {
-    (none, some(report)) => report.evidence.is_sufficient and after.has_every_answer(draft)
-    else => true
-  })
-}
-
 fn advancement_is_earned(before: State, after: State, tx: Tx) -> Bool {
   after.drafts.all_changes(before.drafts, (draft, was, now) => {
     some(:advanced(id)) = now?.stage else return true
