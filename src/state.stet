@@ -6,6 +6,7 @@ part rules/disclosures
 part rules/products
 part rules/objections
 part rules/reports
+part rules/advancing
 
 import error
 import json { Json }
@@ -325,30 +326,7 @@ pub State is saved_state.Stored {
     check_product_rules(before, after, edit tx)
     check_objection_rules(before, after, edit tx)
     check_report_rules(before, after, edit tx)
-
-    kept_current = tx.keeps_rule(
-      "an approved report is sufficient and current",
-      approved_reports_are_current(before, after),
-    )
-    proved require kept_current
-
-    if not tx.skips_proof {
-      proved require every draft: Text {
-        if before.is_open(draft) and not after.is_open(draft) { before.is_built(draft) }
-      }
-    }
-
-    kept_earned = tx.keeps_rule(
-      "a director advances a draft on request, after every ruling",
-      advancement_is_earned(before, after, tx),
-    )
-    proved require kept_earned
-
-    kept_decided = tx.keeps_rule(
-      "a draft advances just when its pending report is approved",
-      rulings_decide_reports(before, after),
-    )
-    proved require kept_decided
+    check_advancing_rules(before, after, edit tx)
 
     kept_closed =
       tx.keeps_rule("nothing about an advanced draft changes", records_stay_closed(before, after))
@@ -391,6 +369,12 @@ pub State is saved_state.Stored {
       proved require every draft: Text {
         if before.is_open(draft) and not after.is_open(draft) { after.meets_commitments(draft) }
       }
+    }
+
+    // The central rule is proved, and never runs. Keep a `proved require` here, since it's what
+    // passes those in the functions above on to each route to prove.
+    if not tx.skips_proof {
+      proved require advances_only_if_built(before, after)
     }
   }
 }

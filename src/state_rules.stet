@@ -1,36 +1,6 @@
 // The conditions that `State.rules` puts on every change.
 part of state
 
-fn advancement_is_earned(before: State, after: State, tx: Tx) -> Bool {
-  after.drafts.all_changes(before.drafts, (draft, was, now) => {
-    some(:advanced(id)) = now?.stage else return true
-    is_director(tx) and was?.stage == some(:requested(id)) and before.has_every_ruling(draft)
-  })
-}
-
-fn rulings_decide_reports(before: State, after: State) -> Bool {
-  after.drafts.all_changes(before.drafts, (draft, _, now) => {
-    some(:advanced(id)) = now?.stage else return true
-    after.reports.get((draft, id))?.ruling?.verdict is some(:approved)
-  })
-    and after.reports.all_changes(before.reports, ((draft, id), _, now) => {
-      verdict = now?.ruling?.verdict else return true
-      stage = after.drafts.get(draft)?.stage
-      before.awaits(draft, id) and match verdict {
-        :approved => stage == some(:advanced(id))
-        :declined => stage is some(:candidate)
-      }
-    })
-}
-
-fn approved_reports_are_current(before: State, after: State) -> Bool {
-  after.drafts.all_changes(before.drafts, (draft, _, now) => {
-    some(:advanced(id)) = now?.stage else return true
-    report = before.reports.get((draft, id)) else return false
-    report.evidence.is_sufficient and before.bears_out(draft, report)
-  })
-}
-
 fn features_are_committed(before: State, after: State) -> Bool {
   after.drafts.all_changes(before.drafts, (draft, _, _) => {
     not before.is_in_review(draft) or after.is_in_review(draft) or after.is_committed(draft)
