@@ -7,6 +7,7 @@ part rules/products
 part rules/objections
 part rules/reports
 part rules/advancing
+part rules/record
 
 import error
 import json { Json }
@@ -327,14 +328,7 @@ pub State is saved_state.Stored {
     check_objection_rules(before, after, edit tx)
     check_report_rules(before, after, edit tx)
     check_advancing_rules(before, after, edit tx)
-
-    kept_closed =
-      tx.keeps_rule("nothing about an advanced draft changes", records_stay_closed(before, after))
-    proved require kept_closed
-
-    kept_signed =
-      tx.keeps_rule("nobody writes in another's name", authors_are_true(before, after, tx))
-    proved require kept_signed
+    check_record_rules(before, after, edit tx)
 
     kept_committed = tx.keeps_rule(
       "out of review, a draft is committed to its features",
