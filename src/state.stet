@@ -1,5 +1,5 @@
-// The stored data. state_rules.stet says how it may change.
-part state_commitments, state_rules, state_lemmas
+// The stored data. The parts in rules/ say how it may change, each for one subject.
+part state_commitments, state_lemmas
 part rules/drafts
 part rules/features
 part rules/disclosures
@@ -8,6 +8,7 @@ part rules/objections
 part rules/reports
 part rules/advancing
 part rules/record
+part rules/commitments
 
 import error
 import json { Json }
@@ -329,41 +330,7 @@ pub State is saved_state.Stored {
     check_report_rules(before, after, edit tx)
     check_advancing_rules(before, after, edit tx)
     check_record_rules(before, after, edit tx)
-
-    kept_committed = tx.keeps_rule(
-      "out of review, a draft is committed to its features",
-      features_are_committed(before, after),
-    )
-    proved require kept_committed
-
-    kept_owed =
-      tx.keeps_rule("only a granted waiver ends a commitment", commitments_stand(before, after))
-    proved require kept_owed
-
-    kept_asked = tx.keeps_rule(
-      "a chair's waiver only gains a director's ruling",
-      waivers_stand(before, after, tx),
-    )
-    proved require kept_asked
-
-    kept_exact = tx.keeps_rule(
-      "a waiver is asked for and granted on a current shortfall, and ends just that",
-      waivers_are_exact(before, after),
-    )
-    proved require kept_exact
-
-    kept_met = tx.keeps_rule(
-      "a draft with a shortfall is neither put to a director nor advanced",
-      shortfalls_hold_drafts_up(before, after),
-    )
-    proved require kept_met
-
-    if not tx.skips_proof {
-      proved require every key: (Text, Text) { loses_only_what_is_waived(before, after, tx, key) }
-      proved require every draft: Text {
-        if before.is_open(draft) and not after.is_open(draft) { after.meets_commitments(draft) }
-      }
-    }
+    check_commitment_rules(before, after, edit tx)
 
     // The central rule is proved, and never runs. Keep a `proved require` here, since it's what
     // passes those in the functions above on to each route to prove.

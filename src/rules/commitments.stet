@@ -1,5 +1,44 @@
-// The conditions that `State.rules` puts on every change.
+// How a draft's commitments are made and ended, and how a waiver may change.
 part of state
+
+fn check_commitment_rules(before: State, after: State, edit tx: Tx) {
+  kept_commitment = tx.keeps_rule(
+    "out of review, a draft is committed to its features",
+    features_are_committed(before, after),
+  )
+  proved require kept_commitment
+
+  kept_owed =
+    tx.keeps_rule("only a granted waiver ends a commitment", commitments_stand(before, after))
+  proved require kept_owed
+
+  kept_waivers = tx.keeps_rule(
+    "a chair's waiver only gains a director's ruling",
+    waivers_stand(before, after, tx),
+  )
+  proved require kept_waivers
+
+  kept_exact_waiver = tx.keeps_rule(
+    "a waiver is asked for and granted on a current shortfall, and ends just that",
+    waivers_are_exact(before, after),
+  )
+  proved require kept_exact_waiver
+
+  kept_shortfalls = tx.keeps_rule(
+    "a draft with a shortfall is neither put to a director nor advanced",
+    shortfalls_hold_drafts_up(before, after),
+  )
+  proved require kept_shortfalls
+
+  // A commitment only ends by a director's waiver of just that, and a draft only advances if it
+  // meets the rest. These are proved, and never run.
+  if not tx.skips_proof {
+    proved require every key: (Text, Text) { loses_only_what_is_waived(before, after, tx, key) }
+    proved require every draft: Text {
+      if before.is_open(draft) and not after.is_open(draft) { after.meets_commitments(draft) }
+    }
+  }
+}
 
 fn features_are_committed(before: State, after: State) -> Bool {
   after.drafts.all_changes(before.drafts, (draft, _, _) => {
@@ -38,34 +77,6 @@ fn commitments_stand(before: State, after: State) -> Bool {
   })
 }
 
-// This change is a director's grant of a waiver that shows the shortfall.
-spec fn grants(before: State, after: State, tx: Tx, draft: Text, shown: Shortfall) -> Bool {
-  is_director(tx) and any id: Text {
-    before.waivers.row((draft, id)) is some(asked)
-      and asked.ruling is none
-      and asked.shortfall.value == shown
-      and after.waivers.row((draft, id))?.ruling?.verdict is some(:granted)
-  }
-}
-
-// This doesn't call the functions that the routes and the other rules share.
-spec fn loses_only_what_is_waived(before: State, after: State, tx: Tx, key: (Text, Text)) -> Bool {
-  (if before.must_keep(key) and not after.must_keep(key) {
-    any shown: Shortfall {
-      grants(before, after, tx, key.0, shown) and shown.feature == key.1 and shown.dropped
-    }
-  })
-    and every name: TestName {
-      if before.owes_test(key, name) and not after.owes_test(key, name) {
-        any shown: Shortfall {
-          grants(before, after, tx, key.0, shown)
-            and shown.feature == key.1
-            and shown.missing_tests.has(name)
-        }
-      }
-    }
-}
-
 fn is_granted(waiver: Waiver?) -> Bool { waiver?.ruling?.verdict is some(:granted) }
 
 fn waivers_stand(before: State, after: State, tx: Tx) -> Bool {
@@ -90,4 +101,32 @@ fn shortfalls_hold_drafts_up(before: State, after: State) -> Bool {
   after.drafts.all_changes(before.drafts, (draft, _, now) => {
     now?.stage is not some(:requested(_) | :advanced(_)) or before.shortfalls_of(draft).is_empty()
   })
+}
+
+// This doesn't call the functions that the routes and the other rules share.
+spec fn loses_only_what_is_waived(before: State, after: State, tx: Tx, key: (Text, Text)) -> Bool {
+  (if before.must_keep(key) and not after.must_keep(key) {
+    any shown: Shortfall {
+      grants(before, after, tx, key.0, shown) and shown.feature == key.1 and shown.dropped
+    }
+  })
+    and every name: TestName {
+      if before.owes_test(key, name) and not after.owes_test(key, name) {
+        any shown: Shortfall {
+          grants(before, after, tx, key.0, shown)
+            and shown.feature == key.1
+            and shown.missing_tests.has(name)
+        }
+      }
+    }
+}
+
+// This change is a director's grant of a waiver that shows the shortfall.
+spec fn grants(before: State, after: State, tx: Tx, draft: Text, shown: Shortfall) -> Bool {
+  is_director(tx) and any id: Text {
+    before.waivers.row((draft, id)) is some(asked)
+      and asked.ruling is none
+      and asked.shortfall.value == shown
+      and after.waivers.row((draft, id))?.ruling?.verdict is some(:granted)
+  }
 }
