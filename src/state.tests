@@ -71,6 +71,14 @@ fn sample_with_reliance() -> State {
   state
 }
 
+// A candidate with a second implementer.
+fn sample_with_rival() -> State {
+  var state = sample(:candidate)
+  seat = Seat { person: person("rival"), role: :implementer }
+  state.seats.put(("css", "rival", "implementer"), seat)
+  state
+}
+
 fn put_product(edit state: State, shared_code: [(Text, sharing.Scope)]) {
   product = Product {
     title: "Lynx",
@@ -81,6 +89,7 @@ fn put_product(edit state: State, shared_code: [(Text, sharing.Scope)]) {
   state.products.put(("css", "lynx"), product)
 }
 
+// Lynx discloses lib for `count` features, from f0 on.
 fn put_listing(edit state: State, count: Size, author: Str = "implementer") {
   features = Set.of(List.filled_by(count, number => Text("f{number}")))
   put_product(edit state, [

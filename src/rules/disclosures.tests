@@ -129,12 +129,7 @@ test "a feature becomes unconfirmed when it's added or given a test in review" {
 test "only a product's seated implementer confirms a feature" {
   (user, is_seated) =
     (each("director", "chair", "editor", "implementer", "rival"), each(false, true))
-  var before = sample(:candidate)
-  before.seats.put(("css", "rival", "implementer"), Seat {
-    person: person("rival"),
-    role: :implementer,
-  })
-
+  var before = sample_with_rival()
   put_listing(edit before, 1)
   before.unconfirmed.put(("css", "lynx", "grid"), ())
   if not is_seated { before.seats.remove(("css", "implementer", "implementer")) }

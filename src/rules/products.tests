@@ -14,12 +14,7 @@ test "an implementer registers their own product, and it stays theirs" {
 test "only its implementer, a chair or a director edits a product" {
   (user, is_seated) =
     (each("director", "chair", "editor", "implementer", "rival"), each(false, true))
-  var before = sample(:candidate)
-  before.seats.put(("css", "rival", "implementer"), Seat {
-    person: person("rival"),
-    role: :implementer,
-  })
-
+  var before = sample_with_rival()
   put_product(edit before, [])
   if not is_seated { before.seats.remove(("css", "implementer", "implementer")) }
   expect (broken_by(user, before, state => put_listing(edit state, 1, user)) == "")
@@ -48,12 +43,7 @@ test "only its implementer or a chair removes a product" {
   rule = "only its implementer or a chair removes a product"
   (user, is_seated) =
     (each("director", "chair", "editor", "implementer", "rival", ""), each(false, true))
-  var before = sample(:candidate)
-  before.seats.put(("css", "rival", "implementer"), Seat {
-    person: person("rival"),
-    role: :implementer,
-  })
-
+  var before = sample_with_rival()
   put_product(edit before, [])
   if not is_seated { before.seats.remove(("css", "implementer", "implementer")) }
   expect broken_by(user, before, state => state.products.remove(("css", "lynx")))
