@@ -97,9 +97,12 @@ proof fn built_twice_as_stored(
   }
 }
 
-// `now` is `was` without the product `gone`, which had no disclosure.
+// `now` is `was` without the product `gone`, which had no disclosure and was named by none.
 pub spec fn lacks_just(was: State, now: State, draft: Str, gone: Str) -> Bool {
   was.products.row((draft, gone))?.shared_code.is_empty() == true
+    and (every other: Text {
+      was.products.row((draft, other))?.shared_code.has(gone) != true
+    })
     and now.products.row((draft, gone)) is none
     and now.products.differs_only_at(was.products, (draft, gone))
     and now.runs.differs_only_at(was.runs, (draft, gone))
@@ -107,75 +110,26 @@ pub spec fn lacks_just(was: State, now: State, draft: Str, gone: Str) -> Bool {
     and identical(now.features, was.features)
 }
 
-// A chain only passes through the removed product between two that both name it, and so share code
-// with each other. This finds a product that's left, to stand for the chain's last link.
-proof fn chain_outlasts_removal(
+// No other product shared code with the removed one, so a chain that starts at one that's left
+// never reaches it.
+proof fn chain_avoids_removed(
   was: State,
   now: State,
   draft: Str,
   gone: Str,
   id: Str,
-  first: Entrant,
-  last: Entrant,
-  chain: Chain,
+  links: [Entrant],
+  at: Int,
 ) {
-  require lacks_just(was, now, draft, gone) and now.stores(draft, first)
-  require chain.joins(id, first, last) and every link in chain.links { was.stores(draft, link) }
-  claim any kept: Entrant {
-    now.stores(draft, kept) and now.links(draft, id, first, kept) and every code: Text {
-      if last.has_code(code, id) { kept.has_code(code, id) }
-    }
-  }
+  require lacks_just(was, now, draft, gone)
+  require 0 <= at < links.size and links[0].id != gone
+  require every link in links { was.stores(draft, link) }
+  require every i in 1..links.size { independence.share_code(links[i - 1], links[i], id) }
+  claim now.stores(draft, links[at])
+  decreases at
 
-  decreases chain.links.size
-
-  rest = chain.links[..chain.links.size - 1]
-  if rest.size > 0 {
-    (previous, end) = (rest[rest.size - 1], chain.links[rest.size])
-    chain_outlasts_removal(was, now, draft, gone, id, first, previous, Chain { links: rest })
-    if end.id != gone {
-      prove now.stores(draft, end)
-      prove every kept: Entrant {
-        if now.stores(draft, kept)
-            and now.links(draft, id, first, kept)
-            and independence.share_code(kept, end, id) {
-          now.links(draft, id, first, end)
-        }
-      } by {
-        link_extends(now, draft, id, first, kept, end)
-      }
-
-      prove now.links(draft, id, first, end)
-    }
-  }
-}
-
-proof fn link_outlasts_removal(
-  was: State,
-  now: State,
-  draft: Str,
-  gone: Str,
-  id: Str,
-  one: Entrant,
-  other: Entrant,
-) {
-  require lacks_just(was, now, draft, gone) and now.stores(draft, one) and now.stores(draft, other)
-  claim if was.links(draft, id, one, other) { now.links(draft, id, one, other) }
-
-  prove every kept: Entrant {
-    if now.stores(draft, kept) and now.links(draft, id, one, kept) and kept.has_code(other.id, id) {
-      now.links(draft, id, one, other)
-    }
-  } by {
-    link_extends(now, draft, id, one, kept, other)
-  }
-
-  prove every chain: Chain {
-    if chain.joins(id, one, other) and (every link in chain.links { was.stores(draft, link) }) {
-      now.links(draft, id, one, other)
-    }
-  } by {
-    chain_outlasts_removal(was, now, draft, gone, id, one, other, chain)
+  if at > 0 {
+    chain_avoids_removed(was, now, draft, gone, id, links, at - 1)
   }
 }
 
@@ -184,16 +138,18 @@ pub proof fn removal_builds_nothing(was: State, now: State, draft: Str, gone: St
   claim if now.is_built(draft) { was.is_built(draft) }
 
   prove every id: Text {
-    every one: Entrant {
-      every other: Entrant {
-        if now.stores(draft, one)
-            and now.stores(draft, other)
-            and was.links(draft, id, one, other) {
-          now.links(draft, id, one, other)
+    every chain: Chain {
+      every at in 0..chain.links.size {
+        if chain.links[0].id != gone
+            and (every link in chain.links { was.stores(draft, link) })
+            and (every i in 1..chain.links.size {
+              independence.share_code(chain.links[i - 1], chain.links[i], id)
+            }) {
+          now.stores(draft, chain.links[at])
         }
       }
     }
   } by {
-    link_outlasts_removal(was, now, draft, gone, id, one, other)
+    chain_avoids_removed(was, now, draft, gone, id, chain.links, at)
   }
 }
