@@ -69,10 +69,3 @@ These are the finer rules that neither SPEC.md nor README.md gives.
 - Any director may rule on any draft, and none can be removed.
 - A new password may be one that the account has or had, and still ends its tokens. An unfit one gets its 400 before the old password is checked.
 - `DIRECTOR_RESET` has to be exactly `yes`, and any other value is ignored. A reset that names no account adds no director, except on a server with no accounts. A server whose reset is refused still starts.
-
-**Limits**
-- A draft has at most 500 features (2,000 with the dropped ones), 20,000 mappings of a test to a feature, 30 products (10 from one implementer), 1,000 seats, 10 reports in any 24 hours, and 50 objections from each person. A product names at most 20 codebases besides the draft's products, and its disclosures list at most 10,000 features in all, including dropped ones. Its unconfirmed features don't count toward that.
-- A draft is committed to at most 40,000 mappings of a test to a feature. An edit in review commits to nothing, so only the next call can be refused for it. A dropped feature's tests count even once its drop is waived. To free them, an editor restores it without them, and a director waives them.
-- Strikes and rulings on waivers have no limit, since each takes a director.
-- One address may file 200 objections to a draft at once, and then about one every seven minutes. Past that it gets 429. A restart resets the count.
-- An id or a codebase has up to 64 lower-case letters, digits or hyphens. A title, a version or a test's name has up to 200 bytes, and a `text` up to 10,000.
